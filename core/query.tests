@@ -1,0 +1,25 @@
+fn sample() -> Query<Text> {
+  Query<Text>.of(["a", "b", "", "a", "c", "d", ""], key => key == "")
+}
+
+test "a query has each key once, in order, and no blanks" {
+  expect sample().keys == ["a", "b", "c", "d"]
+}
+
+test "coverage counts distinct keys" {
+  coverage = sample().coverage([3, 0, 1, 0])
+  expect coverage == Coverage { matched: 2, total: 4 } and coverage.fraction() == 0.5
+  expect Coverage { matched: 0, total: 0 }.fraction() is none
+}
+
+test "the unmatched examples are the first keys with no match" {
+  expect sample().unmatched([3, 0, 1, 0], 9) == ["b", "d"]
+  expect sample().unmatched([3, 0, 1, 0], 1) == ["b"]
+  expect sample().unmatched([3, 0, 1, 0], 0).is_empty()
+}
+
+test "repeats on the two sides multiply, and blank rows are dropped" {
+  join = sample().join_size([3, 0, 1, 0])
+  expect join == JoinSize { kept: 3, dropped: 4, multiplied: 2, most_matches: 3, inner_rows: 7 }
+  expect join.left_rows() == 11
+}
