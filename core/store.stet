@@ -9,7 +9,9 @@ pub data Holder { column: u32, rows: u32 }
 
 // Each value's holders are in the order of their columns. A column's cells are kept as positions in
 // `holders`, since a compound key depends on which values share a row.
-pub type Store { holders: Map<Text, List<Holder>> = Map(), cells: List<List<u32>> = [] }
+pub type Store { holders: Map<Text, List<Holder>>, cells: List<List<u32>> }
+
+pub fn Store.new() -> Store { Store { holders: Map(), cells: [] } }
 
 pub fn Store.column_count(self) -> Size { @cells.size }
 

@@ -1,5 +1,5 @@
 test "a value lists each column that holds it once, with its rows" {
-  var store = Store {}
+  var store = Store.new()
   store.add_column(["a", "b", "a"])
   store.add_column([])
   store.add_column(["c", "a"])
@@ -11,7 +11,7 @@ test "a value lists each column that holds it once, with its rows" {
 type Letter = a | b | c | d
 
 test "the rows of a value are those that a scan counts" (columns: List<List<Letter>>) {
-  var store = Store {}
+  var store = Store.new()
   for column in columns { store.add_column(column.map(letter => letter.name)) }
   for letter in Letter.all {
     for number, column in columns {
@@ -21,7 +21,7 @@ test "the rows of a value are those that a scan counts" (columns: List<List<Lett
 }
 
 test "there's no room for a table that could overflow a 32-bit number" {
-  var store = Store {}
+  var store = Store.new()
   store.add_column(["a"])
   expect store.has_room(2, 0x7fff_ffff) and not store.has_room(1, 0xffff_ffff)
   expect store.has_room(0xffff_fffe, 0) and not store.has_room(0xffff_ffff, 0)
