@@ -1,0 +1,63 @@
+import random
+
+fn held_by(columns: [Int]) -> List<Holder> {
+  columns.map(column => Holder { column: u32(column), rows: 1 })
+}
+
+fn best_of(values: [List<Holder>], column_count: Size, limit: Size, needed: Int) -> List<Size> {
+  best(values.map(holders => holders[..]), column_count, limit, needed)
+}
+
+test "the columns with the most values come first, and the lower number wins a tie" {
+  values = [held_by([1, 2, 3]), held_by([3]), held_by([]), held_by([0, 2, 3]), held_by([0])]
+  expect best_of(values, 5, 9, 1) == [3, 0, 2, 1]
+  expect best_of(values, 5, 2, 1) == [3, 0]
+  expect best_of(values, 5, 9, 3) == [3]
+  expect best_of(values, 5, 0, 1).is_empty()
+}
+
+// Column 99 alone has the first `rare` values, and the others share the next `common`.
+fn rare_then_common(rare: Size, common: Size) -> List<List<Holder>> {
+  List.filled(rare, held_by([99])) + List.filled(common, held_by(List.filled_by(99, i => i)))
+}
+
+test "a column that has only the commonest values can still win, even by a tie" {
+  expect best_of(rare_then_common(200, 201), 100, 1, 1) == [0]
+  expect best_of(rare_then_common(200, 200), 100, 1, 1) == [0]
+  expect best_of(rare_then_common(200, 199), 100, 1, 1) == [99]
+}
+
+test "columns that can't win are dropped before most of the common values are read" {
+  everyone = held_by(List.filled_by(100, i => i))
+  values = List.filled(10, held_by([7])) + List.filled(1000, everyone)
+  race = run(values.map(holders => holders[..]), 100, 1, 1)
+  expect race.running == [7] and race.counts[7] == 1010
+  expect race.counts[0] < 100
+}
+
+// Generated lists are too short to set off a review, so these come from a seed.
+test "the winners are those of a full count" (seed: u32) {
+  var rng = random.new(seed)
+  column_count = 1 + rng.below(60)
+  limit = rng.below(5)
+  needed = 1 + rng.below(3) * rng.below(30)
+
+  // Columns come in a few sizes, and some favor rare values, so there are ties and late comebacks.
+  kinds = List.filled_by(column_count, _ => (F64(rng.below(4)) / 3.0, F64(rng.below(4)) / 3.0))
+  var values = List<List<Holder>>(), totals = List.filled(column_count, 0)
+  for _ in 0..rng.below(200) {
+    is_rare = rng.chance(0.3)
+    var columns = List<Int>()
+    for column, (rare, common) in kinds {
+      if rng.chance(if is_rare { rare.powi(8) } else { common }) { columns.push(column) }
+    }
+
+    for column in columns { totals[column] += 1 }
+    values.push(held_by(columns))
+  }
+
+  var expected = List<Size>.filled_by(column_count, column => column)
+  expected.retain(column => totals[column] >= needed)
+  expected.sort_by(column => -totals[column])
+  expect best_of(values, column_count, limit, needed) == expected.first_items(limit)
+}
