@@ -4,6 +4,7 @@
 pub module
 
 import ./core/query { Query }
+import ./core/ranking
 import ./core/store { Store, rows_in }
 
 const default_examples = 5
@@ -19,6 +20,17 @@ pub data Suggestion<K> {
   unmatched: List<K>,  // The first few of the query's values that the column lacks.
   join: JoinSize,
 }
+
+pub type Percent = Int where 0 <= it <= 100
+
+pub data Options {
+  limit: Size = 10,  // The most suggestions to return.
+  min_percent: Percent = 0,  // The least coverage to suggest. Even at 0, one value has to match.
+  examples: Size = default_examples,  // The most unmatched values to list in each suggestion.
+}
+
+// The fewest of a query's `total` keys that a column has to hold to be suggested.
+fn Options.needed(self, total: Size) -> Int { max(1, (total * @min_percent).ceil_div(100)) }
 
 // Why a table was refused.
 pub type TableError =
@@ -79,7 +91,20 @@ fn Index.refusal(self, name: Str, header: [Text], rows: [List<Text>]) -> TableEr
   if @store.has_room(header.size, rows.size) { none } else { :index_full }
 }
 
-// Describes the join of `values`, which has one for each of your rows, to a column that you name.
+// Returns the columns that hold the most of your distinct values, best first. A tie goes to the
+// column that was added first. Pass a value for each of your rows, with its repeats and blanks, to
+// get the true size of each join.
+pub fn Index.search(self, values: [Text], options: Options = Options {}) -> List<Suggestion<Text>> {
+  wanted = @query_of(values)
+  holders = wanted.keys.map(value => @store.holders_of(value))
+  needed = options.needed(wanted.keys.size)
+  ranking.best(holders, @store.column_count(), options.limit, needed).map(number => {
+    Label { table, column } = @labels[number]
+    suggestion(wanted, table, column, holders.map(each => rows_in(each, number)), options.examples)
+  })
+}
+
+// Describes the join to a column that you name, however little it matches.
 // Returns none if there's no such column.
 pub fn Index.check(
   self,

@@ -58,3 +58,39 @@ test "a refusal says what was wrong" {
   expect "{TableError.wrong_cell_count(4, 1, 2)}"
     == "the row at index 4 has 1 cell, and the header has 2"
 }
+
+fn places(found: [Suggestion<Text>]) -> List<Text> { found.map(one => "{one.table}.{one.column}") }
+
+fn ports_and_routes() -> Index {
+  var index = ports()
+  index.add_table("routes", ["from", "to"], [["PT", "CH"], ["ES", "PT"], ["ES", "ES"]])
+  index
+}
+
+test "a search lists the best columns first, and leaves out those with no match" {
+  found = ports_and_routes().search(["PT", "ES", "CH"])
+  expect places(found) == ["routes.to", "ports.country", "routes.from"]
+  expect found[1] == ports().check(["PT", "ES", "CH"], "ports", "country")
+}
+
+test "a value that's repeated in the query counts once toward the ranking" {
+  found = ports_and_routes().search(["Vigo", "Vigo", "Vigo", "PT", "CH"], Options { limit: 1 })
+  expect places(found) == ["routes.to"]
+}
+
+test "a column's coverage has to reach min_percent" {
+  index = ports_and_routes()
+  expect index.search(["PT", "ES", "CH"], Options { min_percent: 66 }).size == 3
+  expect index.search(["PT", "ES", "CH"], Options { min_percent: 67 }).size == 1
+  expect index.search(["PT", "ES", "CH"], Options { min_percent: 100 }).size == 1
+}
+
+test "there's nothing to suggest without values, tables or places" {
+  expect ports().search([]).is_empty() and ports().search(["", "n/a"]).is_empty()
+  expect Index.new().search(["PT"]).is_empty()
+  expect ports().search(["PT"], Options { limit: 0 }).is_empty()
+}
+
+test "a limit may be as large as you like" {
+  expect ports().search(["PT", "CH"], Options { limit: 1 << 56, examples: 1 << 56 }).size == 1
+}

@@ -1,0 +1,67 @@
+// A slow, plain version of the package, which runs every join row by row.
+import joinable { Coverage, JoinSize, Options, Suggestion }
+
+pub data Table { name: Text, header: List<Text>, rows: List<List<Text>> }
+
+// Every column's suggestion, in the order of the tables.
+pub fn compare_columns(
+  tables: [Table],
+  blanks: [Text],
+  values: [Text],
+  examples: Size,
+) -> List<Suggestion<Text>> {
+  var all = List<Suggestion<Text>>()
+  for table in tables {
+    for at, name in table.header {
+      cells = table.rows.map(row => row[at])
+      all.push(run_join(values, cells, value => blanks.has(value), table.name, name, examples))
+    }
+  }
+
+  all
+}
+
+pub fn top<K: Copy>(all: [Suggestion<K>], options: Options) -> List<Suggestion<K>> {
+  var found = all.filter(one => {
+    Coverage { matched, total } = one.coverage
+    matched > 0 and matched * 100 >= total * options.min_percent
+  })
+
+  found.sort_by(one => -one.coverage.matched)
+  found.truncate(options.limit)
+  found
+}
+
+fn run_join<K: Equal + Copy>(
+  left: [K],
+  right: [K],
+  is_blank: fn(K) -> Bool,
+  table: Str,
+  take column: K,
+  examples: Size,
+) -> Suggestion<K> {
+  var join = JoinSize { kept: 0, dropped: 0, multiplied: 0, most_matches: 0, inner_rows: 0 }
+  var matched = List<K>(), unmatched = List<K>()
+  for mine in left {
+    var copies = 0
+    for theirs in right {
+      if mine == theirs and not is_blank(mine) and not is_blank(theirs) {
+        copies += 1
+        join.inner_rows += 1
+      }
+    }
+
+    if copies == 0 { join.dropped += 1 } else { join.kept += 1 }
+    if copies > 1 { join.multiplied += 1 }
+    join.most_matches = max(join.most_matches, copies)
+    if copies > 0 {
+      matched.push_unique(mine)
+    } else if not is_blank(mine) {
+      unmatched.push_unique(mine)
+    }
+  }
+
+  coverage = Coverage { matched: matched.size, total: matched.size + unmatched.size }
+  unmatched.truncate(examples)
+  Suggestion { table, column, coverage, unmatched, join }
+}

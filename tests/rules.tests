@@ -1,0 +1,71 @@
+// Tries the rules in NOTES.md on random tables, through the package's public names.
+import joinable { Index, Options }
+import random { Rng }
+import ./model { Table }
+
+const blanks: List<Text> = ["", "NA"]
+
+// The lower numbers are the commoner, so that some values are in most columns and some in few.
+fn random_value(edit rng: Rng, variety: Int) -> Text {
+  if rng.chance(0.1) { return blanks[rng.below(blanks.size)] }
+  bound = 1 + rng.below(variety)
+  "v{rng.below(bound)}"
+}
+
+fn random_tables(edit rng: Rng, variety: Int) -> List<Table> {
+  List.filled_by(rng.below(20), number => {
+    header = List.filled_by(rng.below(5), at => "c{at}")
+    rows = List.filled_by(rng.below(40), _ => header.map(_ => random_value(edit rng, variety)))
+    Table { name: "t{number}", header, rows }
+  })
+}
+
+fn random_options(edit rng: Rng) -> Options {
+  min_percent = if rng.chance(0.3) { rng.below(101) } else { 0 }
+  Options { limit: rng.below(6), min_percent, examples: rng.below(4) }
+}
+
+fn index_of(tables: [Table]) -> Index {
+  var index = Index.new(blanks)
+  for table in tables { index.add_table(table.name, table.header, table.rows) }
+  index
+}
+
+test "a search and a check agree with running every join" (seed: u32) {
+  var rng = random.new(seed)
+  variety = 1 + rng.below(80)
+  tables = random_tables(edit rng, variety)
+  values = List.filled_by(rng.below(80), _ => random_value(edit rng, variety))
+  options = random_options(edit rng)
+
+  index = index_of(tables)
+  all = model.compare_columns(tables, blanks, values, options.examples)
+  expect index.search(values, options) == model.top(all, options)
+  for one in all {
+    expect index.check(values, one.table, one.column, options.examples) == one
+  }
+}
+
+test "any text can be a value or a blank" (cells: List<Text>, values: List<Text>, own: List<Text>) {
+  table = Table { name: "t", header: ["c"], rows: cells.map(cell => [cell]) }
+  var index = Index.new(own)
+  index.add_table(table.name, table.header, table.rows)
+  mine = values + cells
+  expect index.search(mine) == model.top(model.compare_columns([table], own, mine, 5), Options {})
+}
+
+test "unrelated rows change no suggestion" (seed: u32) {
+  var rng = random.new(seed)
+  var tables = random_tables(edit rng, 30)
+  values = List.filled_by(rng.below(80), _ => random_value(edit rng, 30))
+  before = index_of(tables).search(values)
+
+  for edit table in tables {
+    for _ in 0..rng.below(50) {
+      row = table.header.map(_ => "unrelated {rng.below(99)}")
+      table.rows.insert(rng.below(table.rows.size + 1), row)
+    }
+  }
+
+  expect index_of(tables).search(values) == before
+}
