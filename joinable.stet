@@ -3,6 +3,7 @@
 
 pub module
 
+import ./core/pairs { Lookup }
 import ./core/query { Query }
 import ./core/ranking
 import ./core/store { Store, rows_in }
@@ -12,7 +13,10 @@ const default_examples = 5
 pub type Coverage = query.Coverage
 pub type JoinSize = query.JoinSize
 
-// A way to join. K is Text for a single column, and (Text, Text) for a compound key.
+// The two values of a compound key, or the names of its two columns.
+pub type Pair = pairs.Pair
+
+// A way to join. K is Text for a single column, and Pair for a compound key.
 pub data Suggestion<K> {
   table: Text,
   column: K,
@@ -119,6 +123,22 @@ pub fn Index.check(
   suggestion(wanted, table, column, matches, examples)
 }
 
+// Like `check`, for a compound key. A pair matches a row that has both of its values, each in its
+// own column, and a pair with a blank in it matches nothing.
+pub fn Index.check_pair(
+  self,
+  values: [Pair],
+  table: Str,
+  columns: Pair,
+  examples: Size = default_examples,
+) -> Suggestion<Pair>? {
+  firsts = @store.cells_of(try @column_number(table, columns.0))
+  seconds = @store.cells_of(try @column_number(table, columns.1))
+  wanted = @pair_query_of(values)
+  matches = Lookup.new(@store, wanted.keys).matches(firsts, seconds)
+  suggestion(wanted, table, columns, matches, examples)
+}
+
 fn Index.column_number(self, table: Str, column: Str) -> Size? {
   Table { first, end } = try @tables.get(table)
   first + try @labels[first..end].find_where(label => label.column == column)
@@ -126,6 +146,10 @@ fn Index.column_number(self, table: Str, column: Str) -> Size? {
 
 fn Index.query_of(self, values: [Text]) -> Query<Text> {
   Query<Text>.of(values, value => @blanks.has(value))
+}
+
+fn Index.pair_query_of(self, values: [Pair]) -> Query<Pair> {
+  Query<Pair>.of(values, pair => @blanks.has(pair.0) or @blanks.has(pair.1))
 }
 
 // `matches` has the number of the table's rows that match each of the query's keys.

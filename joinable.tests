@@ -94,3 +94,32 @@ test "there's nothing to suggest without values, tables or places" {
 test "a limit may be as large as you like" {
   expect ports().search(["PT", "CH"], Options { limit: 1 << 56, examples: 1 << 56 }).size == 1
 }
+
+fn harvests() -> Index {
+  var index = Index.new()
+  index.add_table(
+    "harvests",
+    ["country", "year"],
+    [["PT", "2024"], ["PT", "2025"], ["PT", "2025"], ["ES", "2024"], ["ES", ""], ["a", "b,c"]],
+  )
+
+  index
+}
+
+test "a pair matches only where one row has both of its values" {
+  mine: List<Pair> = [("PT", "2025"), ("ES", "2025"), ("ES", "2024"), ("PT", "2025"), ("ES", "")]
+  expect harvests().check_pair(mine, "harvests", ("country", "year")) == Suggestion<Pair> {
+    table: "harvests",
+    column: ("country", "year"),
+    coverage: Coverage { matched: 2, total: 3 },
+    unmatched: [("ES", "2025")],
+    join: JoinSize { kept: 3, dropped: 2, multiplied: 2, most_matches: 2, inner_rows: 5 },
+  }
+}
+
+test "the halves of a pair aren't swapped or run together" {
+  mine: List<Pair> = [("2024", "PT"), ("a,b", "c"), ("PT2", "024")]
+  expect harvests().check_pair(mine, "harvests", ("country", "year"))?.join.kept == 0
+  expect harvests().check_pair(mine, "harvests", ("year", "country"))?.join.kept == 1
+  expect harvests().check_pair(mine, "harvests", ("year", "crop")) is none
+}

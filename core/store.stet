@@ -49,6 +49,15 @@ pub fn Store.holders_of(self, value: Str) -> [Holder] {
   holders
 }
 
+// Returns the number that stands for a value in `cells_of`, or none if no column has the value.
+pub fn Store.id_of(self, value: Str) -> u32? { u32(try @holders.position(value)) }
+
+pub fn Store.cells_of(self, column: Size) -> [u32] {
+  require column < @column_count()
+
+  @cells[column]
+}
+
 // Returns how many rows of a column hold the value that these are the holders of.
 pub fn rows_in(holders: [Holder], column: Int) -> Size {
   at = holders.partition_point(holder => holder.column < column)

@@ -1,5 +1,5 @@
 // A slow, plain version of the package, which runs every join row by row.
-import joinable { Coverage, JoinSize, Options, Suggestion }
+import joinable { Coverage, JoinSize, Options, Pair, Suggestion }
 
 pub data Table { name: Text, header: List<Text>, rows: List<List<Text>> }
 
@@ -20,6 +20,32 @@ pub fn compare_columns(
 
   all
 }
+
+// The same for every two different columns of a table, in both orders.
+pub fn compare_pairs(
+  tables: [Table],
+  blanks: [Text],
+  values: [Pair],
+  examples: Size,
+) -> List<Suggestion<Pair>> {
+  var all = List<Suggestion<Pair>>()
+  for table in tables {
+    for a, first in table.header {
+      for b, second in table.header {
+        if a == b { continue }
+        cells: List<Pair> = table.rows.map(row => (row[a], row[b]))
+        names: Pair = (first, second)
+        all.push(
+          run_join(values, cells, pair => has_blank(pair, blanks), table.name, names, examples)
+        )
+      }
+    }
+  }
+
+  all
+}
+
+fn has_blank(pair: Pair, blanks: [Text]) -> Bool { blanks.has(pair.0) or blanks.has(pair.1) }
 
 pub fn top<K: Copy>(all: [Suggestion<K>], options: Options) -> List<Suggestion<K>> {
   var found = all.filter(one => {

@@ -1,5 +1,5 @@
 // Tries the rules in NOTES.md on random tables, through the package's public names.
-import joinable { Index, Options }
+import joinable { Index, Options, Pair }
 import random { Rng }
 import ./model { Table }
 
@@ -18,6 +18,13 @@ fn random_tables(edit rng: Rng, variety: Int) -> List<Table> {
     rows = List.filled_by(rng.below(40), _ => header.map(_ => random_value(edit rng, variety)))
     Table { name: "t{number}", header, rows }
   })
+}
+
+fn random_pairs(edit rng: Rng, variety: Int) -> List<Pair> {
+  List.filled_by(
+    rng.below(30),
+    _ => (random_value(edit rng, variety), random_value(edit rng, variety)),
+  )
 }
 
 fn random_options(edit rng: Rng) -> Options {
@@ -43,6 +50,20 @@ test "a search and a check agree with running every join" (seed: u32) {
   expect index.search(values, options) == model.top(all, options)
   for one in all {
     expect index.check(values, one.table, one.column, options.examples) == one
+  }
+}
+
+test "a compound key agrees with running every join" (seed: u32) {
+  var rng = random.new(seed)
+  variety = 1 + rng.below(20)
+  tables = random_tables(edit rng, variety)
+  values = random_pairs(edit rng, variety)
+  options = random_options(edit rng)
+
+  index = index_of(tables)
+  all = model.compare_pairs(tables, blanks, values, options.examples)
+  for one in all {
+    expect index.check_pair(values, one.table, one.column, options.examples) == one
   }
 }
 

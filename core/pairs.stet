@@ -1,0 +1,30 @@
+// Matches pairs of values against two columns of one table, row by row.
+
+import ./store { Store }
+
+pub type Pair = (Text, Text)
+type IdPair = (u32, u32)
+
+// A query's pairs as the store's ids. One that has a value that's in no table is none in `ids`, and
+// isn't in `known`.
+pub type Lookup { ids: List<IdPair?>, known: Set<IdPair> }
+
+pub fn Lookup.new(store: Store, keys: [Pair]) -> Lookup {
+  ids = keys.map(key => ids_of(store, key))
+  Lookup { known: Set.of(ids.filter_map(pair => pair)), ids }
+}
+
+fn ids_of(store: Store, key: Pair) -> IdPair? { (try store.id_of(key.0), try store.id_of(key.1)) }
+
+// Returns how many rows match each of the query's pairs, given the cells of two columns.
+pub fn Lookup.matches(self, firsts: [u32], seconds: [u32]) -> List<Size> {
+  require firsts.size == seconds.size
+
+  var rows = Map<IdPair, Int>()
+  for row, first in firsts {
+    pair = (first, seconds[row])
+    if @known.has(pair) { rows.increment(pair) }
+  }
+
+  @ids.map(ids => if ids is some(pair) { rows.get(pair) else 0 } else { 0 })
+}
