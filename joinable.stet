@@ -3,6 +3,7 @@
 
 pub module
 
+import ./core/pair_ranking { Span }
 import ./core/pairs { Lookup }
 import ./core/query { Query }
 import ./core/ranking
@@ -54,12 +55,10 @@ TableError is Shown {
   }
 }
 
-// A table's columns have consecutive numbers in the store, from `first` up to but not `end`.
-type Table { first: Size, end: Size }
 type Label { table: Text, column: Text }
 
 // `labels` has the names of each column in the store.
-pub type Index { blanks: Set<Text>, tables: Map<Text, Table>, labels: List<Label>, store: Store }
+pub type Index { blanks: Set<Text>, tables: Map<Text, Span>, labels: List<Label>, store: Store }
 
 // Returns an index with no tables. `blanks` is every value that means "no value", and so never
 // matches anything. Values are compared exactly, so include "" in a list of your own.
@@ -72,7 +71,7 @@ pub fn Index.new(blanks: [Text] = [""]) -> Index {
 pub fn Index.add_table(edit self, name: Str, header: [Text], rows: [List<Text>]) fails TableError {
   if @refusal(name, header, rows) is some(reason) { fail reason }
 
-  @tables[name] = Table { first: @labels.size, end: @labels.size + header.size }
+  @tables[name] = Span { first: @labels.size, end: @labels.size + header.size }
   for at, column in header {
     @labels.push(Label { table: name, column })
     @store.add_column(rows.map(row => row[at][..]))
@@ -108,6 +107,25 @@ pub fn Index.search(self, values: [Text], options: Options = Options {}) -> List
   })
 }
 
+// Like `search`, for a compound key. It ranks every two different columns of a table, in both
+// orders, by how many of your distinct pairs are in one of the table's rows.
+pub fn Index.search_pairs(
+  self,
+  values: [Pair],
+  options: Options = Options {},
+) -> List<Suggestion<Pair>> {
+  wanted = @pair_query_of(values)
+  lookup = Lookup.new(@store, wanted.keys)
+  spans = @labels.map(label => @tables[label.table])
+  needed = options.needed(wanted.keys.size)
+  pair_ranking.best(@store, spans, wanted.keys, lookup, options.limit, needed).map(entry => {
+    first = @labels[entry.first]
+    columns: Pair = (first.column, @labels[entry.second].column)
+    matches = lookup.matches(@store.cells_of(entry.first), @store.cells_of(entry.second))
+    suggestion(wanted, first.table, columns, matches, options.examples)
+  })
+}
+
 // Describes the join to a column that you name, however little it matches.
 // Returns none if there's no such column.
 pub fn Index.check(
@@ -140,7 +158,7 @@ pub fn Index.check_pair(
 }
 
 fn Index.column_number(self, table: Str, column: Str) -> Size? {
-  Table { first, end } = try @tables.get(table)
+  Span { first, end } = try @tables.get(table)
   first + try @labels[first..end].find_where(label => label.column == column)
 }
 

@@ -123,3 +123,19 @@ test "the halves of a pair aren't swapped or run together" {
   expect harvests().check_pair(mine, "harvests", ("year", "country"))?.join.kept == 1
   expect harvests().check_pair(mine, "harvests", ("year", "crop")) is none
 }
+
+test "two columns that each hold every value lose to two that hold them in the same rows" {
+  var index = Index.new()
+  index.add_table("crossed", ["a", "b"], [["PT", "2025"], ["ES", "2024"], ["FR", "2023"]])
+  index.add_table("aligned", ["year", "country"], [["2024", "PT"], ["2025", "ES"]])
+  found = index.search_pairs([("PT", "2024"), ("ES", "2025"), ("FR", "2023")])
+  expect found.map(one => "{one.table} {one.column.0} {one.column.1} {one.coverage.matched}")
+    == ["aligned country year 2", "crossed a b 1"]
+}
+
+test "a compound key doesn't span two tables, or use one column twice" {
+  var index = Index.new()
+  index.add_table("left", ["a"], [["x"]])
+  index.add_table("right", ["b"], [["y"]])
+  expect index.search_pairs([("x", "y"), ("x", "x")]).is_empty()
+}

@@ -62,6 +62,7 @@ test "a compound key agrees with running every join" (seed: u32) {
 
   index = index_of(tables)
   all = model.compare_pairs(tables, blanks, values, options.examples)
+  expect index.search_pairs(values, options) == model.top(all, options)
   for one in all {
     expect index.check_pair(values, one.table, one.column, options.examples) == one
   }
@@ -79,7 +80,8 @@ test "unrelated rows change no suggestion" (seed: u32) {
   var rng = random.new(seed)
   var tables = random_tables(edit rng, 30)
   values = List.filled_by(rng.below(80), _ => random_value(edit rng, 30))
-  before = index_of(tables).search(values)
+  pairs = random_pairs(edit rng, 30)
+  before = index_of(tables)
 
   for edit table in tables {
     for _ in 0..rng.below(50) {
@@ -88,5 +90,7 @@ test "unrelated rows change no suggestion" (seed: u32) {
     }
   }
 
-  expect index_of(tables).search(values) == before
+  after = index_of(tables)
+  expect after.search(values) == before.search(values)
+  expect after.search_pairs(pairs) == before.search_pairs(pairs)
 }
