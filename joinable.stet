@@ -74,7 +74,7 @@ pub fn Index.add_table(edit self, name: Str, header: [Text], rows: [List<Text>])
   @tables[name] = Span { first: @labels.size, end: @labels.size + header.size }
   for at, column in header {
     @labels.push(Label { table: name, column })
-    @store.add_column(rows.map(row => row[at][..]))
+    @store.add_column(rows, at)
   }
 }
 
