@@ -6,15 +6,31 @@
 // them even by holding every value that's left. So by the time the common values are read, few
 // columns are left to look for.
 
-import ./store { Holder, rows_in }
+import ./store { Holder, is_tidy, listed_rows, rows_in }
 
 // Roughly how many holders can be read in the time that it takes to search for one column among
 // them. It affects only the speed.
 const search_cost = 8
 
-// `running` is the columns that can still win, and `counts` has how many of the values read so far
-// each of those holds. A column needs at least `bar` in the end to win.
-type Race { counts: List<Int>, running: List<Size>, bar: Int }
+type Race {
+  values: [[Holder]],
+  limit: Size,
+  needed: Int,
+  read: Size,           // How many of the values have been read.
+  running: List<Size>,  // The columns that can still win.
+  counts: List<Int>,    // For a running column, how many of the values read so far it holds.
+  bar: Int,             // A column needs at least this many in the end to win.
+}
+  claim @read <= @values.size and all_tidy(@values, @counts.size)
+  claim are_columns(@running, @counts.size)
+  claim every column in @running { @counts[column] == held(@values[..@read], column) }
+
+  // Every dropped column is under the bar, which only rises if enough columns reach it.
+  claim every column in 0..@counts.size {
+    held(@values, column) < @bar or is_among(@running, column)
+  }
+  claim @bar >= @needed
+  claim @bar == @needed or @running.count(column => held(@values, column) >= @bar) >= @limit
 
 // Returns the best `limit` columns, best first, of those that hold at least `needed` values.
 // `values` has the holders of each of the query's values.
@@ -24,73 +40,221 @@ pub fn best(
   limit: Size,
   needed: Int,
 ) -> List<Size> {
+  proved require all_tidy(values, column_count)
+  claim is_top(result, scores_of(old values, column_count), limit, needed)
+
+  spec given = values
   values.sort_by_int(holders => holders.size)
-  run(values, column_count, limit, needed).leaders(limit)
+  prove every column in 0..column_count { held(values, column) == held(given, column) }
+  prove scores_of(values, column_count) == scores_of(given, column_count)
+  var race = Race.new(values, column_count, limit, needed)
+  race.run()
 }
 
-fn run(values: [[Holder]], column_count: Size, limit: Size, needed: Int) -> Race {
-  var race = Race.new(column_count, needed), work = 0
-  for at, holders in values {
-    work += race.read(holders)
+fn Race.new(values: [[Holder]], column_count: Size, limit: Size, needed: Int) -> Race {
+  proved require all_tidy(values, column_count)
 
-    // Reading has to pay for each review, so that reviews which drop nothing can't take over.
-    unread = values[at + 1..]
-    if work >= race.review_cost(unread.size, limit) {
-      race.raise_bar(unread, limit)
-      race.drop_losers(unread.size)
-      work = 0
-    }
-  }
-
-  race.drop_losers(0)
-  race
-}
-
-fn Race.new(column_count: Size, needed: Int) -> Race {
+  running = List<Size>.filled_by(column_count, column => column)
+  prove every column in 0..column_count { running[column] == column and is_among(running, column) }
   Race {
+    values,
+    limit,
+    needed,
+    read: 0,
+    running,
     counts: List.filled(column_count, 0),
-    running: List.filled_by(column_count, column => column),
     bar: needed,
   }
 }
 
-// Counts one value for the running columns that hold it, and returns what that cost.
-fn Race.read(edit self, holders: [Holder]) -> Size {
+// Reads all the values, and returns the winners.
+fn Race.run(edit self) -> List<Size> {
+  claim is_top(result, scores_of(old @values, old @counts.size), old @limit, old @needed)
+
+  var work = 0
+  while @read < @values.size {
+    invariant @has_terms_of(old self)
+    decreases @values.size - @read
+
+    work += @read_next()
+
+    // Reading has to pay for each review, so that reviews which drop nothing can't take over.
+    if work >= @review_cost() {
+      @raise_bar()
+      @drop_losers()
+      work = 0
+    }
+  }
+
+  @drop_losers()
+  winners = @leaders()
+  proof leaders_win(self, winners)
+  winners
+}
+
+// Counts the next value for the running columns that hold it, and returns what that cost.
+fn Race.read_next(edit self) -> Size {
+  require @read < @values.size
+  claim @has_terms_of(old self) and @read == old @read + 1
+
+  holders = @values[@read]
   searches = @running.size * search_cost
   if searches < holders.size {
-    for column in @running {
-      if rows_in(holders, column) > 0 { @counts[column] += 1 }
+    count_some(edit @counts, holders, @running)
+  } else {
+    count_all(edit @counts, holders)
+  }
+
+  @read += 1
+  min(searches, holders.size)
+}
+
+fn count_some(edit counts: List<Int>, holders: [Holder], columns: [Size]) {
+  proved require is_tidy(holders, counts.size) and are_columns(columns, counts.size)
+  claim counts.size == (old counts).size
+  claim every column in columns {
+    counts[column] == (old counts)[column] + Int(listed_rows(holders, column) > 0)
+  }
+
+  for at, column in columns {
+    invariant counts.size == (old counts).size
+    invariant every i, each in columns {
+      counts[each] == (old counts)[each] + Int(i < at and listed_rows(holders, each) > 0)
     }
 
-    searches
-  } else {
-    for holder in holders { @counts[holder.column] += 1 }
-    holders.size
+    if rows_in(holders, column) > 0 { counts[column] += 1 }
   }
 }
 
-fn Race.review_cost(self, unread: Size, limit: Size) -> i128 {
-  (i128(min(limit, @running.size)) * i128(unread) + @running.size) * search_cost
+fn count_all(edit counts: List<Int>, holders: [Holder]) {
+  proved require is_tidy(holders, counts.size)
+  claim counts.size == (old counts).size
+  claim every column in 0..counts.size {
+    counts[column] == (old counts)[column] + Int(listed_rows(holders, column) > 0)
+  }
+
+  for at, holder in holders {
+    invariant counts.size == (old counts).size
+    invariant every column in 0..counts.size {
+      counts[column] == (old counts)[column] + Int(listed_rows(holders[..at], column) > 0)
+    }
+
+    prove listed_rows(holders[..at], holder.column) == 0
+    counts[holder.column] += 1
+  }
+}
+
+fn Race.review_cost(self) -> i128 {
+  (i128(min(@limit, @running.size)) * i128(@values.size - @read) + @running.size) * search_cost
 }
 
 // Returns the running columns with the highest counts. A tie goes to the lower number.
-fn Race.leaders(self, limit: Size) -> List<Size> {
+fn Race.leaders(self) -> List<Size> {
+  claim @is_led_by(result)
+
   var columns = @running
   columns.sort_with((a, b) => @counts[a] > @counts[b] or (@counts[a] == @counts[b] and a < b))
-  columns.truncate(limit)
+  columns.truncate(@limit)
   columns
 }
 
 // If there are enough leaders to take every place, a winner has to do as well as the worst of them.
-fn Race.raise_bar(edit self, unread: [[Holder]], limit: Size) {
-  finals = @leaders(limit).map(column => {
-    @counts[column] + unread.count(holders => rows_in(holders, column) > 0)
-  })
+fn Race.raise_bar(edit self) {
+  claim @has_terms_of(old self) and @read == old @read
 
-  if finals.size == limit and finals.min() is some(worst) { @bar = max(@bar, worst) }
+  leaders = @leaders()
+  finals = leaders.map(column => @final_count(column))
+  if finals.size == @limit and finals.min() is some(worst) and worst > @bar {
+    prove every i, column in leaders { finals[i] == held(@values, column) }
+    proof pigeonhole(
+      leaders,
+      column => column,
+      @running.filter(column => held(@values, column) >= worst),
+    )
+    @bar = worst
+  }
+}
+
+fn Race.final_count(self, column: Size) -> Int {
+  claim if @running.has(column) { result == held(@values, column) }
+
+  @counts[column] + @values[@read..].count(holders => rows_in(holders, column) > 0)
 }
 
 // A column that can only reach the bar stays, since it might win the tie.
-fn Race.drop_losers(edit self, unread: Size) {
+fn Race.drop_losers(edit self) {
+  claim @has_terms_of(old self) and @read == old @read
+  claim every column in @running { @counts[column] + @values.size - @read >= @bar }
+
+  unread = @values.size - @read
+  prove every column in @running { held(@values, column) <= @counts[column] + unread }
   @running.retain(column => @counts[column] + unread >= @bar)
+}
+
+// The claims are written in these terms. `scores` has each column's full count.
+
+// Whether `winners` is what comparing every column would give.
+pub spec fn is_top(winners: [Size], scores: [Int], limit: Int, needed: Int) -> Bool {
+  winners.size <= limit
+    and (every column in winners { column < scores.size and scores[column] >= needed })
+    and (every i in 0..winners.size {
+      every j in 0..i { is_ahead(scores, winners[j], winners[i]) }
+    })
+    and every column in 0..scores.size {
+      scores[column] < needed
+        or is_among(winners, column)
+        or (winners.size == limit and every winner in winners { is_ahead(scores, winner, column) })
+    }
+}
+
+pub spec fn is_ahead(scores: [Int], a: Int, b: Int) -> Bool {
+  0 <= a < scores.size
+    and 0 <= b < scores.size
+    and (scores[a] > scores[b] or (scores[a] == scores[b] and a < b))
+}
+
+pub spec fn scores_of(values: [[Holder]], column_count: Int) -> [Int] {
+  range_list(0, column_count).map(column => held(values, column))
+}
+
+pub spec fn held(values: [[Holder]], column: Int) -> Int {
+  values.count(holders => listed_rows(holders, column) > 0)
+}
+
+pub spec fn all_tidy(values: [[Holder]], column_count: Int) -> Bool {
+  every holders in values { is_tidy(holders, column_count) }
+}
+
+spec fn are_columns(columns: [Size], column_count: Int) -> Bool {
+  columns.all_distinct(column => column) and every column in columns { column < column_count }
+}
+
+pub spec fn is_among(columns: [Size], column: Int) -> Bool {
+  any each in columns { each == column }
+}
+
+spec fn Race.has_terms_of(self, other: Race) -> Bool {
+  @values == other.values
+    and @counts.size == other.counts.size
+    and @limit == other.limit
+    and @needed == other.needed
+}
+
+spec fn Race.is_led_by(self, leaders: [Size]) -> Bool {
+  leaders.size == min(@limit, @running.size)
+    and (every column in leaders { @running.has(column) })
+    and (every i in 0..leaders.size {
+      every j in 0..i { is_ahead(@counts, leaders[j], leaders[i]) }
+    })
+    and every column in @running {
+      leaders.has(column)
+        or (leaders.size == @limit
+          and every leader in leaders { is_ahead(@counts, leader, column) })
+    }
+}
+
+proof fn leaders_win(race: Race, leaders: [Size]) {
+  require race.read == race.values.size and race.is_led_by(leaders)
+  require every column in race.running { race.counts[column] >= race.bar }
+  claim is_top(leaders, scores_of(race.values, race.counts.size), race.limit, race.needed)
 }

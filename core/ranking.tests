@@ -30,7 +30,9 @@ test "a column that has only the commonest values can still win, even by a tie" 
 test "columns that can't win are dropped before most of the common values are read" {
   everyone = held_by(List.filled_by(100, i => i))
   values = List.filled(10, held_by([7])) + List.filled(1000, everyone)
-  race = run(values.map(holders => holders[..]), 100, 1, 1)
+  slices = values.map(holders => holders[..])
+  var race = Race.new(slices, 100, 1, 1)
+  expect race.run() == [7]
   expect race.running == [7] and race.counts[7] == 1010
   expect race.counts[0] < 100
 }
