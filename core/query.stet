@@ -22,16 +22,42 @@ pub data JoinSize {
 pub fn JoinSize.left_rows(self) -> Int { @inner_rows + @dropped }
 
 // `keys` has each key that isn't blank once, in the order that they first appear, and `repeats` has
-// how many rows each is in. `rows` counts the blank rows too.
-pub type Query<K: Key + Copy> { pub readonly keys: List<K>, repeats: List<Int>, rows: Size }
+// how many of the rows each is in.
+pub type Query<K: Key + Copy> {
+  pub readonly rows: [K],
+  pub readonly keys: List<K>,
+  repeats: List<Int>,
+}
+  claim @keys.all_distinct(key => key) and @repeats.size == @keys.size
+  claim every at, key in @keys { @repeats[at] == @rows.count_of(key) and @rows.has(key) }
 
 // Blanks are left out here and nowhere else. A table's blanks are indexed like any other value, and
 // never match because no query looks them up.
 pub fn Query.of<K: Key + Copy>(rows: [K], is_blank: fn(K) -> Bool) -> Query<K> {
-  var repeats = Map<K, Int>()
-  for key in rows { repeats.increment(key) }
+  claim result.rows == rows and result.keys == distinct(rows).filter(key => not is_blank(key))
+
+  var repeats = tally(rows)
+  spec all = repeats.entry_list()
   repeats.retain((key, _) => not is_blank(key))
-  Query { keys: repeats.keys(), repeats: repeats.values(), rows: rows.size }
+  proof filter_then_map(all, entry => entry.key, key => not is_blank(key))
+  prove all.map(entry => entry.key) == distinct(rows)
+  prove repeats.keys() == all.filter(entry => not is_blank(entry.key)).map(entry => entry.key)
+  Query { rows, keys: repeats.keys(), repeats: repeats.values() }
+}
+
+fn tally<K: Key + Copy>(rows: [K]) -> Map<K, Int> {
+  claim result.keys() == distinct(rows)
+  claim every key, count in result { count == rows.count_of(key) }
+
+  var repeats = Map<K, Int>()
+  for at, key in rows {
+    invariant repeats.keys() == distinct(rows[..at])
+    invariant every each: K { (repeats.get(each) else 0) == rows[..at].count_of(each) }
+
+    repeats.increment(key)
+  }
+
+  repeats
 }
 
 // In these methods, `matches` has the number of table rows that match each of the query's keys.
@@ -44,9 +70,16 @@ pub fn Query.coverage(self, matches: [Size]) -> Coverage {
 
 pub fn Query.unmatched(self, matches: [Size], limit: Size) -> List<K> {
   require matches.size == @keys.size
+  spec missing = @keys.filter(key => @matches_of(matches, key) == 0)
+  claim result == missing[..min(limit, missing.size)]
 
+  prove every at, key in @keys { @matches_of(matches, key) == matches[at] }
   var examples = List<K>()
   for at, key in @keys {
+    invariant examples == @keys[..at].filter(each => @matches_of(matches, each) == 0)
+    invariant examples.size <= limit
+
+    prove missing == examples + @keys[at..].filter(each => @matches_of(matches, each) == 0)
     if examples.size == limit { break }
     if matches[at] == 0 { examples.push(key) }
   }
@@ -56,19 +89,89 @@ pub fn Query.unmatched(self, matches: [Size], limit: Size) -> List<K> {
 
 pub fn Query.join_size(self, matches: [Size]) -> JoinSize {
   require matches.size == @keys.size
+  claim result.is_of(@rows.map(row => @matches_of(matches, row)))
 
+  prove every at, key in @keys { @matches_of(matches, key) == matches[at] }
   var kept = 0, multiplied = 0, inner_rows = 0
   for at, repeats in @repeats {
+    invariant kept == by_key(@rows, @keys[..at], key => Int(@matches_of(matches, key) > 0))
+    invariant multiplied == by_key(@rows, @keys[..at], key => Int(@matches_of(matches, key) > 1))
+    invariant inner_rows == by_key(@rows, @keys[..at], key => @matches_of(matches, key))
+
     if matches[at] > 0 { kept += repeats }
     if matches[at] > 1 { multiplied += repeats }
     inner_rows += repeats * matches[at]
   }
 
+  proof by_key_is_by_row(@rows, @keys, key => Int(@matches_of(matches, key) > 0))
+  proof by_key_is_by_row(@rows, @keys, key => Int(@matches_of(matches, key) > 1))
+  proof by_key_is_by_row(@rows, @keys, key => @matches_of(matches, key))
   JoinSize {
     kept,
-    dropped: @rows - kept,
+    dropped: @rows.size - kept,
     multiplied,
     most_matches: matches.max() else 0,
     inner_rows,
   }
+}
+
+// The claims are written in these terms.
+
+// Each item once, in the order that they first appear.
+pub spec fn distinct<K: Exact>(items: [K]) -> [K] {
+  claim result.all_distinct(item => item)
+  claim every item in result { items.has(item) }
+  claim every item in items { result.has(item) }
+
+  last = items.last() else return []
+  before = distinct(items[..items.size - 1])
+  if before.has(last) { before } else { before + [last] }
+}
+
+// Whether this is the size of a join in which each of the query's rows finds this many partners.
+pub spec fn JoinSize.is_of(self, partners: [Int]) -> Bool {
+  @kept == partners.count(found => found > 0)
+    and @dropped == partners.count(found => found == 0)
+    and @multiplied == partners.count(found => found > 1)
+    and @inner_rows == partners.sum()
+    and (every found in partners { found <= @most_matches })
+    and (@most_matches == 0 or any found in partners { found == @most_matches })
+}
+
+pub spec fn Query.matches_of(self, matches: [Size], key: K) -> Int {
+  claim result >= 0
+
+  if @keys.find(key) is some(at) and at < matches.size { matches[at] } else { 0 }
+}
+
+spec fn by_key<K: Exact>(rows: [K], keys: [K], weight: fn(K) -> Int) -> Int {
+  keys.sum(key => rows.count_of(key) * weight(key))
+}
+
+proof fn by_key_is_by_row<K: Key>(rows: [K], keys: [K], weight: fn(K) -> Int) {
+  require keys.all_distinct(key => key)
+  claim by_key(rows, keys, weight) == rows.sum(row => if keys.has(row) { weight(row) } else { 0 })
+
+  if rows.last() is some(last) {
+    before = rows[..rows.size - 1]
+    by_key_is_by_row(before, keys, weight)
+    if keys.find(last) is some(at) {
+      sum_differs_at(
+        keys,
+        at,
+        key => rows.count_of(key) * weight(key),
+        key => before.count_of(key) * weight(key),
+      )
+    } else {
+      sum_same(
+        keys,
+        key => rows.count_of(key) * weight(key),
+        key => before.count_of(key) * weight(key),
+      )
+    }
+  }
+}
+
+proof fn filter_then_map<T: Exact, K: Exact>(items: [T], key: fn(T) -> K, keep: fn(K) -> Bool) {
+  claim items.filter(item => keep(key(item))).map(key) == items.map(key).filter(keep)
 }

@@ -1,6 +1,6 @@
-fn sample() -> Query<Text> {
-  Query<Text>.of(["a", "b", "", "a", "c", "d", ""], key => key == "")
-}
+const sample_rows: List<Text> = ["a", "b", "", "a", "c", "d", ""]
+
+fn sample() -> Query<Text> { Query<Text>.of(sample_rows, key => key == "") }
 
 test "a query has each key once, in order, and no blanks" {
   expect sample().keys == ["a", "b", "c", "d"]
