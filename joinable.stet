@@ -5,9 +5,9 @@ pub module
 
 import ./core/pair_ranking { Span }
 import ./core/pairs { Lookup }
-import ./core/query { Query }
-import ./core/ranking
-import ./core/store { Store, rows_in }
+import ./core/query { Query, distinct }
+import ./core/ranking { is_top }
+import ./core/store { Holder, Store, column_of, listed_rows, rows_in }
 
 const default_examples = 5
 
@@ -35,7 +35,13 @@ pub data Options {
 }
 
 // The fewest of a query's `total` keys that a column has to hold to be suggested.
-fn Options.needed(self, total: Size) -> Int { max(1, (total * @min_percent).ceil_div(100)) }
+fn Options.needed(self, total: Size) -> Int {
+  claim every matched: Size {
+    (matched >= result) == (matched > 0 and matched * 100 >= total * @min_percent)
+  }
+
+  max(1, (total * @min_percent).ceil_div(100))
+}
 
 // Why a table was refused.
 pub type TableError =
@@ -59,26 +65,55 @@ type Label { table: Text, column: Text }
 
 // `labels` has the names of each column in the store.
 pub type Index { blanks: Set<Text>, tables: Map<Text, Span>, labels: List<Label>, store: Store }
+  claim @labels.size == @store.columns().size and @labels.all_distinct(label => label)
+  claim every name, span in @tables {
+    span.first <= span.end <= @labels.size
+      and every number in span.first..span.end { @labels[number].table == name }
+  }
+
+  claim every number, label in @labels {
+    @tables.get(label.table) is some(span) and span.first <= number < span.end
+  }
 
 // Returns an index with no tables. `blanks` is every value that means "no value", and so never
 // matches anything. Values are compared exactly, so include "" in a list of your own.
 pub fn Index.new(blanks: [Text] = [""]) -> Index {
+  claim result.labels.size == 0
+    and every value: Text { result.blanks.has(value) == blanks.has(value) }
+
   Index { blanks: Set.of(blanks), tables: Map(), labels: [], store: Store.new() }
 }
 
 // Adds a table, whose rows each have a cell for every name in the header. If it fails, the index is
 // left as it was.
 pub fn Index.add_table(edit self, name: Str, header: [Text], rows: [List<Text>]) fails TableError {
+  claim fails == ((old self).refusal(name, header, rows) is not none)
+  claim if fails { identical(self, old self) }
+  claim if succeeds {
+    @labels == old @labels + labels_of(name, header)
+      and @store.columns() == (old @store).columns() + columns_of(rows, header.size)
+      and identical(@blanks, old @blanks)
+  }
+
   if @refusal(name, header, rows) is some(reason) { fail reason }
 
   @tables[name] = Span { first: @labels.size, end: @labels.size + header.size }
   for at, column in header {
+    invariant @labels == old @labels + labels_of(name, header[..at])
+    invariant @store.columns() == (old @store).columns() + columns_of(rows, at)
+
     @labels.push(Label { table: name, column })
     @store.add_column(rows, at)
   }
 }
 
 fn Index.refusal(self, name: Str, header: [Text], rows: [List<Text>]) -> TableError? {
+  claim (result is none)
+    == (not @tables.has(name)
+      and header.all_distinct(column => column)
+      and rows.all(row => row.size == header.size)
+      and @store.has_room(header.size, rows.size))
+
   if @tables.has(name) { return :duplicate_table(name) }
 
   var seen = Set<Text>()
@@ -98,13 +133,45 @@ fn Index.refusal(self, name: Str, header: [Text], rows: [List<Text>]) -> TableEr
 // column that was added first. Pass a value for each of your rows, with its repeats and blanks, to
 // get the true size of each join.
 pub fn Index.search(self, values: [Text], options: Options = Options {}) -> List<Suggestion<Text>> {
+  spec keys = @keys_of(values)
+  spec scores = @store.columns().map(cells => covered(keys, cells))
+  spec winners = result.map(found => @number_of(found.table, found.column))
+  claim is_top(winners, scores, options.limit, options.needed(keys.size))
+  claim every found in result { @is_right(found, values, options.examples) }
+
   wanted = @query_of(values)
   holders = wanted.keys.map(value => @store.holders_of(value))
   needed = options.needed(wanted.keys.size)
-  ranking.best(holders, @store.column_count(), options.limit, needed).map(number => {
-    Label { table, column } = @labels[number]
-    suggestion(wanted, table, column, holders.map(each => rows_in(each, number)), options.examples)
-  })
+  prove every number, cells in @store.columns() {
+    ranking.held(holders, number) == covered(keys, cells)
+  } by {
+    prove every at, key in keys { (listed_rows(holders[at], number) > 0) == cells.has(key) }
+    prove holders.map(each => listed_rows(each, number) > 0) == keys.map(key => cells.has(key))
+  }
+
+  prove ranking.scores_of(holders, @labels.size) == scores
+  numbers = ranking.best(holders, @store.column_count(), options.limit, needed)
+  suggestions = numbers.map(number => @describe(wanted, holders, number, options.examples))
+  prove suggestions.map(found => @number_of(found.table, found.column)) == numbers
+  suggestions
+}
+
+// `holders` has the holders of each of the query's keys.
+fn Index.describe(
+  self,
+  wanted: Query<Text>,
+  holders: [[Holder]],
+  number: Size,
+  examples: Size,
+) -> Suggestion<Text> {
+  proved require number < @labels.size and holders.size == wanted.keys.size
+  proved require every at, value in wanted.keys { holders[at] == @store.holders_of(value) }
+  claim @number_of(result.table, result.column) == number
+  claim describes(result.figures(), wanted.rows, wanted.keys, @store.columns()[number], examples)
+
+  Label { table, column } = @labels[number]
+  matches = holders.map(each => rows_in(each, number))
+  suggestion(wanted, table, column, matches, examples, proof_only(@store.columns()[number]))
 }
 
 // Like `search`, for a compound key. It ranks every two different columns of a table, in both
@@ -119,11 +186,28 @@ pub fn Index.search_pairs(
   spans = @labels.map(label => @tables[label.table])
   needed = options.needed(wanted.keys.size)
   pair_ranking.best(@store, spans, wanted.keys, lookup, options.limit, needed).map(entry => {
-    first = @labels[entry.first]
-    columns: Pair = (first.column, @labels[entry.second].column)
-    matches = lookup.matches(@store.cells_of(entry.first), @store.cells_of(entry.second))
-    suggestion(wanted, first.table, columns, matches, options.examples)
+    @describe_pair(wanted, lookup, entry.first, entry.second, options.examples)
   })
+}
+
+fn Index.describe_pair(
+  self,
+  wanted: Query<Pair>,
+  lookup: Lookup,
+  first: Size,
+  second: Size,
+  examples: Size,
+) -> Suggestion<Pair> {
+  columns: Pair = (@labels[first].column, @labels[second].column)
+  matches = lookup.matches(@store.cells_of(first), @store.cells_of(second))
+  suggestion(
+    wanted,
+    @labels[first].table,
+    columns,
+    matches,
+    examples,
+    proof_only(@pair_cells(first, second)),
+  )
 }
 
 // Describes the join to a column that you name, however little it matches.
@@ -135,10 +219,15 @@ pub fn Index.check(
   column: Str,
   examples: Size = default_examples,
 ) -> Suggestion<Text>? {
+  claim (result is not none) == (@number_of(table, column) < @labels.size)
+  claim if result is some(found) {
+    found.table == table and found.column == column and @is_right(found, values, examples)
+  }
+
   number = try @column_number(table, column)
   wanted = @query_of(values)
-  matches = wanted.keys.map(value => rows_in(@store.holders_of(value), number))
-  suggestion(wanted, table, column, matches, examples)
+  holders = wanted.keys.map(value => @store.holders_of(value))
+  @describe(wanted, holders, number, examples)
 }
 
 // Like `check`, for a compound key. A pair matches a row that has both of its values, each in its
@@ -150,19 +239,23 @@ pub fn Index.check_pair(
   columns: Pair,
   examples: Size = default_examples,
 ) -> Suggestion<Pair>? {
-  firsts = @store.cells_of(try @column_number(table, columns.0))
-  seconds = @store.cells_of(try @column_number(table, columns.1))
+  first = try @column_number(table, columns.0)
+  second = try @column_number(table, columns.1)
   wanted = @pair_query_of(values)
-  matches = Lookup.new(@store, wanted.keys).matches(firsts, seconds)
-  suggestion(wanted, table, columns, matches, examples)
+  @describe_pair(wanted, Lookup.new(@store, wanted.keys), first, second, examples)
 }
 
 fn Index.column_number(self, table: Str, column: Str) -> Size? {
+  claim (result else @labels.size) == @number_of(table, column)
+  claim if result is some(number) { number < @labels.size }
+
   Span { first, end } = try @tables.get(table)
   first + try @labels[first..end].find_where(label => label.column == column)
 }
 
 fn Index.query_of(self, values: [Text]) -> Query<Text> {
+  claim result.rows == values and result.keys == @keys_of(values)
+
   Query<Text>.of(values, value => @blanks.has(value))
 }
 
@@ -177,12 +270,78 @@ fn suggestion<K: Key + Copy>(
   take column: K,
   matches: [Size],
   examples: Size,
+  cells: ProofOnly<List<K>>,
 ) -> Suggestion<K> {
+  require matches.size == wanted.keys.size
+  claim result.table == table and result.column == old column
+  claim if matches == wanted.keys.map(key => cells.count_of(key)) {
+    describes(result.figures(), wanted.rows, wanted.keys, cells, examples)
+  }
+
+  prove every at, key in wanted.keys { wanted.matches_of(matches, key) == matches[at] }
+  proof matches_agree(wanted.keys, cells, key => wanted.matches_of(matches, key))
   Suggestion {
     table,
     column,
     coverage: wanted.coverage(matches),
     unmatched: wanted.unmatched(matches, examples),
     join: wanted.join_size(matches),
+  }
+}
+
+// The claims are written in these terms. `rows` is the query as it was given, `keys` is its
+// distinct keys that aren't blank, and `cells` is the table's key in each of its rows.
+
+spec fn Suggestion.figures(self) -> (Coverage, [K], JoinSize) { (@coverage, @unmatched, @join) }
+
+spec fn describes<K: Exact>(
+  figures: (Coverage, [K], JoinSize),
+  rows: [K],
+  keys: [K],
+  cells: [K],
+  examples: Int,
+) -> Bool {
+  (coverage, unmatched, join) = figures
+  missing = keys.filter(key => not cells.has(key))
+  coverage.matched == covered(keys, cells)
+    and coverage.total == keys.size
+    and unmatched.size == min(examples, missing.size)
+    and unmatched.is_prefix_of(missing)
+    and join.is_of(rows.map(row => if keys.has(row) { cells.count_of(row) } else { 0 }))
+}
+
+spec fn covered<K: Exact>(keys: [K], cells: [K]) -> Int { keys.count(key => cells.has(key)) }
+
+spec fn Index.keys_of(self, values: [Text]) -> [Text] {
+  distinct(values).filter(value => not @blanks.has(value))
+}
+
+// A column's place among all the columns. If there's no such column, it's one past the last.
+spec fn Index.number_of(self, table: Str, column: Str) -> Size {
+  @labels.find_where(label => label.table == table and label.column == column) else @labels.size
+}
+
+spec fn Index.is_right(self, found: Suggestion<Text>, values: [Text], examples: Int) -> Bool {
+  @store.columns().get(@number_of(found.table, found.column)) is some(cells)
+    and describes(found.figures(), values, @keys_of(values), cells, examples)
+}
+
+spec fn Index.pair_cells(self, first: Int, second: Int) -> [Pair] {
+  firsts = @store.columns().get(first) else return []
+  seconds = @store.columns().get(second) else return []
+  range_list(0, min(firsts.size, seconds.size)).map(row => (firsts[row], seconds[row]))
+}
+
+spec fn labels_of(table: Str, header: [Text]) -> [Label] {
+  header.map(column => Label { table, column })
+}
+
+spec fn columns_of(rows: [List<Text>], count: Int) -> [[Text]] {
+  range_list(0, count).map(at => column_of(rows, at))
+}
+
+proof fn matches_agree<K: Exact>(keys: [K], cells: [K], matches_of: fn(K) -> Int) {
+  claim if every key in keys { matches_of(key) == cells.count_of(key) } {
+    keys.filter(key => matches_of(key) == 0) == keys.filter(key => not cells.has(key))
   }
 }
