@@ -4,7 +4,7 @@
 pub module
 
 import ./core/pair_ranking { Span }
-import ./core/pairs { Lookup }
+import ./core/pairs { Lookup, pair_cells }
 import ./core/query { Query, distinct }
 import ./core/ranking { is_top }
 import ./core/store { Holder, Store, column_of, listed_rows, rows_in }
@@ -198,15 +198,36 @@ fn Index.describe_pair(
   second: Size,
   examples: Size,
 ) -> Suggestion<Pair> {
+  claim if lookup.is_for(@store, wanted.keys) {
+    describes(
+      result.figures(),
+      wanted.rows,
+      wanted.keys,
+      pair_cells(@store, first, second),
+      examples,
+    )
+  }
+
+  claim @number_of(result.table, result.column.0) == first and first < @labels.size
+  claim if @labels[first].table == @labels[second].table {
+    @number_of(result.table, result.column.1) == second
+  }
+
   columns: Pair = (@labels[first].column, @labels[second].column)
   matches = lookup.matches(@store.cells_of(first), @store.cells_of(second))
+  prove if lookup.is_for(@store, wanted.keys) {
+    matches == wanted.keys.map(key => pair_cells(@store, first, second).count_of(key))
+  } by {
+    pairs.ids_count_alike(lookup, @store, wanted.keys, first, second)
+  }
+
   suggestion(
     wanted,
     @labels[first].table,
     columns,
     matches,
     examples,
-    proof_only(@pair_cells(first, second)),
+    proof_only(pair_cells(@store, first, second)),
   )
 }
 
@@ -239,6 +260,12 @@ pub fn Index.check_pair(
   columns: Pair,
   examples: Size = default_examples,
 ) -> Suggestion<Pair>? {
+  claim (result is not none)
+    == (@number_of(table, columns.0) < @labels.size and @number_of(table, columns.1) < @labels.size)
+  claim if result is some(found) {
+    found.table == table and found.column == columns and @is_right_pair(found, values, examples)
+  }
+
   first = try @column_number(table, columns.0)
   second = try @column_number(table, columns.1)
   wanted = @pair_query_of(values)
@@ -260,6 +287,8 @@ fn Index.query_of(self, values: [Text]) -> Query<Text> {
 }
 
 fn Index.pair_query_of(self, values: [Pair]) -> Query<Pair> {
+  claim result.rows == values and result.keys == @pair_keys_of(values)
+
   Query<Pair>.of(values, pair => @blanks.has(pair.0) or @blanks.has(pair.1))
 }
 
@@ -326,10 +355,22 @@ spec fn Index.is_right(self, found: Suggestion<Text>, values: [Text], examples: 
     and describes(found.figures(), values, @keys_of(values), cells, examples)
 }
 
-spec fn Index.pair_cells(self, first: Int, second: Int) -> [Pair] {
-  firsts = @store.columns().get(first) else return []
-  seconds = @store.columns().get(second) else return []
-  range_list(0, min(firsts.size, seconds.size)).map(row => (firsts[row], seconds[row]))
+spec fn Index.pair_keys_of(self, values: [Pair]) -> [Pair] {
+  distinct(values).filter(pair => not (@blanks.has(pair.0) or @blanks.has(pair.1)))
+}
+
+spec fn Index.is_right_pair(self, found: Suggestion<Pair>, values: [Pair], examples: Int) -> Bool {
+  first = @number_of(found.table, found.column.0)
+  second = @number_of(found.table, found.column.1)
+  first < @labels.size
+    and second < @labels.size
+    and describes(
+      found.figures(),
+      values,
+      @pair_keys_of(values),
+      pair_cells(@store, first, second),
+      examples,
+    )
 }
 
 spec fn labels_of(table: Str, header: [Text]) -> [Label] {

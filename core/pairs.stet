@@ -8,21 +8,34 @@ type IdPair = (u32, u32)
 // A query's pairs as the store's ids. One that has a value that's in no table is none in `ids`, and
 // isn't in `known`. `first_halves` has the first id of each known pair.
 pub type Lookup { ids: List<IdPair?>, known: Set<IdPair>, first_halves: Set<u32> }
+  claim every pair: IdPair { @known.has(pair) == @ids.has(pair) }
+  claim every pair in @known { @first_halves.has(pair.0) }
 
 pub fn Lookup.new(store: Store, keys: [Pair]) -> Lookup {
+  claim result.is_for(store, keys)
+
   ids = keys.map(key => ids_of(store, key))
   known = ids.filter_map(pair => pair)
   Lookup { ids, known: Set.of(known), first_halves: Set.of(known.map(pair => pair.0)) }
 }
 
-fn ids_of(store: Store, key: Pair) -> IdPair? { (try store.id_of(key.0), try store.id_of(key.1)) }
+fn ids_of(store: Store, key: Pair) -> IdPair? {
+  claim every pair: IdPair { (result == pair) == spells(store, pair, key) }
+
+  (try store.id_of(key.0), try store.id_of(key.1))
+}
 
 // Returns how many rows match each of the query's pairs, given the cells of two columns.
 pub fn Lookup.matches(self, firsts: [u32], seconds: [u32]) -> List<Size> {
   require firsts.size == seconds.size
+  claim result == @ids.map(ids => rows_with(ids, zip(firsts, seconds)))
 
   var rows = Map<IdPair, Int>()
   for row, first in firsts {
+    invariant every each in @known {
+      (rows.get(each) else 0) == zip(firsts, seconds)[..row].count_of(each)
+    }
+
     pair = (first, seconds[row])
     if @known.has(pair) { rows.increment(pair) }
   }
@@ -49,4 +62,59 @@ pub fn Lookup.matched(self, firsts: [u32], seconds: [u32], rows: [Size]) -> Size
   }
 
   found.size
+}
+
+// The claims are written in these terms.
+
+// The pair of values in each row of two columns.
+pub spec fn pair_cells(store: Store, first: Int, second: Int) -> [Pair] {
+  zip(store.columns().get(first) else [], store.columns().get(second) else [])
+}
+
+spec fn zip<T: Exact>(firsts: [T], seconds: [T]) -> [(T, T)] {
+  range_list(0, min(firsts.size, seconds.size)).map(row => (firsts[row], seconds[row]))
+}
+
+pub spec fn Lookup.is_for(self, store: Store, keys: [Pair]) -> Bool {
+  @ids.size == keys.size and every at, key in keys {
+    every pair: IdPair { (@ids[at] == pair) == spells(store, pair, key) }
+  }
+}
+
+spec fn spells(store: Store, pair: IdPair, key: Pair) -> Bool {
+  store.stands_for(pair.0, key.0) and store.stands_for(pair.1, key.1)
+}
+
+spec fn rows_with(ids: IdPair?, cells: [IdPair]) -> Int {
+  if ids is some(pair) { cells.count_of(pair) } else { 0 }
+}
+
+// Counting a pair's ids is the same as counting the pair.
+pub proof fn ids_count_alike(
+  lookup: Lookup,
+  store: Store,
+  keys: [Pair],
+  first: Size,
+  second: Size,
+) {
+  require lookup.is_for(store, keys), first < store.columns().size, second < store.columns().size
+
+  spec ids = zip(store.cells_of(first), store.cells_of(second))
+  spec cells = pair_cells(store, first, second)
+  claim every at, key in keys { rows_with(lookup.ids[at], ids) == cells.count_of(key) }
+
+  prove ids.size == cells.size and every row, pair in ids { spells(store, pair, cells[row]) }
+  prove every at, key in keys { rows_with(lookup.ids[at], ids) == cells.count_of(key) } by {
+    counts_alike(lookup.ids[at], ids, key, cells)
+  }
+}
+
+proof fn counts_alike<K: Exact>(wanted: IdPair?, ids: [IdPair], key: K, cells: [K]) {
+  require ids.size == cells.size,
+    every row, pair in ids { (wanted == pair) == identical(cells[row], key) }
+  claim rows_with(wanted, ids) == cells.count_of(key)
+
+  if ids.size > 0 {
+    counts_alike(wanted, ids[..ids.size - 1], key, cells[..cells.size - 1])
+  }
 }

@@ -89,10 +89,16 @@ pub fn Store.holders_of(self, value: Text) -> [Holder] {
 }
 
 // Returns the number that stands for a value in `cells_of`, or none if no column has the value.
-pub fn Store.id_of(self, value: Str) -> u32? { u32(try @holders.position(value)) }
+pub fn Store.id_of(self, value: Text) -> u32? {
+  claim every id: u32 { @stands_for(id, value) == (result == id) }
+
+  u32(try @holders.position(value))
+}
 
 pub fn Store.cells_of(self, column: Size) -> [u32] {
   require column < @column_count()
+  claim result.size == @columns()[column].size
+  claim every row, id in result { @stands_for(id, @columns()[column][row]) }
 
   @cells[column]
 }
@@ -109,6 +115,10 @@ pub fn rows_in(holders: [Holder], column: Int) -> Size {
 
 // The values in each column, row by row.
 pub spec fn Store.columns(self) -> [[Text]] { texts_of(@holders, @cells) }
+
+pub spec fn Store.stands_for(self, id: u32, value: Text) -> Bool {
+  id < @holders.size and @holders.keys()[id] == value
+}
 
 spec fn texts_of(holders: Map<Text, List<Holder>>, cells: [List<u32>]) -> [[Text]] {
   cells.map(ids => ids.map(id => holders.keys().get(id) else ""))
