@@ -5,7 +5,8 @@ pub module
 
 import ./core/pair_ranking { Span }
 import ./core/pairs { Lookup, pair_cells }
-import ./core/query { Query, distinct }
+import ./core/podium { Entry }
+import ./core/query { Query, covered, distinct }
 import ./core/ranking { is_top }
 import ./core/store { Holder, Store, column_of, listed_rows, rows_in }
 
@@ -181,13 +182,41 @@ pub fn Index.search_pairs(
   values: [Pair],
   options: Options = Options {},
 ) -> List<Suggestion<Pair>> {
+  spec keys = @pair_keys_of(values)
+  spec winners = result.map(found => @entry_of(found))
+  claim pair_ranking.is_top(
+    winners,
+    @store,
+    @spans(),
+    keys,
+    options.limit,
+    options.needed(keys.size),
+  )
+  claim every found in result { @is_right_pair(found, values, options.examples) }
+
   wanted = @pair_query_of(values)
   lookup = Lookup.new(@store, wanted.keys)
-  spans = @labels.map(label => @tables[label.table])
+  spans = @spans()
   needed = options.needed(wanted.keys.size)
-  pair_ranking.best(@store, spans, wanted.keys, lookup, options.limit, needed).map(entry => {
+  entries = pair_ranking.best(@store, spans, wanted.keys, lookup, options.limit, needed)
+  suggestions = entries.map(entry => {
     @describe_pair(wanted, lookup, entry.first, entry.second, options.examples)
   })
+
+  prove suggestions.map(found => @entry_of(found)) == entries
+  suggestions
+}
+
+// Returns, for each column, the columns of its table.
+fn Index.spans(self) -> List<Span> {
+  claim pair_ranking.are_spans(result, @store)
+  claim every number, span in result {
+    every other, label in @labels {
+      (span.first <= other < span.end) == (label.table == @labels[number].table)
+    }
+  }
+
+  @labels.map(label => @tables[label.table])
 }
 
 fn Index.describe_pair(
@@ -339,8 +368,6 @@ spec fn describes<K: Exact>(
     and join.is_of(rows.map(row => if keys.has(row) { cells.count_of(row) } else { 0 }))
 }
 
-spec fn covered<K: Exact>(keys: [K], cells: [K]) -> Int { keys.count(key => cells.has(key)) }
-
 spec fn Index.keys_of(self, values: [Text]) -> [Text] {
   distinct(values).filter(value => not @blanks.has(value))
 }
@@ -371,6 +398,14 @@ spec fn Index.is_right_pair(self, found: Suggestion<Pair>, values: [Pair], examp
       pair_cells(@store, first, second),
       examples,
     )
+}
+
+spec fn Index.entry_of(self, found: Suggestion<Pair>) -> Entry {
+  Entry {
+    matched: found.coverage.matched,
+    first: @number_of(found.table, found.column.0),
+    second: @number_of(found.table, found.column.1),
+  }
 }
 
 spec fn labels_of(table: Str, header: [Text]) -> [Label] {

@@ -4,16 +4,25 @@
 // halves. The index gives those ceilings cheaply, so the rows are read only for the promising pairs
 // of columns, whose ceiling would earn them a place.
 
-import ./pairs { Lookup, Pair }
-import ./store { Store }
+import ./pairs { Lookup, Pair, pair_cells }
+import ./podium { Entry, Podium, is_descending, is_settled }
+import ./query { Query, by_key, covered }
+import ./store { Store, credit }
 
 // The columns of one table, from `first` up to but not `end`.
 pub data Span { first: Size, end: Size }
 
-pub data Entry { matched: Int, first: Size, second: Size }
-
-// The best entries so far, with the worst of them on top of the heap.
-type Podium { entries: Heap<Entry>, limit: Size, needed: Int }
+type Search {
+  store: read Store,
+  tables: [Span],
+  keys: [Pair],
+  lookup: read Lookup,
+  first_ceilings: List<Int>,
+  second_ceilings: List<Int>,
+}
+  claim are_spans(@tables, @store) and @lookup.is_for(@store, @keys) and @lookup.is_distinct()
+  claim @first_ceilings == @store.columns().map(cells => covered(@keys.map(key => key.0), cells))
+  claim @second_ceilings == @store.columns().map(cells => covered(@keys.map(key => key.1), cells))
 
 // Returns the best `limit` pairs of different columns in one table, best first, of those that match
 // at least `needed` of the keys. `tables` has the span of each column's table.
@@ -25,67 +34,157 @@ pub fn best(
   limit: Size,
   needed: Int,
 ) -> List<Entry> {
-  require tables.size == store.column_count()
+  proved require are_spans(tables, store) and lookup.is_for(store, keys) and lookup.is_distinct()
+  claim is_top(result, store, tables, keys, limit, needed)
 
-  first_ceilings = ceilings(store, keys.map(key => key.0[..]))
-  second_ceilings = ceilings(store, keys.map(key => key.1[..]))
+  first_ceilings = ceilings(store, keys.map(key => key.0))
+  second_ceilings = ceilings(store, keys.map(key => key.1))
 
   // Starting with the highest ceilings tends to fill the podium with entries that are hard to beat.
   var columns = List<Size>.filled_by(tables.size, column => column)
+  spec in_order = columns
   columns.sort_by_int(column => -first_ceilings[column])
+  prove columns.all_distinct(column => column)
+  prove every column in 0..tables.size {
+    in_order[column] == column and in_order.has(column) and columns.has(column)
+  }
 
-  var podium = Podium { entries: Heap(), limit, needed }
-  for first in columns {
-    var hopes = List<Entry>()
-    for second in tables[first].first..tables[first].end {
-      hope = Entry { matched: min(first_ceilings[first], second_ceilings[second]), first, second }
-      if second != first and podium.admits(hope) { hopes.push(hope) }
+  search = Search { store, tables, keys, lookup, first_ceilings, second_ceilings }
+  var places = Podium.new(limit, needed)
+  for at, first in columns {
+    invariant places.limit == limit and places.needed == needed
+    invariant every entry in places.items() {
+      search.is_true(entry) and columns[..at].has(entry.first)
     }
 
-    if hopes.is_empty() { continue }
-    firsts = store.cells_of(first)
-    rows = lookup.rows_worth_reading(firsts)
-    for hope in hopes {
-      if not podium.admits(hope) { continue }
-      matched = lookup.matched(firsts, store.cells_of(hope.second), rows)
-      podium.offer(Entry { ..hope, matched })
+    invariant every entry: Entry {
+      if search.is_true(entry) and columns[..at].has(entry.first) { places.settles(entry) }
+    }
+
+    search.try_column(first, edit places)
+  }
+
+  prove every entry: Entry {
+    if search.is_true(entry) { columns.has(entry.first) and places.settles(entry) }
+  }
+
+  places.best_first()
+}
+
+// Offers the podium each promising pair that begins with this column.
+fn Search.try_column(self, first: Size, edit places: Podium) {
+  proved require first < @tables.size and every entry in places.items() { entry.first != first }
+  claim places.limit == (old places).limit and places.needed == (old places).needed
+  claim every entry in places.items() {
+    (old places).items().has(entry) or (@is_true(entry) and entry.first == first)
+  }
+
+  claim every entry: Entry {
+    if (old places).settles(entry) or (@is_true(entry) and entry.first == first) {
+      places.settles(entry)
     }
   }
 
-  podium.best_first()
+  firsts = @store.cells_of(first)
+  var rows = List<Size>(), has_rows = false
+  for second in @tables[first].first..@tables[first].end {
+    invariant places.limit == (old places).limit and places.needed == (old places).needed
+    invariant if has_rows { @lookup.has_all_candidates(rows, firsts) }
+    invariant every entry in places.items() {
+      (old places).items().has(entry)
+        or (@is_true(entry) and entry.first == first and entry.second < second)
+    }
+
+    invariant every entry: Entry {
+      if (old places).settles(entry)
+          or (@is_true(entry) and entry.first == first and entry.second < second) {
+        places.settles(entry)
+      }
+    }
+
+    if second == first { continue }
+    if not places.admits(Entry { matched: @ceiling(first, second), first, second }) { continue }
+
+    // Most columns begin no promising pair, and so are never read.
+    if not has_rows {
+      (rows, has_rows) = (@lookup.rows_worth_reading(firsts), true)
+    }
+
+    matched = @lookup.matched(firsts, @store.cells_of(second), rows)
+    proof pairs.ids_count_alike(@lookup, @store, @keys, first, second)
+    places.offer(Entry { matched, first, second })
+  }
+}
+
+fn Search.ceiling(self, first: Size, second: Size) -> Int {
+  claim covered(@keys, pair_cells(@store, first, second)) <= result
+
+  ceiling = min(@first_ceilings[first], @second_ceilings[second])
+  spec cells = pair_cells(@store, first, second)
+  spec firsts = @store.columns()[first]
+  spec seconds = @store.columns()[second]
+  prove every key in @keys {
+    if cells.has(key) { firsts.has(key.0) and seconds.has(key.1) }
+  }
+
+  prove covered(@keys, cells) <= @keys.count(key => firsts.has(key.0))
+  prove covered(@keys, cells) <= @keys.count(key => seconds.has(key.1))
+  ceiling
 }
 
 // Returns how many of `halves` each column holds, repeats included.
-fn ceilings(store: Store, halves: [Str]) -> List<Int> {
-  var repeats = Map<Text, Int>()
-  for half in halves { repeats.increment(half) }
+fn ceilings(store: Store, halves: [Text]) -> List<Int> {
+  claim result == store.columns().map(cells => covered(halves, cells))
 
+  tally = Query<Text>.of(halves, _ => false)
   var totals = List.filled(store.column_count(), 0)
-  for half, count in repeats {
-    for holder in store.holders_of(half) { totals[holder.column] += count }
+  for at, half in tally.keys {
+    invariant totals.size == store.columns().size
+    invariant every column, cells in store.columns() {
+      totals[column] == by_key(halves, tally.keys[..at], key => Int(cells.has(key)))
+    }
+
+    credit(edit totals, store.holders_of(half), tally.repeats[at])
+  }
+
+  prove every column, cells in store.columns() { totals[column] == covered(halves, cells) } by {
+    query.by_key_is_by_row(halves, tally.keys, key => Int(cells.has(key)))
   }
 
   totals
 }
 
-// A tie goes to the lower first column, and then to the lower second.
-fn is_worse(a: Entry, b: Entry) -> Bool {
-  (a.matched, b.first, b.second) < (b.matched, a.first, a.second)
+// The claims are written in these terms.
+
+// Whether `winners` is what comparing every pair of columns would give.
+pub spec fn is_top(
+  winners: [Entry],
+  store: Store,
+  tables: [Span],
+  keys: [Pair],
+  limit: Int,
+  needed: Int,
+) -> Bool {
+  winners.size <= limit
+    and is_descending(winners)
+    and (every entry in winners {
+      is_true(entry, store, tables, keys) and entry.matched >= needed
+    })
+    and every entry: Entry {
+      if is_true(entry, store, tables, keys) { is_settled(entry, winners, limit, needed) }
+    }
 }
 
-fn Podium.admits(self, entry: Entry) -> Bool {
-  entry.matched >= @needed
-    and (@entries.size < @limit or (@entries.peek() is some(worst) and is_worse(worst, entry)))
+// Whether an entry has two different columns of one table, and the keys that they really match.
+pub spec fn is_true(entry: Entry, store: Store, tables: [Span], keys: [Pair]) -> Bool {
+  tables.get(entry.first) is some(table)
+    and table.first <= entry.second < table.end
+    and entry.second != entry.first
+    and entry.matched == covered(keys, pair_cells(store, entry.first, entry.second))
 }
 
-fn Podium.offer(edit self, entry: Entry) {
-  if not @admits(entry) { return }
-  if @entries.size == @limit { @entries.pop(is_worse) }
-  @entries.push(entry, is_worse)
-}
+spec fn Search.is_true(self, entry: Entry) -> Bool { is_true(entry, @store, @tables, @keys) }
 
-fn Podium.best_first(self) -> List<Entry> {
-  var entries = copy @entries.unordered()
-  entries.sort_with((a, b) => is_worse(b, a))
-  entries
+pub spec fn are_spans(tables: [Span], store: Store) -> Bool {
+  tables.size == store.columns().size and every table in tables { table.end <= tables.size }
 }

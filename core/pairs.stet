@@ -1,5 +1,6 @@
 // Matches pairs of values against two columns of one table, row by row.
 
+import ./query { covered }
 import ./store { Store }
 
 pub type Pair = (Text, Text)
@@ -13,6 +14,7 @@ pub type Lookup { ids: List<IdPair?>, known: Set<IdPair>, first_halves: Set<u32>
 
 pub fn Lookup.new(store: Store, keys: [Pair]) -> Lookup {
   claim result.is_for(store, keys)
+  claim if keys.all_distinct(key => key) { result.is_distinct() }
 
   ids = keys.map(key => ids_of(store, key))
   known = ids.filter_map(pair => pair)
@@ -45,8 +47,12 @@ pub fn Lookup.matches(self, firsts: [u32], seconds: [u32]) -> List<Size> {
 
 // Returns the rows whose cell in this column begins one of the query's pairs.
 pub fn Lookup.rows_worth_reading(self, firsts: [u32]) -> List<Size> {
+  claim @has_all_candidates(result, firsts)
+
   var rows = List<Size>()
   for row, first in firsts {
+    invariant @has_all_candidates(rows, firsts[..row])
+
     if @first_halves.has(first) { rows.push(row) }
   }
 
@@ -55,12 +61,31 @@ pub fn Lookup.rows_worth_reading(self, firsts: [u32]) -> List<Size> {
 
 // Returns how many of the query's pairs are in these rows of two columns.
 pub fn Lookup.matched(self, firsts: [u32], seconds: [u32], rows: [Size]) -> Size {
+  require firsts.size == seconds.size
+  proved require @has_all_candidates(rows, firsts) and @is_distinct()
+  claim result == @ids.count(ids => rows_with(ids, zip(firsts, seconds)) > 0)
+
+  spec cells = zip(firsts, seconds)
   var found = Set<IdPair>()
-  for row in rows {
+  for at, row in rows {
+    invariant every each: IdPair {
+      found.has(each) == (@known.has(each) and any i in 0..at { cells[rows[i]] == each })
+    }
+
+    invariant found.size == @ids.count(ids => ids is some(each) and found.has(each))
+
+    spec before = found
     pair = (firsts[row], seconds[row])
     if @known.has(pair) { found.add(pair) }
+    proof one_more_found(self, before, found, pair)
   }
 
+  prove every each in @known { found.has(each) == cells.has(each) }
+  proof count_same(
+    @ids,
+    ids => ids is some(each) and found.has(each),
+    ids => rows_with(ids, cells) > 0,
+  )
   found.size
 }
 
@@ -78,6 +103,18 @@ spec fn zip<T: Exact>(firsts: [T], seconds: [T]) -> [(T, T)] {
 pub spec fn Lookup.is_for(self, store: Store, keys: [Pair]) -> Bool {
   @ids.size == keys.size and every at, key in keys {
     every pair: IdPair { (@ids[at] == pair) == spells(store, pair, key) }
+  }
+}
+
+pub spec fn Lookup.is_distinct(self) -> Bool {
+  every i in 0..@ids.size {
+    every j in 0..i { @ids[i] is none or @ids[i] != @ids[j] }
+  }
+}
+
+pub spec fn Lookup.has_all_candidates(self, rows: [Size], firsts: [u32]) -> Bool {
+  (every row in rows { row < firsts.size }) and every row, first in firsts {
+    not @first_halves.has(first) or any each in rows { each == row }
   }
 }
 
@@ -102,11 +139,14 @@ pub proof fn ids_count_alike(
   spec ids = zip(store.cells_of(first), store.cells_of(second))
   spec cells = pair_cells(store, first, second)
   claim every at, key in keys { rows_with(lookup.ids[at], ids) == cells.count_of(key) }
+  claim lookup.ids.count(each => rows_with(each, ids) > 0) == covered(keys, cells)
 
   prove ids.size == cells.size and every row, pair in ids { spells(store, pair, cells[row]) }
   prove every at, key in keys { rows_with(lookup.ids[at], ids) == cells.count_of(key) } by {
     counts_alike(lookup.ids[at], ids, key, cells)
   }
+
+  prove lookup.ids.map(each => rows_with(each, ids) > 0) == keys.map(key => cells.has(key))
 }
 
 proof fn counts_alike<K: Exact>(wanted: IdPair?, ids: [IdPair], key: K, cells: [K]) {
@@ -116,5 +156,31 @@ proof fn counts_alike<K: Exact>(wanted: IdPair?, ids: [IdPair], key: K, cells: [
 
   if ids.size > 0 {
     counts_alike(wanted, ids[..ids.size - 1], key, cells[..cells.size - 1])
+  }
+}
+
+proof fn one_more_found(lookup: Lookup, before: Set<IdPair>, after: Set<IdPair>, pair: IdPair) {
+  require lookup.is_distinct()
+  require every each: IdPair {
+    after.has(each) == (before.has(each) or (each == pair and lookup.known.has(pair)))
+  }
+
+  claim lookup.ids.count(ids => ids is some(each) and after.has(each))
+    == lookup.ids.count(ids => ids is some(each) and before.has(each))
+      + Int(lookup.known.has(pair) and not before.has(pair))
+
+  if lookup.ids.find(pair) is some(at) {
+    count_differs_at(
+      lookup.ids,
+      at,
+      ids => ids is some(each) and after.has(each),
+      ids => ids is some(each) and before.has(each),
+    )
+  } else {
+    count_same(
+      lookup.ids,
+      ids => ids is some(each) and after.has(each),
+      ids => ids is some(each) and before.has(each),
+    )
   }
 }

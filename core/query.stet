@@ -26,7 +26,7 @@ pub fn JoinSize.left_rows(self) -> Int { @inner_rows + @dropped }
 pub type Query<K: Key + Copy> {
   pub readonly rows: [K],
   pub readonly keys: List<K>,
-  repeats: List<Int>,
+  pub readonly repeats: List<Int>,
 }
   claim @keys.all_distinct(key => key) and @repeats.size == @keys.size
   claim every at, key in @keys { @repeats[at] == @rows.count_of(key) and @rows.has(key) }
@@ -128,6 +128,9 @@ pub spec fn distinct<K: Exact>(items: [K]) -> [K] {
   if before.has(last) { before } else { before + [last] }
 }
 
+// How many of the keys are among the cells.
+pub spec fn covered<K: Exact>(keys: [K], cells: [K]) -> Int { keys.count(key => cells.has(key)) }
+
 // Whether this is the size of a join in which each of the query's rows finds this many partners.
 pub spec fn JoinSize.is_of(self, partners: [Int]) -> Bool {
   @kept == partners.count(found => found > 0)
@@ -144,11 +147,11 @@ pub spec fn Query.matches_of(self, matches: [Size], key: K) -> Int {
   if @keys.find(key) is some(at) and at < matches.size { matches[at] } else { 0 }
 }
 
-spec fn by_key<K: Exact>(rows: [K], keys: [K], weight: fn(K) -> Int) -> Int {
+pub spec fn by_key<K: Exact>(rows: [K], keys: [K], weight: fn(K) -> Int) -> Int {
   keys.sum(key => rows.count_of(key) * weight(key))
 }
 
-proof fn by_key_is_by_row<K: Key>(rows: [K], keys: [K], weight: fn(K) -> Int) {
+pub proof fn by_key_is_by_row<K: Key>(rows: [K], keys: [K], weight: fn(K) -> Int) {
   require keys.all_distinct(key => key)
   claim by_key(rows, keys, weight) == rows.sum(row => if keys.has(row) { weight(row) } else { 0 })
 

@@ -6,7 +6,7 @@
 // them even by holding every value that's left. So by the time the common values are read, few
 // columns are left to look for.
 
-import ./store { Holder, is_tidy, listed_rows, rows_in }
+import ./store { Holder, credit, is_tidy, listed_rows, rows_in }
 
 // Roughly how many holders can be read in the time that it takes to search for one column among
 // them. It affects only the speed.
@@ -102,7 +102,7 @@ fn Race.read_next(edit self) -> Size {
   if searches < holders.size {
     count_some(edit @counts, holders, @running)
   } else {
-    count_all(edit @counts, holders)
+    credit(edit @counts, holders, 1)
   }
 
   @read += 1
@@ -123,24 +123,6 @@ fn count_some(edit counts: List<Int>, holders: [Holder], columns: [Size]) {
     }
 
     if rows_in(holders, column) > 0 { counts[column] += 1 }
-  }
-}
-
-fn count_all(edit counts: List<Int>, holders: [Holder]) {
-  proved require is_tidy(holders, counts.size)
-  claim counts.size == (old counts).size
-  claim every column in 0..counts.size {
-    counts[column] == (old counts)[column] + Int(listed_rows(holders, column) > 0)
-  }
-
-  for at, holder in holders {
-    invariant counts.size == (old counts).size
-    invariant every column in 0..counts.size {
-      counts[column] == (old counts)[column] + Int(listed_rows(holders[..at], column) > 0)
-    }
-
-    prove listed_rows(holders[..at], holder.column) == 0
-    counts[holder.column] += 1
   }
 }
 

@@ -111,6 +111,27 @@ pub fn rows_in(holders: [Holder], column: Int) -> Size {
   if at < holders.size and holders[at].column == column { holders[at].rows } else { 0 }
 }
 
+// Adds `amount` to the count of each holder's column.
+pub fn credit(edit counts: List<Int>, holders: [Holder], amount: Int) {
+  proved require is_tidy(holders, counts.size)
+  claim counts.size == (old counts).size
+  claim every column in 0..counts.size {
+    counts[column]
+      == (old counts)[column] + if listed_rows(holders, column) > 0 { amount } else { 0 }
+  }
+
+  for at, holder in holders {
+    invariant counts.size == (old counts).size
+    invariant every column in 0..counts.size {
+      counts[column]
+        == (old counts)[column] + if listed_rows(holders[..at], column) > 0 { amount } else { 0 }
+    }
+
+    prove listed_rows(holders[..at], holder.column) == 0
+    counts[holder.column] += amount
+  }
+}
+
 // The claims are written in these terms.
 
 // The values in each column, row by row.
