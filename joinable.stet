@@ -3,6 +3,8 @@
 
 pub module
 
+part proofs/laws
+
 import ./core/pair_ranking { Span }
 import ./core/pairs { Lookup, pair_cells }
 import ./core/podium { Entry }
@@ -79,7 +81,8 @@ pub type Index { blanks: Set<Text>, tables: Map<Text, Span>, labels: List<Label>
 // Returns an index with no tables. `blanks` is every value that means "no value", and so never
 // matches anything. Values are compared exactly, so include "" in a list of your own.
 pub fn Index.new(blanks: [Text] = [""]) -> Index {
-  claim result.labels.size == 0
+  claim result.tables.size == 0
+    and result.labels.size == 0
     and every value: Text { result.blanks.has(value) == blanks.has(value) }
 
   Index { blanks: Set.of(blanks), tables: Map(), labels: [], store: Store.new() }

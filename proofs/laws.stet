@@ -1,0 +1,88 @@
+// What an analyst relies on, stated of the public calls.
+
+part of joinable
+
+// A column that has every value of another, and any others besides, covers at least as much.
+pub proof fn extra_values_never_lower_coverage(
+  before: Index,
+  after: Index,
+  values: [Text],
+  table: Str,
+  column: Str,
+) {
+  require every value: Text { before.blanks.has(value) == after.blanks.has(value) }
+  require every cell in before.cells(table, column) { after.cells(table, column).has(cell) }
+  claim if before.check(values, table, column) is some(was)
+      and after.check(values, table, column) is some(now) {
+    now.coverage.matched >= was.coverage.matched and now.coverage.total == was.coverage.total
+  }
+
+  prove before.keys_of(values) == after.keys_of(values)
+
+  more_cells_cover_more(
+    before.keys_of(values),
+    before.cells(table, column),
+    after.cells(table, column),
+  )
+}
+
+pub proof fn extra_rows_never_lower_pair_coverage(
+  before: Index,
+  after: Index,
+  values: [Pair],
+  table: Str,
+  columns: Pair,
+) {
+  require every value: Text { before.blanks.has(value) == after.blanks.has(value) }
+  require every row in before.pair_rows(table, columns) { after.pair_rows(table, columns).has(row) }
+  claim if before.check_pair(values, table, columns) is some(was)
+      and after.check_pair(values, table, columns) is some(now) {
+    now.coverage.matched >= was.coverage.matched and now.coverage.total == was.coverage.total
+  }
+
+  prove before.pair_keys_of(values) == after.pair_keys_of(values)
+
+  more_cells_cover_more(
+    before.pair_keys_of(values),
+    before.pair_rows(table, columns),
+    after.pair_rows(table, columns),
+  )
+}
+
+// Whatever the tables hold, a join loses every blank row, and blanks alone find nothing.
+pub proof fn blanks_never_match(index: Index, values: [Text], options: Options) {
+  claim every found in index.search(values, options) {
+    found.join.dropped >= values.count(value => index.blanks.has(value))
+  }
+
+  claim if values.all(value => index.blanks.has(value)) { index.search(values, options).size == 0 }
+}
+
+pub proof fn half_blank_pairs_never_match(index: Index, values: [Pair], options: Options) {
+  claim every found in index.search_pairs(values, options) {
+    found.join.dropped >= values.count(pair => index.blanks.has(pair.0) or index.blanks.has(pair.1))
+  }
+}
+
+pub proof fn examples_are_really_missing(index: Index, values: [Text], options: Options) {
+  claim every found in index.search(values, options) {
+    every example in found.unmatched {
+      values.has(example)
+        and not index.blanks.has(example)
+        and not index.cells(found.table, found.column).has(example)
+    }
+  }
+}
+
+spec fn Index.cells(self, table: Str, column: Str) -> [Text] {
+  @store.columns().get(@number_of(table, column)) else []
+}
+
+spec fn Index.pair_rows(self, table: Str, columns: Pair) -> [Pair] {
+  pair_cells(@store, @number_of(table, columns.0), @number_of(table, columns.1))
+}
+
+proof fn more_cells_cover_more<K: Key>(keys: [K], cells: [K], more: [K]) {
+  require every cell in cells { more.has(cell) }
+  claim covered(keys, cells) <= covered(keys, more)
+}
