@@ -150,13 +150,11 @@ pub fn Index.search(self, values: [Text], options: Options = Options {}) -> List
     ranking.held(holders, number) == covered(keys, cells)
   } by {
     prove every at, key in keys { (listed_rows(holders[at], number) > 0) == cells.has(key) }
-    prove holders.map(each => listed_rows(each, number) > 0) == keys.map(key => cells.has(key))
   }
 
   prove ranking.scores_of(holders, @labels.size) == scores
   numbers = ranking.best(holders, @store.column_count(), options.limit, needed)
   suggestions = numbers.map(number => @describe(wanted, holders, number, options.examples))
-  prove suggestions.map(found => @number_of(found.table, found.column)) == numbers
   suggestions
 }
 

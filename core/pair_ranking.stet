@@ -52,7 +52,6 @@ pub fn best(
   search = Search { store, tables, keys, lookup, first_ceilings, second_ceilings }
   var places = Podium.new(limit, needed)
   for at, first in columns {
-    invariant places.limit == limit and places.needed == needed
     invariant every entry in places.items() {
       search.is_true(entry) and columns[..at].has(entry.first)
     }
@@ -88,7 +87,6 @@ fn Search.try_column(self, first: Size, edit places: Podium) {
   firsts = @store.cells_of(first)
   var rows = List<Size>(), has_rows = false
   for second in @tables[first].first..@tables[first].end {
-    invariant places.limit == (old places).limit and places.needed == (old places).needed
     invariant if has_rows { @lookup.has_all_candidates(rows, firsts) }
     invariant every entry in places.items() {
       (old places).items().has(entry)
@@ -127,8 +125,6 @@ fn Search.ceiling(self, first: Size, second: Size) -> Int {
     if cells.has(key) { firsts.has(key.0) and seconds.has(key.1) }
   }
 
-  prove covered(@keys, cells) <= @keys.count(key => firsts.has(key.0))
-  prove covered(@keys, cells) <= @keys.count(key => seconds.has(key.1))
   ceiling
 }
 

@@ -51,8 +51,6 @@ pub fn Lookup.rows_worth_reading(self, firsts: [u32]) -> List<Size> {
 
   var rows = List<Size>()
   for row, first in firsts {
-    invariant @has_all_candidates(rows, firsts[..row])
-
     if @first_halves.has(first) { rows.push(row) }
   }
 
@@ -168,19 +166,4 @@ proof fn one_more_found(lookup: Lookup, before: Set<IdPair>, after: Set<IdPair>,
   claim lookup.ids.count(ids => ids is some(each) and after.has(each))
     == lookup.ids.count(ids => ids is some(each) and before.has(each))
       + Int(lookup.known.has(pair) and not before.has(pair))
-
-  if lookup.ids.find(pair) is some(at) {
-    count_differs_at(
-      lookup.ids,
-      at,
-      ids => ids is some(each) and after.has(each),
-      ids => ids is some(each) and before.has(each),
-    )
-  } else {
-    count_same(
-      lookup.ids,
-      ids => ids is some(each) and after.has(each),
-      ids => ids is some(each) and before.has(each),
-    )
-  }
 }

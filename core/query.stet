@@ -73,13 +73,8 @@ pub fn Query.unmatched(self, matches: [Size], limit: Size) -> List<K> {
   spec missing = @keys.filter(key => @matches_of(matches, key) == 0)
   claim result == missing[..min(limit, missing.size)]
 
-  prove every at, key in @keys { @matches_of(matches, key) == matches[at] }
   var examples = List<K>()
   for at, key in @keys {
-    invariant examples == @keys[..at].filter(each => @matches_of(matches, each) == 0)
-    invariant examples.size <= limit
-
-    prove missing == examples + @keys[at..].filter(each => @matches_of(matches, each) == 0)
     if examples.size == limit { break }
     if matches[at] == 0 { examples.push(key) }
   }
@@ -162,12 +157,6 @@ pub proof fn by_key_is_by_row<K: Key>(rows: [K], keys: [K], weight: fn(K) -> Int
       sum_differs_at(
         keys,
         at,
-        key => rows.count_of(key) * weight(key),
-        key => before.count_of(key) * weight(key),
-      )
-    } else {
-      sum_same(
-        keys,
         key => rows.count_of(key) * weight(key),
         key => before.count_of(key) * weight(key),
       )

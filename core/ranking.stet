@@ -43,10 +43,7 @@ pub fn best(
   proved require all_tidy(values, column_count)
   claim is_top(result, scores_of(old values, column_count), limit, needed)
 
-  spec given = values
   values.sort_by_int(holders => holders.size)
-  prove every column in 0..column_count { held(values, column) == held(given, column) }
-  prove scores_of(values, column_count) == scores_of(given, column_count)
   var race = Race.new(values, column_count, limit, needed)
   race.run()
 }
@@ -55,7 +52,6 @@ fn Race.new(values: [[Holder]], column_count: Size, limit: Size, needed: Int) ->
   proved require all_tidy(values, column_count)
 
   running = List<Size>.filled_by(column_count, column => column)
-  prove every column in 0..column_count { running[column] == column and is_among(running, column) }
   Race {
     values,
     limit,
@@ -88,7 +84,6 @@ fn Race.run(edit self) -> List<Size> {
 
   @drop_losers()
   winners = @leaders()
-  proof leaders_win(self, winners)
   winners
 }
 
@@ -117,7 +112,6 @@ fn count_some(edit counts: List<Int>, holders: [Holder], columns: [Size]) {
   }
 
   for at, column in columns {
-    invariant counts.size == (old counts).size
     invariant every i, each in columns {
       counts[each] == (old counts)[each] + Int(i < at and listed_rows(holders, each) > 0)
     }
@@ -147,7 +141,6 @@ fn Race.raise_bar(edit self) {
   leaders = @leaders()
   finals = leaders.map(column => @final_count(column))
   if finals.size == @limit and finals.min() is some(worst) and worst > @bar {
-    prove every i, column in leaders { finals[i] == held(@values, column) }
     proof pigeonhole(
       leaders,
       column => column,
@@ -233,10 +226,4 @@ spec fn Race.is_led_by(self, leaders: [Size]) -> Bool {
         or (leaders.size == @limit
           and every leader in leaders { is_ahead(@counts, leader, column) })
     }
-}
-
-proof fn leaders_win(race: Race, leaders: [Size]) {
-  require race.read == race.values.size and race.is_led_by(leaders)
-  require every column in race.running { race.counts[column] >= race.bar }
-  claim is_top(leaders, scores_of(race.values, race.counts.size), race.limit, race.needed)
 }

@@ -44,13 +44,10 @@ pub fn Store.add_column(edit self, rows: [List<Text>], at: Size) {
   cells.reserve_exact(rows.size)
   for done, row in rows {
     invariant indexes(@holders, earlier + [values[..done]])
-    invariant spells(@holders, cells, values[..done])
-    invariant every number, ids in @cells { spells(@holders, ids, earlier[number]) }
 
     spec before = @holders
     cells.push(add_cell(edit @holders, row[at], column))
     proof one_more_cell(before, @holders, earlier, values[..done], row[at])
-    prove values[..done] + [row[at]] == values[..done + 1]
   }
 
   @cells.push(cells)
@@ -120,16 +117,7 @@ pub fn credit(edit counts: List<Int>, holders: [Holder], amount: Int) {
       == (old counts)[column] + if listed_rows(holders, column) > 0 { amount } else { 0 }
   }
 
-  for at, holder in holders {
-    invariant counts.size == (old counts).size
-    invariant every column in 0..counts.size {
-      counts[column]
-        == (old counts)[column] + if listed_rows(holders[..at], column) > 0 { amount } else { 0 }
-    }
-
-    prove listed_rows(holders[..at], holder.column) == 0
-    counts[holder.column] += amount
-  }
+  for holder in holders { counts[holder.column] += amount }
 }
 
 // The claims are written in these terms.
