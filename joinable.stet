@@ -58,7 +58,10 @@ TableError is Shown {
     match self {
       :duplicate_table(name) => "there's already a table called {name}"
       :duplicate_column(name) => "the table has two columns called {name}"
-      :wrong_cell_count(row, cells, columns) => "the row at index {row} has {cells.with_noun("cell", "cells")}, and the header has {columns}"
+      :wrong_cell_count(row, cells, columns) => {
+        found = cells.with_noun("cell", "cells")
+        "the row at index {row} has {found}, and the header has {columns}"
+      }
       :index_full => "the table could take the index past 2^32 - 1 distinct values or columns"
     }
   }
@@ -66,7 +69,7 @@ TableError is Shown {
 
 type Label { table: Text, column: Text }
 
-// `labels` has the names of each column in the store.
+// Tables that can be searched. `labels` has the table and the name of each column in the store.
 pub type Index { blanks: Set<Text>, tables: Map<Text, Span>, labels: List<Label>, store: Store }
   claim @labels.size == @store.columns().size and @labels.all_distinct(label => label)
   claim every name, span in @tables {
@@ -154,8 +157,7 @@ pub fn Index.search(self, values: [Text], options: Options = Options {}) -> List
 
   prove ranking.scores_of(holders, @labels.size) == scores
   numbers = ranking.best(holders, @store.column_count(), options.limit, needed)
-  suggestions = numbers.map(number => @describe(wanted, holders, number, options.examples))
-  suggestions
+  numbers.map(number => @describe(wanted, holders, number, options.examples))
 }
 
 // `holders` has the holders of each of the query's keys.
@@ -322,7 +324,8 @@ fn Index.pair_query_of(self, values: [Pair]) -> Query<Pair> {
   Query<Pair>.of(values, pair => @blanks.has(pair.0) or @blanks.has(pair.1))
 }
 
-// `matches` has the number of the table's rows that match each of the query's keys.
+// `matches` has the number of the table's rows that match each of the query's keys, and `cells`
+// has the table's key in each of its rows.
 fn suggestion<K: Key + Copy>(
   wanted: Query<K>,
   table: Str,
@@ -353,6 +356,7 @@ fn suggestion<K: Key + Copy>(
 
 spec fn Suggestion.figures(self) -> (Coverage, [K], JoinSize) { (@coverage, @unmatched, @join) }
 
+// Whether a suggestion's figures are what joining the rows to the cells would give.
 spec fn describes<K: Exact>(
   figures: (Coverage, [K], JoinSize),
   rows: [K],
@@ -378,6 +382,7 @@ spec fn Index.number_of(self, table: Str, column: Str) -> Size {
   @labels.find_where(label => label.table == table and label.column == column) else @labels.size
 }
 
+// Whether a suggestion describes the column that it names.
 spec fn Index.is_right(self, found: Suggestion<Text>, values: [Text], examples: Int) -> Bool {
   @store.columns().get(@number_of(found.table, found.column)) is some(cells)
     and describes(found.figures(), values, @keys_of(values), cells, examples)

@@ -12,6 +12,7 @@ import ./store { Store, credit }
 // The columns of one table, from `first` up to but not `end`.
 pub data Span { first: Size, end: Size }
 
+// What stays the same throughout one search. The ceilings have an item for each column.
 type Search {
   store: read Store,
   tables: [Span],
@@ -114,10 +115,11 @@ fn Search.try_column(self, first: Size, edit places: Podium) {
   }
 }
 
+// The most keys that these two columns could match, whatever rows their values are in.
 fn Search.ceiling(self, first: Size, second: Size) -> Int {
+  require first < @tables.size, second < @tables.size
   claim covered(@keys, pair_cells(@store, first, second)) <= result
 
-  ceiling = min(@first_ceilings[first], @second_ceilings[second])
   spec cells = pair_cells(@store, first, second)
   spec firsts = @store.columns()[first]
   spec seconds = @store.columns()[second]
@@ -125,7 +127,7 @@ fn Search.ceiling(self, first: Size, second: Size) -> Int {
     if cells.has(key) { firsts.has(key.0) and seconds.has(key.1) }
   }
 
-  ceiling
+  min(@first_ceilings[first], @second_ceilings[second])
 }
 
 // Returns how many of `halves` each column holds, repeats included.

@@ -136,6 +136,7 @@ pub spec fn JoinSize.is_of(self, partners: [Int]) -> Bool {
     and (@most_matches == 0 or any found in partners { found == @most_matches })
 }
 
+// A blank isn't among the keys, so it has no matches.
 pub spec fn Query.matches_of(self, matches: [Size], key: K) -> Int {
   claim result >= 0
 
@@ -146,6 +147,7 @@ pub spec fn by_key<K: Exact>(rows: [K], keys: [K], weight: fn(K) -> Int) -> Int 
   keys.sum(key => rows.count_of(key) * weight(key))
 }
 
+// Weighing each distinct key by its repeats is the same as going through the rows one by one.
 pub proof fn by_key_is_by_row<K: Key>(rows: [K], keys: [K], weight: fn(K) -> Int) {
   require keys.all_distinct(key => key)
   claim by_key(rows, keys, weight) == rows.sum(row => if keys.has(row) { weight(row) } else { 0 })
