@@ -57,6 +57,10 @@ test "a refused table leaves the index as it was" {
 test "a refusal says what was wrong" {
   expect "{TableError.wrong_cell_count(4, 1, 2)}"
     == "the row at index 4 has 1 cell, and the header has 2"
+  expect "{TableError.duplicate_table("ports")}" == "there's already a table called ports"
+  expect "{TableError.duplicate_column("port")}" == "the table has two columns called port"
+  expect "{TableError.index_full}"
+    == "the table could take the index past 2^32 - 1 distinct values or columns"
 }
 
 fn places(found: [Suggestion<Text>]) -> List<Text> { found.map(one => "{one.table}.{one.column}") }
@@ -138,4 +142,27 @@ test "a compound key doesn't span two tables, or use one column twice" {
   index.add_table("left", ["a"], [["x"]])
   index.add_table("right", ["b"], [["y"]])
   expect index.search_pairs([("x", "y"), ("x", "x")]).is_empty()
+}
+
+// Twelve columns, c0 to c11, that each hold just "v0".
+fn twelve_alike() -> Index {
+  var index = Index.new()
+  index.add_table("t", List.filled_by(12, at => "c{at}"), [List<Text>.filled(12, "v0")])
+  index
+}
+
+test "by default there are 10 suggestions with 5 examples each, however low their coverage" {
+  index = twelve_alike()
+  values = List.filled_by(200, n => "v{n}")  // One match in 200 is under 1%.
+  found = index.search(values)
+  expect found.size == 10 and found.all(one => one.unmatched == values[1..6])
+  expect index.check(values, "t", "c0") == found[0]
+}
+
+test "a compound key has the same defaults" {
+  index = twelve_alike()
+  values = List<Pair>.filled_by(200, n => ("v0", "v{n}"))
+  found = index.search_pairs(values)
+  expect found.size == 10 and found.all(one => one.unmatched == values[1..6])
+  expect index.check_pair(values, "t", ("c0", "c1")) == found[0]
 }
