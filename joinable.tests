@@ -144,6 +144,18 @@ test "a compound key doesn't span two tables, or use one column twice" {
   expect index.search_pairs([("x", "y"), ("x", "x")]).is_empty()
 }
 
+test "a tie between pairs goes to the first column that was added earlier, and then the second" {
+  var index = Index.new()
+  index.add_table("older", ["z", "y", "x"], [["1", "1", "1"]])
+  index.add_table("newer", ["b", "a"], [["1", "1"], ["2", "3"]])
+
+  // Column b has the most first halves, so it's tried first, and then has to give up its place.
+  limit = each(0..=8)
+  found = index.search_pairs([("1", "1"), ("2", "2")], Options { limit })
+  in_order: List<Text> = ["zy", "zx", "yz", "yx", "xz", "xy", "ba", "ab"]
+  expect found.map(one => one.column.0 + one.column.1) == in_order[..limit]
+}
+
 // Twelve columns, c0 to c11, that each hold just "v0".
 fn twelve_alike() -> Index {
   var index = Index.new()

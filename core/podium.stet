@@ -15,8 +15,9 @@ pub fn Podium.new(limit: Size, needed: Int) -> Podium {
   Podium { entries: Heap(), limit, needed }
 }
 
-// A tie goes to the lower first column, and then to the lower second.
-pub fn is_worse(a: Entry, b: Entry) -> Bool {
+fn is_worse(a: Entry, b: Entry) -> Bool {
+  claim result == is_ahead(b, a)
+
   (a.matched, b.first, b.second) < (b.matched, a.first, a.second)
 }
 
@@ -72,6 +73,14 @@ pub fn Podium.best_first(self) -> List<Entry> {
 
 // The claims are written in these terms.
 
+// The order that callers are promised: more matches, then the earlier first column, and then the
+// earlier second. It's kept apart from `is_worse`, so that a slip there can't change the promise.
+pub spec fn is_ahead(a: Entry, b: Entry) -> Bool {
+  a.matched > b.matched
+    or (a.matched == b.matched and a.first < b.first)
+    or (a.matched == b.matched and a.first == b.first and a.second < b.second)
+}
+
 pub spec fn Podium.items(self) -> [Entry] { @entries.items() }
 
 pub spec fn Podium.settles(self, entry: Entry) -> Bool {
@@ -82,11 +91,11 @@ pub spec fn Podium.settles(self, entry: Entry) -> Bool {
 pub spec fn is_settled(entry: Entry, places: [Entry], limit: Int, needed: Int) -> Bool {
   entry.matched < needed
     or places.has(entry)
-    or (places.size == limit and every kept in places { is_worse(entry, kept) })
+    or (places.size == limit and every kept in places { is_ahead(kept, entry) })
 }
 
 pub spec fn is_descending(entries: [Entry]) -> Bool {
   every i in 0..entries.size {
-    every j in 0..i { is_worse(entries[i], entries[j]) }
+    every j in 0..i { is_ahead(entries[j], entries[i]) }
   }
 }
