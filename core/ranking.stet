@@ -22,6 +22,7 @@ type Race {
   bar: Int,             // A column needs at least this many in the end to win.
 }
   claim @read <= @values.size and all_tidy(@values, @counts.size)
+  claim is_rarest_first(@values)
   claim are_columns(@running, @counts.size)
   claim every column in @running { @counts[column] == held(@values[..@read], column) }
 
@@ -49,7 +50,7 @@ pub fn best(
 }
 
 fn Race.new(values: [[Holder]], column_count: Size, limit: Size, needed: Int) -> Race {
-  proved require all_tidy(values, column_count)
+  proved require all_tidy(values, column_count) and is_rarest_first(values)
 
   running = List<Size>.filled_by(column_count, column => column)
   Race {
@@ -198,6 +199,11 @@ pub spec fn held(values: [[Holder]], column: Int) -> Int {
 
 pub spec fn all_tidy(values: [[Holder]], column_count: Int) -> Bool {
   every holders in values { is_tidy(holders, column_count) }
+}
+
+// The fewer columns hold a value, the rarer it is.
+spec fn is_rarest_first(values: [[Holder]]) -> Bool {
+  every i in 1..values.size { values[i - 1].size <= values[i].size }
 }
 
 spec fn are_columns(columns: [Size], column_count: Int) -> Bool {
