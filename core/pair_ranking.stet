@@ -37,6 +37,7 @@ pub fn best(
 ) -> List<Entry> {
   proved require are_spans(tables, store) and lookup.is_for(store, keys) and lookup.is_distinct()
   claim is_top(result, store, tables, keys, limit, needed)
+  claim never uses Store.cells_of except [Search.try_column]
 
   first_ceilings = ceilings(store, keys.map(key => key.0))
   second_ceilings = ceilings(store, keys.map(key => key.1))
@@ -85,10 +86,16 @@ fn Search.try_column(self, first: Size, edit places: Podium) {
     }
   }
 
-  firsts = @store.cells_of(first)
+  // A column's cells are fetched only for a pair that the podium has just found promising.
+  claim before Store.cells_of(_, column) {
+    last Podium.admits(_, hope) returned true
+      and (column == hope.first or column == hope.second)
+      and hope.matched == ceiling_of(@store, @keys, hope.first, hope.second)
+  }
+
   var rows = List<Size>(), has_rows = false
   for second in @tables[first].first..@tables[first].end {
-    invariant if has_rows { @lookup.has_all_candidates(rows, firsts) }
+    invariant if has_rows { @lookup.has_all_candidates(rows, @store.cells_of(first)) }
     invariant every entry in places.items() {
       (old places).items().has(entry)
         or (@is_true(entry) and entry.first == first and entry.second < second)
@@ -105,6 +112,7 @@ fn Search.try_column(self, first: Size, edit places: Podium) {
     if not places.admits(Entry { matched: @ceiling(first, second), first, second }) { continue }
 
     // Most columns begin no promising pair, and so are never read.
+    firsts = @store.cells_of(first)
     if not has_rows {
       (rows, has_rows) = (@lookup.rows_worth_reading(firsts), true)
     }
@@ -118,6 +126,7 @@ fn Search.try_column(self, first: Size, edit places: Podium) {
 // The most keys that these two columns could match, whatever rows their values are in.
 fn Search.ceiling(self, first: Size, second: Size) -> Int {
   require first < @tables.size, second < @tables.size
+  claim result == ceiling_of(@store, @keys, first, second)
   claim covered(@keys, pair_cells(@store, first, second)) <= result
 
   spec cells = pair_cells(@store, first, second)
@@ -179,6 +188,15 @@ pub spec fn is_true(entry: Entry, store: Store, tables: [Span], keys: [Pair]) ->
     and table.first <= entry.second < table.end
     and entry.second != entry.first
     and entry.matched == covered(keys, pair_cells(store, entry.first, entry.second))
+}
+
+// How many keys have their first half in one column, or their second half in the other, whichever
+// is fewer.
+spec fn ceiling_of(store: Store, keys: [Pair], first: Int, second: Int) -> Int {
+  min(
+    covered(keys.map(key => key.0), store.columns().get(first) else []),
+    covered(keys.map(key => key.1), store.columns().get(second) else []),
+  )
 }
 
 spec fn Search.is_true(self, entry: Entry) -> Bool { is_true(entry, @store, @tables, @keys) }

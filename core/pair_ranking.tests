@@ -5,3 +5,22 @@ test "a column's ceiling counts a half once for each pair that has it" {
   columns.add_column([["2024"]], 0)
   expect ceilings(columns, ["PT", "ES", "ES", "CH"]) == [3, 2, 0]
 }
+
+test "a pair's ceiling is the lower of its two columns' ceilings" {
+  var columns = Store.new()
+  rows: List<List<Text>> = [["PT", "2024"], ["ES", "1999"]]
+  for at in 0..2 { columns.add_column(rows, at) }
+  keys: List<Pair> = [("PT", "2025"), ("ES", "2024"), ("CH", "2025")]
+  tables = List.filled(2, Span { first: 0, end: 2 })
+  lookup = Lookup.new(columns, keys)
+  search = Search {
+    store: columns,
+    tables,
+    keys,
+    lookup,
+    first_ceilings: [2, 0],
+    second_ceilings: [0, 1],
+  }
+
+  expect search.ceiling(0, 1) == 1 and search.ceiling(1, 0) == 0
+}

@@ -22,6 +22,8 @@ fn is_worse(a: Entry, b: Entry) -> Bool {
 }
 
 pub fn Podium.admits(self, entry: Entry) -> Bool {
+  claim result == @has_place_for(entry)
+
   // If an entry isn't admitted, the same columns with fewer matches would get no new place either.
   claim if not result {
     every lesser: Entry {
@@ -82,6 +84,12 @@ pub spec fn is_ahead(a: Entry, b: Entry) -> Bool {
 }
 
 pub spec fn Podium.items(self) -> [Entry] { @entries.items() }
+
+// Whether an entry matches enough, and would take a free place or push another entry out.
+pub spec fn Podium.has_place_for(self, entry: Entry) -> Bool {
+  entry.matched >= @needed
+    and (@items().size < @limit or any kept in @items() { is_ahead(entry, kept) })
+}
 
 pub spec fn Podium.settles(self, entry: Entry) -> Bool {
   is_settled(entry, @items(), @limit, @needed)
