@@ -81,6 +81,13 @@ pub type Index { blanks: Set<Text>, tables: Map<Text, Span>, labels: List<Label>
     @tables.get(label.table) is some(span) and span.first <= number < span.end
   }
 
+  // The columns of one table have the same number of rows, so a compound key can pair them up.
+  claim every a, label in @labels {
+    every b, other in @labels {
+      if label.table == other.table { @store.row_count(a) == @store.row_count(b) }
+    }
+  }
+
 // Returns an index with no tables. `blanks` is every value that means "no value", and so never
 // matches anything. Values are compared exactly, so include "" in a list of your own.
 pub fn Index.new(blanks: [Text] = [""]) -> Index {
@@ -230,37 +237,21 @@ fn Index.describe_pair(
   second: Size,
   examples: Size,
 ) -> Suggestion<Pair> {
-  claim if lookup.is_for(@store, wanted.keys) {
-    describes(
-      result.figures(),
-      wanted.rows,
-      wanted.keys,
-      pair_cells(@store, first, second),
-      examples,
-    )
-  }
-
-  claim @number_of(result.table, result.column.0) == first and first < @labels.size
-  claim if @labels[first].table == @labels[second].table {
-    @number_of(result.table, result.column.1) == second
-  }
+  proved require first < @labels.size and second < @labels.size
+  proved require @labels[first].table == @labels[second].table
+  proved require lookup.is_for(@store, wanted.keys)
+  spec cells = pair_cells(@store, first, second)
+  claim describes(result.figures(), wanted.rows, wanted.keys, cells, examples)
+  claim @number_of(result.table, result.column.0) == first
+  claim @number_of(result.table, result.column.1) == second
 
   columns: Pair = (@labels[first].column, @labels[second].column)
   matches = lookup.matches(@store.cells_of(first), @store.cells_of(second))
-  prove if lookup.is_for(@store, wanted.keys) {
-    matches == wanted.keys.map(key => pair_cells(@store, first, second).count_of(key))
-  } by {
+  prove matches == wanted.keys.map(key => cells.count_of(key)) by {
     pairs.ids_count_alike(lookup, @store, wanted.keys, first, second)
   }
 
-  suggestion(
-    wanted,
-    @labels[first].table,
-    columns,
-    matches,
-    examples,
-    proof_only(pair_cells(@store, first, second)),
-  )
+  suggestion(wanted, @labels[first].table, columns, matches, examples, proof_only(cells))
 }
 
 // Describes the join to a column that you name, however little it matches.

@@ -202,5 +202,9 @@ spec fn ceiling_of(store: Store, keys: [Pair], first: Int, second: Int) -> Int {
 spec fn Search.is_true(self, entry: Entry) -> Bool { is_true(entry, @store, @tables, @keys) }
 
 pub spec fn are_spans(tables: [Span], store: Store) -> Bool {
-  tables.size == store.columns().size and every table in tables { table.end <= tables.size }
+  tables.size == store.columns().size and every column, table in tables {
+    table.end <= tables.size and every other in table.first..table.end {
+      store.row_count(other) == store.row_count(column)
+    }
+  }
 }

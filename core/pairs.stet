@@ -30,6 +30,7 @@ fn ids_of(store: Store, key: Pair) -> IdPair? {
 // Returns how many rows match each of the query's pairs, given the cells of two columns.
 pub fn Lookup.matches(self, firsts: [u32], seconds: [u32]) -> List<Size> {
   require firsts.size == seconds.size
+  proved require firsts.size == seconds.size
   claim result == @ids.map(ids => rows_with(ids, zip(firsts, seconds)))
 
   var rows = Map<IdPair, Int>()
@@ -60,6 +61,7 @@ pub fn Lookup.rows_worth_reading(self, firsts: [u32]) -> List<Size> {
 // Returns how many of the query's pairs are in these rows of two columns.
 pub fn Lookup.matched(self, firsts: [u32], seconds: [u32], rows: [Size]) -> Size {
   require firsts.size == seconds.size
+  proved require firsts.size == seconds.size
   proved require @has_all_candidates(rows, firsts) and @is_distinct()
   claim result == @ids.count(ids => rows_with(ids, zip(firsts, seconds)) > 0)
 

@@ -125,6 +125,8 @@ pub fn credit(edit counts: List<Int>, holders: [Holder], amount: Int) {
 // The values in each column, row by row.
 pub spec fn Store.columns(self) -> [[Text]] { texts_of(@holders, @cells) }
 
+pub spec fn Store.row_count(self, column: Int) -> Int { (@columns().get(column) else []).size }
+
 pub spec fn Store.stands_for(self, id: u32, value: Text) -> Bool {
   id < @holders.size and @holders.keys()[id] == value
 }
