@@ -8,7 +8,7 @@ part proofs/laws
 import ./core/pair_ranking { Span }
 import ./core/pairs { Lookup, pair_cells }
 import ./core/podium { Entry }
-import ./core/query { Query, covered, distinct }
+import ./core/query { Query, covered, distinct, join_too_large, safe_rows }
 import ./core/ranking { is_top }
 import ./core/store { Holder, Store, column_of, listed_rows, rows_in }
 
@@ -152,6 +152,9 @@ pub fn Index.search(self, values: [Text], options: Options = Options {}) -> List
   spec winners = result.map(found => @number_of(found.table, found.column))
   claim is_top(winners, scores, options.limit, options.needed(keys.size))
   claim every found in result { @is_right(found, values, options.examples) }
+  claim terminates
+  claim never panics except [join_too_large]
+  claim before join_too_large { values.size > safe_rows }
 
   wanted = @query_of(values)
   holders = wanted.keys.map(value => @store.holders_of(value))
@@ -203,6 +206,9 @@ pub fn Index.search_pairs(
     options.needed(keys.size),
   )
   claim every found in result { @is_right_pair(found, values, options.examples) }
+  claim terminates
+  claim never panics except [join_too_large]
+  claim before join_too_large { values.size > safe_rows }
 
   wanted = @pair_query_of(values)
   lookup = Lookup.new(@store, wanted.keys)
@@ -268,6 +274,10 @@ pub fn Index.check(
     found.table == table and found.column == column and @is_right(found, values, examples)
   }
 
+  claim terminates
+  claim never panics except [join_too_large]
+  claim before join_too_large { values.size > safe_rows }
+
   number = try @column_number(table, column)
   wanted = @query_of(values)
   holders = wanted.keys.map(value => @store.holders_of(value))
@@ -288,6 +298,10 @@ pub fn Index.check_pair(
   claim if result is some(found) {
     found.table == table and found.column == columns and @is_right_pair(found, values, examples)
   }
+
+  claim terminates
+  claim never panics except [join_too_large]
+  claim before join_too_large { values.size > safe_rows }
 
   first = try @column_number(table, columns.0)
   second = try @column_number(table, columns.1)

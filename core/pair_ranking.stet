@@ -151,6 +151,9 @@ fn ceilings(store: Store, halves: [Text]) -> List<Int> {
       totals[column] == by_key(halves, tally.keys[..at], key => Int(cells.has(key)))
     }
 
+    invariant every total in totals { total <= by_key(halves, tally.keys[..at], _ => 1) }
+
+    proof query.by_key_is_by_row(halves, tally.keys[..at + 1], _ => 1)
     credit(edit totals, store.holders_of(half), tally.repeats[at])
   }
 

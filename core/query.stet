@@ -1,6 +1,9 @@
 // The analyst's side of a join, and what joining it to a column would do. A key is a value, or a
 // pair of values.
 
+// A column has under 2^32 rows, so joining this many rows to it gives a size that fits in an Int.
+pub const safe_rows: Int = 1 << 31
+
 // How many of a query's distinct keys a column has. Blanks count in neither number.
 pub data Coverage { matched: Size, total: Size }
 
@@ -84,18 +87,26 @@ pub fn Query.unmatched(self, matches: [Size], limit: Size) -> List<K> {
 
 pub fn Query.join_size(self, matches: [Size]) -> JoinSize {
   require matches.size == @keys.size
-  claim result.is_of(@rows.map(row => @matches_of(matches, row)))
+  spec partners = @rows.map(row => @matches_of(matches, row))
+  claim result.is_of(partners)
+  claim never panics except [join_too_large]
+  claim before join_too_large { partners.sum() > Int.max_value() }
+  claim before join_too_large {
+    @rows.size > safe_rows or any rows in matches { rows >= 1 << 32 }
+  }
 
   prove every at, key in @keys { @matches_of(matches, key) == matches[at] }
-  var kept = 0, multiplied = 0, inner_rows = 0
+  var kept = 0, multiplied = 0, inner_rows = i128(0)
   for at, repeats in @repeats {
     invariant kept == by_key(@rows, @keys[..at], key => Int(@matches_of(matches, key) > 0))
     invariant multiplied == by_key(@rows, @keys[..at], key => Int(@matches_of(matches, key) > 1))
     invariant inner_rows == by_key(@rows, @keys[..at], key => @matches_of(matches, key))
+    invariant 0 <= multiplied <= kept and 0 <= inner_rows <= kept * (1 << 56)
 
+    proof by_key_is_by_row(@rows, @keys[..at + 1], key => Int(@matches_of(matches, key) > 0))
     if matches[at] > 0 { kept += repeats }
     if matches[at] > 1 { multiplied += repeats }
-    inner_rows += repeats * matches[at]
+    inner_rows += i128(repeats) * i128(matches[at])
   }
 
   proof by_key_is_by_row(@rows, @keys, key => Int(@matches_of(matches, key) > 0))
@@ -106,9 +117,12 @@ pub fn Query.join_size(self, matches: [Size]) -> JoinSize {
     dropped: @rows.size - kept,
     multiplied,
     most_matches: matches.max() else 0,
-    inner_rows,
+    inner_rows: Int.of(inner_rows) else join_too_large(),
   }
 }
+
+// This is the only panic that a search or a check can reach.
+pub fn join_too_large() -> never { panic("the join would have 2^63 rows or more") }
 
 // The claims are written in these terms.
 

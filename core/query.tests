@@ -1,3 +1,6 @@
+import sim
+import tasks
+
 const sample_rows: List<Text> = ["a", "b", "", "a", "c", "d", ""]
 
 fn sample() -> Query<Text> { Query<Text>.of(sample_rows, key => key == "") }
@@ -22,4 +25,13 @@ test "repeats on the two sides multiply, and blank rows are dropped" {
   join = sample().join_size([3, 0, 1, 0])
   expect join == JoinSize { kept: 3, dropped: 4, multiplied: 2, most_matches: 3, inner_rows: 7 }
   expect join.left_rows() == 11
+}
+
+test "a join's size is exact up to the largest Int, and one row more panics" {
+  rows = List<Text>.filled(127, "a") + ["b"]
+  mine = Query<Text>.of(rows, _ => false)
+  expect mine.join_size([1 << 56, (1 << 56) - 1]).inner_rows == Int.max_value()
+
+  sim.allow_panics(1)
+  expect tasks.isolated(() => mine.join_size([1 << 56, 1 << 56])) fails tasks.StopReport { .. }
 }

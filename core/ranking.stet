@@ -24,6 +24,7 @@ type Race {
   claim @read <= @values.size and all_tidy(@values, @counts.size)
   claim is_rarest_first(@values)
   claim are_columns(@running, @counts.size)
+  claim every count in @counts { 0 <= count <= @read }
   claim every column in @running { @counts[column] == held(@values[..@read], column) }
 
   // Every dropped column is under the bar, which only rises if enough columns reach it.
@@ -68,7 +69,7 @@ fn Race.new(values: [[Holder]], column_count: Size, limit: Size, needed: Int) ->
 fn Race.run(edit self) -> List<Size> {
   claim is_top(result, scores_of(old @values, old @counts.size), old @limit, old @needed)
 
-  var work = 0
+  var work = i128(0)
   while @read < @values.size {
     invariant @has_terms_of(old self)
     decreases @values.size - @read

@@ -11,7 +11,7 @@ pub data Holder { column: u32, rows: u32 }
 // `holders`, since a compound key depends on which values share a row.
 pub type Store { holders: Map<Text, List<Holder>>, cells: List<List<u32>> }
   claim every ids in @cells {
-    every id in ids { id < @holders.size }
+    ids.size <= max_count and every id in ids { id < @holders.size }
   }
   claim indexes(@holders, @columns())
 
@@ -94,7 +94,7 @@ pub fn Store.id_of(self, value: Text) -> u32? {
 
 pub fn Store.cells_of(self, column: Size) -> [u32] {
   require column < @column_count()
-  claim result.size == @columns()[column].size
+  claim result.size == @columns()[column].size and result.size <= max_count
   claim every row, id in result { @stands_for(id, @columns()[column][row]) }
 
   @cells[column]
@@ -111,6 +111,8 @@ pub fn rows_in(holders: [Holder], column: Int) -> Size {
 // Adds `amount` to the count of each holder's column.
 pub fn credit(edit counts: List<Int>, holders: [Holder], amount: Int) {
   proved require is_tidy(holders, counts.size)
+  proved require amount >= 0 and every count in counts { count + amount <= Int.max_value() }
+  claim never panics
   claim counts.size == (old counts).size
   claim every column in 0..counts.size {
     counts[column]
