@@ -94,6 +94,8 @@ pub fn Index.new(blanks: [Text] = [""]) -> Index {
   claim result.tables.size == 0
     and result.labels.size == 0
     and every value: Text { result.blanks.has(value) == blanks.has(value) }
+  claim terminates
+  claim never panics
 
   Index { blanks: Set.of(blanks), tables: Map(), labels: [], store: Store.new() }
 }
@@ -109,12 +111,16 @@ pub fn Index.add_table(edit self, name: Str, header: [Text], rows: [List<Text>])
       and identical(@blanks, old @blanks)
   }
 
+  claim terminates
+  claim never panics
+
   if @refusal(name, header, rows) is some(reason) { fail reason }
 
   @tables[name] = Span { first: @labels.size, end: @labels.size + header.size }
   for at, column in header {
     invariant @labels == old @labels + labels_of(name, header[..at])
     invariant @store.columns() == (old @store).columns() + columns_of(rows, at)
+    invariant @store.fits(header.size - at, rows.size)
 
     @labels.push(Label { table: name, column })
     @store.add_column(rows, at)
@@ -126,7 +132,7 @@ fn Index.refusal(self, name: Str, header: [Text], rows: [List<Text>]) -> TableEr
     == (not @tables.has(name)
       and header.all_distinct(column => column)
       and rows.all(row => row.size == header.size)
-      and @store.has_room(header.size, rows.size))
+      and @store.fits(header.size, rows.size))
 
   if @tables.has(name) { return :duplicate_table(name) }
 

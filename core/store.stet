@@ -16,7 +16,7 @@ pub type Store { holders: Map<Text, List<Holder>>, cells: List<List<u32>> }
   claim indexes(@holders, @columns())
 
 pub fn Store.new() -> Store {
-  claim result.columns().size == 0
+  claim result.columns().size == 0 and result.value_count() == 0
 
   Store { holders: Map(), cells: [] }
 }
@@ -29,6 +29,8 @@ pub fn Store.column_count(self) -> Size {
 
 // Whether a table of this shape is sure to fit, even if every value in it is new.
 pub fn Store.has_room(self, columns: Size, rows: Size) -> Bool {
+  claim result == @fits(columns, rows)
+
   @cells.size + columns <= max_count and i128(columns) * i128(rows) <= max_count - @holders.size
 }
 
@@ -36,6 +38,8 @@ pub fn Store.has_room(self, columns: Size, rows: Size) -> Bool {
 pub fn Store.add_column(edit self, rows: [List<Text>], at: Size) {
   require @has_room(1, rows.size), every row in rows { at < row.size }
   claim @columns() == (old self).columns() + [column_of(rows, at)]
+  claim @value_count() <= (old self).value_count() + rows.size
+  claim never panics
 
   spec earlier = @columns()
   spec values = column_of(rows, at)
@@ -44,6 +48,7 @@ pub fn Store.add_column(edit self, rows: [List<Text>], at: Size) {
   cells.reserve_exact(rows.size)
   for done, row in rows {
     invariant indexes(@holders, earlier + [values[..done]])
+    invariant @holders.size <= (old @holders).size + done
 
     spec before = @holders
     cells.push(add_cell(edit @holders, row[at], column))
@@ -56,9 +61,12 @@ pub fn Store.add_column(edit self, rows: [List<Text>], at: Size) {
 
 // Counts one more row of the newest column as holding a value, and returns the value's id.
 fn add_cell(edit holders: Map<Text, List<Holder>>, value: Text, newest: u32) -> u32 {
+  proved require holders.size < max_count
+    and listed_rows(listed(holders, value), newest) < max_count
+  claim never panics
   claim has_counted(old holders, holders, value, newest)
   claim result < holders.size and holders.key_at(result) == value
-  claim holders.size >= (old holders).size
+  claim (old holders).size <= holders.size <= (old holders).size + 1
   claim every id in 0..(old holders).size { holders.key_at(id) == (old holders).key_at(id) }
 
   id = holders.position_or_insert(value, [])
@@ -68,6 +76,8 @@ fn add_cell(edit holders: Map<Text, List<Holder>>, value: Text, newest: u32) -> 
 
 // The newest column has the highest number, so if it's listed at all, it's last.
 fn count_row(edit holders: List<Holder>, newest: u32) {
+  proved require listed_rows(holders, newest) < max_count
+  claim never panics
   claim has_one_more(old holders, holders, newest)
 
   if edit holders.last() is some(last) and last.column == newest {
@@ -128,6 +138,13 @@ pub fn credit(edit counts: List<Int>, holders: [Holder], amount: Int) {
 pub spec fn Store.columns(self) -> [[Text]] { texts_of(@holders, @cells) }
 
 pub spec fn Store.row_count(self, column: Int) -> Int { (@columns().get(column) else []).size }
+
+pub spec fn Store.value_count(self) -> Int { @holders.size }
+
+// Whether there would still be under 2^32 columns and distinct values, if every cell were new.
+pub spec fn Store.fits(self, columns: Int, rows: Int) -> Bool {
+  @columns().size + columns < 1 << 32 and @value_count() + columns * rows < 1 << 32
+}
 
 pub spec fn Store.stands_for(self, id: u32, value: Text) -> Bool {
   id < @holders.size and @holders.keys()[id] == value
