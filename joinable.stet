@@ -105,6 +105,7 @@ pub fn Index.new(blanks: [Text] = [""]) -> Index {
 pub fn Index.add_table(edit self, name: Str, header: [Text], rows: [List<Text>]) fails TableError {
   claim fails == ((old self).refusal(name, header, rows) is not none)
   claim if fails { identical(self, old self) }
+  claim if fails reason { @is_true_reason(reason, name, header, rows) }
   claim if succeeds {
     @labels == old @labels + labels_of(name, header)
       and @store.columns() == (old @store).columns() + columns_of(rows, header.size)
@@ -133,11 +134,15 @@ fn Index.refusal(self, name: Str, header: [Text], rows: [List<Text>]) -> TableEr
       and header.all_distinct(column => column)
       and rows.all(row => row.size == header.size)
       and @store.fits(header.size, rows.size))
+  claim if result is some(reason) { @is_true_reason(reason, name, header, rows) }
 
   if @tables.has(name) { return :duplicate_table(name) }
 
   var seen = Set<Text>()
-  for column in header {
+  for at, column in header {
+    invariant every each: Text { seen.has(each) == header[..at].has(each) }
+
+    prove header.count_of(column) >= header[..at + 1].count_of(column)
     if not seen.add(column) { return :duplicate_column(column) }
   }
 
@@ -422,6 +427,24 @@ spec fn Index.entry_of(self, found: Suggestion<Pair>) -> Entry {
     matched: found.coverage.matched,
     first: @number_of(found.table, found.column.0),
     second: @number_of(found.table, found.column.1),
+  }
+}
+
+// Whether a table really has the fault that a refusal names.
+spec fn Index.is_true_reason(
+  self,
+  reason: TableError,
+  name: Str,
+  header: [Text],
+  rows: [List<Text>],
+) -> Bool {
+  match reason {
+    :duplicate_table(table) => table == name and @tables.has(name)
+    :duplicate_column(column) => header.count_of(column) > 1
+    :wrong_cell_count(row, cells, columns) => {
+      row < rows.size and cells == rows[row].size and columns == header.size and cells != columns
+    }
+    :index_full => not @store.fits(header.size, rows.size)
   }
 }
 

@@ -22,7 +22,15 @@ pub data JoinSize {
 }
 
 // The rows in the result of a left join, where a row with no match comes out once.
-pub fn JoinSize.left_rows(self) -> Int { @inner_rows + @dropped }
+pub fn JoinSize.left_rows(self) -> Int {
+  claim every partners: [Int] {
+    if @is_of(partners) and partners.all(found => found >= 0) {
+      result == partners.sum(found => max(found, 1))
+    }
+  }
+
+  @inner_rows + @dropped
+}
 
 // `keys` has each key that isn't blank once, in the order that they first appear, and `repeats` has
 // how many of the rows each is in.

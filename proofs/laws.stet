@@ -62,6 +62,10 @@ pub proof fn half_blank_pairs_never_match(index: Index, values: [Pair], options:
   claim every found in index.search_pairs(values, options) {
     found.join.dropped >= values.count(pair => index.blanks.has(pair.0) or index.blanks.has(pair.1))
   }
+
+  claim if values.all(pair => index.blanks.has(pair.0) or index.blanks.has(pair.1)) {
+    index.search_pairs(values, options).size == 0
+  }
 }
 
 pub proof fn examples_are_really_missing(index: Index, values: [Text], options: Options) {
