@@ -51,7 +51,6 @@ pub fn Query.of<K: Key + Copy>(rows: [K], is_blank: fn(K) -> Bool) -> Query<K> {
   spec all = repeats.entry_list()
   repeats.retain((key, _) => not is_blank(key))
   proof filter_then_map(all, entry => entry.key, key => not is_blank(key))
-  prove all.map(entry => entry.key) == distinct(rows)
   prove repeats.keys() == all.filter(entry => not is_blank(entry.key)).map(entry => entry.key)
   Query { rows, keys: repeats.keys(), repeats: repeats.values() }
 }

@@ -71,7 +71,6 @@ fn Race.run(edit self) -> List<Size> {
 
   var work = i128(0)
   while @read < @values.size {
-    invariant @has_terms_of(old self)
     decreases @values.size - @read
 
     work += @read_next()

@@ -48,6 +48,8 @@ pub fn Store.add_column(edit self, rows: [List<Text>], at: Size) {
   cells.reserve_exact(rows.size)
   for done, row in rows {
     invariant indexes(@holders, earlier + [values[..done]])
+
+    // Each row adds at most one value, so the room that was checked for never runs out.
     invariant @holders.size <= (old @holders).size + done
 
     spec before = @holders
