@@ -11,6 +11,7 @@ type IdPair = (u32, u32)
 pub type Lookup { ids: List<IdPair?>, known: Set<IdPair>, first_halves: Set<u32> }
   claim every pair: IdPair { @known.has(pair) == @ids.has(pair) }
   claim every pair in @known { @first_halves.has(pair.0) }
+  claim every id in @first_halves { @begins_a_pair(id) }
 
 pub fn Lookup.new(store: Store, keys: [Pair]) -> Lookup {
   claim result.is_for(store, keys)
@@ -49,6 +50,7 @@ pub fn Lookup.matches(self, firsts: [u32], seconds: [u32]) -> List<Size> {
 // Returns the rows whose cell in this column begins one of the query's pairs.
 pub fn Lookup.rows_worth_reading(self, firsts: [u32]) -> List<Size> {
   claim @has_all_candidates(result, firsts)
+  claim every row in result { row < firsts.size and @begins_a_pair(firsts[row]) }
 
   var rows = List<Size>()
   for row, first in firsts {
@@ -116,6 +118,10 @@ pub spec fn Lookup.has_all_candidates(self, rows: [Size], firsts: [u32]) -> Bool
   (every row in rows { row < firsts.size }) and every row, first in firsts {
     not @first_halves.has(first) or any each in rows { each == row }
   }
+}
+
+pub spec fn Lookup.begins_a_pair(self, id: u32) -> Bool {
+  any pair in @known { pair.0 == id }
 }
 
 spec fn spells(store: Store, pair: IdPair, key: Pair) -> Bool {
