@@ -17,6 +17,7 @@
 4. A value that I declared blank never matches anything, not even another blank.
 5. An unmatched example is one of my values, and the column really lacks it.
 6. A table that's refused leaves the index as it was.
+7. A search or a check gives me an answer, unless a join would have 2^63 rows or more.
 
 ## Other rules
 - A query with no values, or only blank ones, gets no suggestions.
