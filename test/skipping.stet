@@ -6,7 +6,7 @@ import joinable { Index, Options, Pair, Suggestion }
 // Skipping saves far more than this, and a search that skips nothing is no faster at all.
 const least_speedup = 4
 
-data TooSlow { search: Text, skipping: Duration, reading_all: Duration }
+data TooSlow { search: Text, took: Duration, allowed: Duration }
 
 // The fastest of a few runs, since a busy machine can stall any one of them.
 fn time<K: Owned>(search: fn() -> List<Suggestion<K>>) -> Duration {
@@ -21,9 +21,13 @@ fn time<K: Owned>(search: fn() -> List<Suggestion<K>>) -> Duration {
   fastest
 }
 
+fn keep_within(search: Str, took: Duration, allowed: Duration) {
+  Console.print("{search}: {took}, of {allowed} allowed")
+  if took > allowed { fail TooSlow { search, took, allowed } }
+}
+
 fn compare(search: Str, skipping: Duration, reading_all: Duration) {
-  Console.print("{search}: {skipping}, and {reading_all} to read everything")
-  if skipping * least_speedup > reading_all { fail TooSlow { search, skipping, reading_all } }
+  keep_within(search, skipping, reading_all / least_speedup)
 }
 
 // The decoys all share some common values, and the winner has more values that are its own. So the
@@ -71,7 +75,31 @@ fn time_pairs() {
   )
 }
 
+// The same 10,000 columns, in tables of this width, and then the winner.
+fn tables_of_width(width: Size) -> Index {
+  header = List.filled_by(width, n => "gene {n}")
+  rows: List<List<Text>> = [List<Text>.filled(width, "everywhere")]
+  var index = Index.new()
+  for n in 0..10_000 / width { index.add_table("decoy {n}", header, rows) }
+  index.add_table("winner", ["a", "b"], [["PT", "2024"], ["ES", "2025"]])
+  index
+}
+
+// One wide table has a thousand times as many pairs of columns as the narrow ones have in all. Few
+// are promising, and the rest should cost nothing.
+fn time_wide_table() {
+  wide = tables_of_width(10_000)
+  narrow = tables_of_width(10)
+  wanted: List<Pair> = [("PT", "2024"), ("ES", "2025")]
+  keep_within(
+    "pairs that a wide table lacks",
+    time<Pair>(() => wide.search_pairs(wanted)),
+    time<Pair>(() => narrow.search_pairs(wanted)) * 20,
+  )
+}
+
 fn main() {
   time_columns()
   time_pairs()
+  time_wide_table()
 }
