@@ -75,10 +75,15 @@ fn time_pairs() {
   )
 }
 
-// The same 10,000 columns, in tables of this width, and then the winner.
+// The same 10,000 columns, in tables of this width, and then the winner. Every column of those
+// tables holds "everywhere", and the middle one holds "once", in another row.
 fn tables_of_width(width: Size) -> Index {
   header = List.filled_by(width, n => "gene {n}")
-  rows: List<List<Text>> = [List<Text>.filled(width, "everywhere")]
+  rows: List<List<Text>> = [
+    List<Text>.filled(width, "everywhere"),
+    List<Text>.filled_by(width, at => if at == width / 2 { "once" } else { "" }),
+  ]
+
   var index = Index.new()
   for n in 0..10_000 / width { index.add_table("decoy {n}", header, rows) }
   index.add_table("winner", ["a", "b"], [["PT", "2024"], ["ES", "2025"]])
@@ -86,16 +91,21 @@ fn tables_of_width(width: Size) -> Index {
 }
 
 // One wide table has a thousand times as many pairs of columns as the narrow ones have in all. Few
-// are promising, and the rest should cost nothing.
+// can win, and the rest should cost nothing, whether they lack a half or would lose a tie.
 fn time_wide_table() {
   wide = tables_of_width(10_000)
   narrow = tables_of_width(10)
-  wanted: List<Pair> = [("PT", "2024"), ("ES", "2025")]
-  keep_within(
-    "pairs that a wide table lacks",
-    time<Pair>(() => wide.search_pairs(wanted)),
-    time<Pair>(() => narrow.search_pairs(wanted)) * 20,
-  )
+  halves: List<Text> = ["nowhere", "once", "everywhere"]
+  for first in halves {
+    for second in halves {
+      wanted: List<Pair> = [("PT", "2024"), ("ES", "2025"), (first, second)]
+      keep_within(
+        "a wide table that has one half {first} and the other {second}",
+        time<Pair>(() => wide.search_pairs(wanted)),
+        time<Pair>(() => narrow.search_pairs(wanted)) * 20,
+      )
+    }
+  }
 }
 
 fn main() {
