@@ -156,6 +156,19 @@ test "a tie between pairs goes to the first column that was added earlier, and t
   expect found.map(one => one.column.0 + one.column.1) == in_order[..limit]
 }
 
+test "an earlier second column wins a tie, even if it's tried after one that lost" {
+  // Column b has the most second halves, then c and then a, so they're tried in that order.
+  var index = Index.new()
+  index.add_table(
+    "t",
+    ["key", "a", "b", "c"],
+    [["k", "1", "1", "1"], ["", "", "2", "3"], ["", "", "3", ""]],
+  )
+
+  found = index.search_pairs([("k", "1"), ("x", "2"), ("y", "3")], Options { limit: 1 })
+  expect found.map(one => one.column.1) == ["a"]
+}
+
 // Twelve columns, c0 to c11, that each hold just "v0".
 fn twelve_alike() -> Index {
   var index = Index.new()

@@ -20,10 +20,24 @@ type Search {
   lookup: read Lookup,
   first_ceilings: List<Int>,
   second_ceilings: List<Int>,
+  seconds: Map<Span, List<Size>>,  // Each table's columns, from the highest second ceiling down.
 }
   claim are_spans(@tables, @store) and @lookup.is_for(@store, @keys) and @lookup.is_distinct()
   claim @first_ceilings == @store.columns().map(cells => covered(@keys.map(key => key.0), cells))
   claim @second_ceilings == @store.columns().map(cells => covered(@keys.map(key => key.1), cells))
+  claim every table in @tables {
+    @seconds.get(table) is some(columns) and is_highest_first(columns, table, @second_ceilings)
+  }
+
+fn Search.new(store: Store, tables: [Span], keys: [Pair], lookup: Lookup) -> Search {
+  proved require are_spans(tables, store) and lookup.is_for(store, keys) and lookup.is_distinct()
+  claim identical(result.store, store) and result.tables == tables and result.keys == keys
+
+  first_ceilings = ceilings(store, keys.map(key => key.0))
+  second_ceilings = ceilings(store, keys.map(key => key.1))
+  seconds = order_each_table(tables, second_ceilings)
+  Search { store, tables, keys, lookup, first_ceilings, second_ceilings, seconds }
+}
 
 // Returns the best `limit` pairs of different columns in one table, best first, of those that match
 // at least `needed` of the keys. `tables` has the span of each column's table.
@@ -39,19 +53,10 @@ pub fn best(
   claim is_top(result, store, tables, keys, limit, needed)
   claim never uses Store.cells_of except [Search.try_column]
 
-  first_ceilings = ceilings(store, keys.map(key => key.0))
-  second_ceilings = ceilings(store, keys.map(key => key.1))
+  search = Search.new(store, tables, keys, lookup)
 
   // Starting with the highest ceilings tends to fill the podium with entries that are hard to beat.
-  var columns = List<Size>.filled_by(tables.size, column => column)
-  spec in_order = columns
-  columns.sort_by_int(column => -first_ceilings[column])
-  prove columns.all_distinct(column => column)
-  prove every column in 0..tables.size {
-    in_order[column] == column and in_order.has(column) and columns.has(column)
-  }
-
-  search = Search { store, tables, keys, lookup, first_ceilings, second_ceilings }
+  columns = highest_first(Span { first: 0, end: tables.size }, search.first_ceilings)
   var places = Podium.new(limit, needed)
   for at, first in columns {
     invariant every entry in places.items() {
@@ -93,23 +98,43 @@ fn Search.try_column(self, first: Size, edit places: Podium) {
       and hope.matched == ceiling_of(@store, @keys, hope.first, hope.second)
   }
 
+  seconds = @seconds[@tables[first]]
   var rows = List<Size>(), has_rows = false
-  for second in @tables[first].first..@tables[first].end {
+  for at, second in seconds {
     invariant if has_rows { @lookup.has_all_candidates(rows, @store.cells_of(first)) }
     invariant every entry in places.items() {
       (old places).items().has(entry)
-        or (@is_true(entry) and entry.first == first and entry.second < second)
+        or (@is_true(entry) and entry.first == first and seconds[..at].has(entry.second))
     }
 
     invariant every entry: Entry {
       if (old places).settles(entry)
-          or (@is_true(entry) and entry.first == first and entry.second < second) {
+          or (@is_true(entry) and entry.first == first and seconds[..at].has(entry.second)) {
         places.settles(entry)
       }
     }
 
     if second == first { continue }
-    if not places.admits(Entry { matched: @ceiling(first, second), first, second }) { continue }
+    hope = Entry { matched: @ceiling(first, second), first, second }
+
+    // The ceilings only fall from here, so stop at one that would get no place even on a tie.
+    if not places.admits(Entry { ..hope, second: 0 }) {
+      prove every entry: Entry {
+        if @is_true(entry) and entry.first == first and not seconds[..at].has(entry.second) {
+          entry.matched <= hope.matched
+        }
+      } by {
+        if @is_true(entry) and entry.first == first and not seconds[..at].has(entry.second) {
+          prove seconds.has(entry.second)
+          prove @second_ceilings[entry.second] <= @second_ceilings[second]
+          ceiling_holds(@store, @keys, first, entry.second)
+        }
+      }
+
+      break
+    }
+
+    if not places.admits(hope) { continue }
 
     // Most columns begin no promising pair, and so are never read.
     firsts = @store.cells_of(first)
@@ -129,13 +154,7 @@ fn Search.ceiling(self, first: Size, second: Size) -> Int {
   claim result == ceiling_of(@store, @keys, first, second)
   claim covered(@keys, pair_cells(@store, first, second)) <= result
 
-  spec cells = pair_cells(@store, first, second)
-  spec firsts = @store.columns()[first]
-  spec seconds = @store.columns()[second]
-  prove every key in @keys {
-    if cells.has(key) { firsts.has(key.0) and seconds.has(key.1) }
-  }
-
+  proof ceiling_holds(@store, @keys, first, second)
   min(@first_ceilings[first], @second_ceilings[second])
 }
 
@@ -164,7 +183,40 @@ fn ceilings(store: Store, halves: [Text]) -> List<Int> {
   totals
 }
 
+fn order_each_table(tables: [Span], scores: [Int]) -> Map<Span, List<Size>> {
+  proved require every table in tables { table.first <= table.end <= scores.size }
+  claim every table in tables {
+    result.get(table) is some(columns) and is_highest_first(columns, table, scores)
+  }
+
+  var orders = Map<Span, List<Size>>()
+  for table in tables {
+    if not orders.has(table) { orders[table] = highest_first(table, scores) }
+  }
+
+  orders
+}
+
+// Returns a span's columns, from the highest score down. `scores` has an item for each column.
+fn highest_first(span: Span, scores: [Int]) -> List<Size> {
+  proved require span.first <= span.end <= scores.size
+  claim is_highest_first(result, span, scores)
+
+  var columns = List<Size>.filled_by(span.end - span.first, at => span.first + at)
+  columns.sort_with((a, b) => scores[a] > scores[b])
+  columns
+}
+
 // The claims are written in these terms.
+
+spec fn is_highest_first(columns: [Size], span: Span, scores: [Int]) -> Bool {
+  span.end <= scores.size
+    and columns.all_distinct(column => column)
+    and (every column: Size { columns.has(column) == (span.first <= column < span.end) })
+    and every i in 0..columns.size {
+      every j in 0..i { scores[columns[j]] >= scores[columns[i]] }
+    }
+}
 
 // Whether `winners` is what comparing every pair of columns would give.
 pub spec fn is_top(
@@ -202,11 +254,23 @@ spec fn ceiling_of(store: Store, keys: [Pair], first: Int, second: Int) -> Int {
   )
 }
 
+proof fn ceiling_holds(store: Store, keys: [Pair], first: Size, second: Size) {
+  require first < store.columns().size, second < store.columns().size
+  claim covered(keys, pair_cells(store, first, second)) <= ceiling_of(store, keys, first, second)
+
+  spec cells = pair_cells(store, first, second)
+  spec firsts = store.columns()[first]
+  spec seconds = store.columns()[second]
+  prove every key in keys {
+    if cells.has(key) { firsts.has(key.0) and seconds.has(key.1) }
+  }
+}
+
 spec fn Search.is_true(self, entry: Entry) -> Bool { is_true(entry, @store, @tables, @keys) }
 
 pub spec fn are_spans(tables: [Span], store: Store) -> Bool {
   tables.size == store.columns().size and every column, table in tables {
-    table.end <= tables.size and every other in table.first..table.end {
+    table.first <= table.end <= tables.size and every other in table.first..table.end {
       store.row_count(other) == store.row_count(column)
     }
   }

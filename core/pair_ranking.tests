@@ -13,14 +13,6 @@ test "a pair's ceiling is the lower of its two columns' ceilings" {
   keys: List<Pair> = [("PT", "2025"), ("ES", "2024"), ("CH", "2025")]
   tables = List.filled(2, Span { first: 0, end: 2 })
   lookup = Lookup.new(columns, keys)
-  search = Search {
-    store: columns,
-    tables,
-    keys,
-    lookup,
-    first_ceilings: [2, 0],
-    second_ceilings: [0, 1],
-  }
-
+  search = Search.new(columns, tables, keys, lookup)
   expect search.ceiling(0, 1) == 1 and search.ceiling(1, 0) == 0
 }

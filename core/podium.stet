@@ -24,12 +24,10 @@ fn is_worse(a: Entry, b: Entry) -> Bool {
 pub fn Podium.admits(self, entry: Entry) -> Bool {
   claim result == @has_place_for(entry)
 
-  // If an entry isn't admitted, the same columns with fewer matches would get no new place either.
+  // If an entry isn't admitted, one that's no better would get no new place either.
   claim if not result {
     every lesser: Entry {
-      if lesser == Entry { ..entry, matched: lesser.matched } and lesser.matched <= entry.matched {
-        @settles(lesser)
-      }
+      if not is_ahead(lesser, entry) { @settles(lesser) }
     }
   }
 
