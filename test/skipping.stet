@@ -50,11 +50,11 @@ fn time_columns() {
   )
 }
 
-// Each decoy has the halves of 5 of the 10 wanted pairs, in many rows, but only one whole pair. The
-// winner comes last, so the decoys are skipped only if the most promising columns are tried first.
-fn time_pairs() {
+// Each decoy has enough halves for 5 of the 10 wanted pairs, in many rows, but fewer whole pairs.
+// The winner comes last, so they're skipped only if the most promising columns are tried first.
+fn time_pairs(decoys_have: Str, decoy_row: fn(Int) -> List<Text>) {
   decoys = List.filled_by(100, n => "decoy {n}")
-  rows = List<List<Text>>.filled_by(10_000, row => ["a{row % 5}", "b{row * 2 % 5}"])
+  rows = List<List<Text>>.filled_by(10_000, row => decoy_row(row))
   var index = Index.new()
   for decoy in decoys { index.add_table(decoy, ["a", "b"], rows) }
   index.add_table("winner", ["a", "b"], List<List<Text>>.filled_by(10, n => ["a{n}", "b{n}"]))
@@ -63,13 +63,13 @@ fn time_pairs() {
   every_table = Options { limit: decoys.size + 1 }
   reading_all = time<Pair>(() => index.search_pairs(wanted, every_table))
   compare(
-    "the best pair",
+    "the best pair, where decoys have {decoys_have}",
     time<Pair>(() => index.search_pairs(wanted, Options { limit: 1 })),
     reading_all,
   )
 
   compare(
-    "pairs that cover 60%",
+    "pairs that cover 60%, where decoys have {decoys_have}",
     time<Pair>(() => index.search_pairs(wanted, Options { ..every_table, min_percent: 60 })),
     reading_all,
   )
@@ -110,6 +110,7 @@ fn time_wide_table() {
 
 fn main() {
   time_columns()
-  time_pairs()
+  time_pairs("some of each half", n => ["a{n % 5}", "b{n * 2 % 5}"])
+  time_pairs("every first half", n => ["a{n % 10}", "b{n * 2 % 5}"])
   time_wide_table()
 }
