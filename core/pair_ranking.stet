@@ -53,6 +53,13 @@ pub fn best(
   claim is_top(result, store, tables, keys, limit, needed)
   claim never uses Store.cells_of except [Search.try_column]
 
+  // No column is tried after one that begins only less promising pairs.
+  claim before Search.try_column(_, later) {
+    every Search.try_column(_, earlier) returned _ {
+      best_ceiling_of(store, tables, keys, earlier) >= best_ceiling_of(store, tables, keys, later)
+    }
+  }
+
   search = Search.new(store, tables, keys, lookup)
 
   // Starting with the highest ceilings tends to fill the podium with entries that are hard to beat.
@@ -252,6 +259,15 @@ spec fn ceiling_of(store: Store, keys: [Pair], first: Int, second: Int) -> Int {
     covered(keys.map(key => key.0), store.columns().get(first) else []),
     covered(keys.map(key => key.1), store.columns().get(second) else []),
   )
+}
+
+// The highest ceiling of any pair that begins with this column.
+spec fn best_ceiling_of(store: Store, tables: [Span], keys: [Pair], first: Int) -> Int {
+  table = tables.get(first) else return 0
+  range_list(table.first, table.end)
+      .map(second => if second == first { 0 } else { ceiling_of(store, keys, first, second) })
+      .max()
+    else 0
 }
 
 proof fn ceiling_holds(store: Store, keys: [Pair], first: Size, second: Size) {

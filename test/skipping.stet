@@ -112,5 +112,10 @@ fn main() {
   time_columns()
   time_pairs("some of each half", n => ["a{n % 5}", "b{n * 2 % 5}"])
   time_pairs("every first half", n => ["a{n % 10}", "b{n * 2 % 5}"])
+  time_pairs("every second half", n => ["a{n * 2 % 5}", "b{n % 10}"])
+  time_pairs("every half in one column", n => {
+    [if n % 20 < 10 { "a{n % 10}" } else { "b{n % 10}" }, "b{n * 2 % 5}"]
+  })
+
   time_wide_table()
 }
