@@ -63,7 +63,8 @@ pub fn best(
   search = Search.new(store, tables, keys, lookup)
 
   // Starting with the highest ceilings tends to fill the podium with entries that are hard to beat.
-  columns = highest_first(Span { first: 0, end: tables.size }, search.first_ceilings)
+  best_ceilings = List.filled_by(tables.size, first => search.best_ceiling(first))
+  columns = highest_first(Span { first: 0, end: tables.size }, best_ceilings)
   var places = Podium.new(limit, needed)
   for at, first in columns {
     invariant every entry in places.items() {
@@ -73,6 +74,8 @@ pub fn best(
     invariant every entry: Entry {
       if search.is_true(entry) and columns[..at].has(entry.first) { places.settles(entry) }
     }
+
+    invariant every Search.try_column(_, earlier) returned _ { columns[..at].has(earlier) }
 
     search.try_column(first, edit places)
   }
@@ -163,6 +166,27 @@ fn Search.ceiling(self, first: Size, second: Size) -> Int {
 
   proof ceiling_holds(@store, @keys, first, second)
   min(@first_ceilings[first], @second_ceilings[second])
+}
+
+// The most keys that any pair which begins with this column could match.
+fn Search.best_ceiling(self, first: Size) -> Int {
+  require first < @tables.size
+  claim result == best_ceiling_of(@store, @tables, @keys, first)
+
+  seconds = @seconds[@tables[first]]
+  prove every other in @tables[first].first..@tables[first].end { seconds.has(other) }
+  second = seconds.first_where(column => column != first) else return 0
+  prove seconds.has(second)
+  prove every other in seconds {
+    other == first or @second_ceilings[other] <= @second_ceilings[second]
+  }
+
+  prove every other in @tables[first].first..@tables[first].end {
+    other == first
+      or ceiling_of(@store, @keys, first, other) <= ceiling_of(@store, @keys, first, second)
+  }
+
+  @ceiling(first, second)
 }
 
 // Returns how many of `halves` each column holds, repeats included.
@@ -264,10 +288,18 @@ spec fn ceiling_of(store: Store, keys: [Pair], first: Int, second: Int) -> Int {
 // The highest ceiling of any pair that begins with this column.
 spec fn best_ceiling_of(store: Store, tables: [Span], keys: [Pair], first: Int) -> Int {
   table = tables.get(first) else return 0
-  range_list(table.first, table.end)
-      .map(second => if second == first { 0 } else { ceiling_of(store, keys, first, second) })
-      .max()
-    else 0
+  highest(table.first, table.end, second => {
+    if second == first { 0 } else { ceiling_of(store, keys, first, second) }
+  })
+}
+
+// The highest score in a range, or 0 if none is higher.
+spec fn highest(start: Int, end: Int, score: fn(Int) -> Int) -> Int {
+  claim result >= 0 and every at in start..end { score(at) <= result }
+  claim result == 0 or any at in start..end { score(at) == result }
+  decreases max(end - start, 0)
+
+  if end <= start { 0 } else { max(highest(start, end - 1, score), score(end - 1)) }
 }
 
 proof fn ceiling_holds(store: Store, keys: [Pair], first: Size, second: Size) {
