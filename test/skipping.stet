@@ -2,23 +2,30 @@
 // only in the time. That's compared with the time of a search that has to read everything, which
 // leaves the machine's own speed out of it.
 import joinable { Index, Options, Pair, Suggestion }
+import random
 
 // Skipping saves far more than this, and a search that skips nothing is no faster at all.
 const least_speedup = 4
 
+// Looking for columns to drop costs something, but under half of this.
+const most_slowdown = 5
+
 data TooSlow { search: Text, took: Duration, allowed: Duration }
 
 // The fastest of a few runs, since a busy machine can stall any one of them.
-fn time<K: Owned>(search: fn() -> List<Suggestion<K>>) -> Duration {
+fn fastest_run(finds_best: fn() -> Bool) -> Duration {
   var fastest = 1h
   for _ in 0..10 {
     start = Clock.monotonic()
-    found = search()
+    if not finds_best() { panic("the search missed the best table") }
     fastest = min(fastest, Clock.monotonic() - start)
-    if found.first()?.table != "winner" { panic("the search missed the best table") }
   }
 
   fastest
+}
+
+fn time<K: Owned>(search: fn() -> List<Suggestion<K>>) -> Duration {
+  fastest_run(() => search().first()?.table == "winner")
 }
 
 fn keep_within(search: Str, took: Duration, allowed: Duration) {
@@ -28,6 +35,53 @@ fn keep_within(search: Str, took: Duration, allowed: Duration) {
 
 fn compare(search: Str, skipping: Duration, reading_all: Duration) {
   keep_within(search, skipping, reading_all / least_speedup)
+}
+
+// Tables of one column each, which are named by their numbers. `holders` is a plain index of them.
+type Columns { wanted: List<Text>, count: Size, index: Index, holders: Map<Text, List<Size>> }
+
+// `holds` is given the number of a column and of a wanted value.
+fn Columns.new(count: Size, values: Size, holds: fn(Size, Size) -> Bool) -> Columns {
+  wanted = List.filled_by(values, n => "code {n}")
+  var index = Index.new(), holders = Map.of(wanted, value => (value, List<Size>()))
+  for column in 0..count {
+    var rows = List<List<Text>>()
+    for n, value in wanted {
+      if not holds(column, n) { continue }
+      rows.push([value])
+      holders[value].push(column)
+    }
+
+    index.add_table("{column}", ["code"], rows)
+  }
+
+  Columns { wanted, count, index, holders }
+}
+
+// Finds the best column by counting every value for every column.
+fn Columns.count_all(self) -> Size {
+  var counts = List.filled(@count, 0)
+  for value in @wanted {
+    for column in @holders[value] { counts[column] += 1 }
+  }
+
+  counts.find_min_by(count => -count) else panic("there are no columns")
+}
+
+// Returns the times of a search, and of counting everything.
+fn Columns.times(self, limit: Size) -> (Duration, Duration) {
+  best = @count_all()
+  (
+    fastest_run(() => @index.search(@wanted, Options { limit })[0].table == "{best}"),
+    fastest_run(() => @count_all() == best),
+  )
+}
+
+// The columns are so alike that few can be dropped, and trying to mustn't take over the search.
+fn time_close_race() {
+  var rng = random.new(1)
+  (searching, counting) = Columns.new(6000, 2000, (_, _) => rng.chance(0.9)).times(limit: 10)
+  keep_within("a close race", searching, counting * most_slowdown)
 }
 
 // The decoys all share some common values, and the winner has more values that are its own. So the
@@ -109,6 +163,7 @@ fn time_wide_table() {
 }
 
 fn main() {
+  time_close_race()
   time_columns()
   time_pairs("some of each half", n => ["a{n % 5}", "b{n * 2 % 5}"])
   time_pairs("every first half", n => ["a{n % 10}", "b{n * 2 % 5}"])
