@@ -8,24 +8,23 @@ import random
 const least_speedup = 4
 
 // Looking for columns to drop costs something, but under half of this.
-const most_slowdown = 5
+const most_slowdown = 4
+
+// Each time is the fastest of a few runs, since a busy machine can stall any one of them.
+const runs = 10
 
 data TooSlow { search: Text, took: Duration, allowed: Duration }
 
-// The fastest of a few runs, since a busy machine can stall any one of them.
-fn fastest_run(finds_best: fn() -> Bool) -> Duration {
+fn time<K: Owned>(search: fn() -> List<Suggestion<K>>) -> Duration {
   var fastest = 1h
-  for _ in 0..10 {
+  for _ in 0..runs {
     start = Clock.monotonic()
-    if not finds_best() { panic("the search missed the best table") }
+    found = search()
     fastest = min(fastest, Clock.monotonic() - start)
+    if found.first()?.table != "winner" { panic("the search missed the best table") }
   }
 
   fastest
-}
-
-fn time<K: Owned>(search: fn() -> List<Suggestion<K>>) -> Duration {
-  fastest_run(() => search().first()?.table == "winner")
 }
 
 fn keep_within(search: Str, took: Duration, allowed: Duration) {
@@ -58,30 +57,45 @@ fn Columns.new(count: Size, values: Size, holds: fn(Size, Size) -> Bool) -> Colu
   Columns { wanted, count, index, holders }
 }
 
-// Finds the best column by counting every value for every column.
-fn Columns.count_all(self) -> Size {
+// Gives a search's answer by counting every value for every column.
+fn Columns.count_all(self, limit: Size) -> List<Suggestion<Text>> {
   var counts = List.filled(@count, 0)
   for value in @wanted {
     for column in @holders[value] { counts[column] += 1 }
   }
 
-  counts.find_min_by(count => -count) else panic("there are no columns")
+  var columns = List<Size>.filled_by(@count, column => column)
+  columns.sort_by_int(column => -counts[column])
+  columns.first_items(limit).filter_map(column => @index.check(@wanted, "{column}", "code"))
 }
 
-// Returns the times of a search, and of counting everything.
+// Returns the best times of a search, and of counting everything. They take turns, so that a busy
+// spell slows both.
 fn Columns.times(self, limit: Size) -> (Duration, Duration) {
-  best = @count_all()
-  (
-    fastest_run(() => @index.search(@wanted, Options { limit })[0].table == "{best}"),
-    fastest_run(() => @count_all() == best),
-  )
+  var searching = 1h, counting = 1h
+  for _ in 0..runs {
+    start = Clock.monotonic()
+    found = @index.search(@wanted, Options { limit })
+    searched = Clock.monotonic()
+    if found != @count_all(limit) { panic("the search missed the best columns") }
+    counting = min(counting, Clock.monotonic() - searched)
+    searching = min(searching, searched - start)
+  }
+
+  (searching, counting)
 }
 
-// The columns are so alike that few can be dropped, and trying to mustn't take over the search.
-fn time_close_race() {
+// The columns are so alike that few can be dropped, and trying to mustn't take over the search. A
+// review's cost is mostly sorting if there are many columns, and counting if there are many values.
+fn time_close_races() {
   var rng = random.new(1)
-  (searching, counting) = Columns.new(6000, 2000, (_, _) => rng.chance(0.9)).times(limit: 10)
-  keep_within("a close race", searching, counting * most_slowdown)
+  for (count, values, share) in [(6000, 2000, 0.9), (2000, 6000, 0.9), (4000, 4000, 0.5)] {
+    columns = Columns.new(count, values, (_, _) => rng.chance(share))
+    for limit in [1, 3, 10] {
+      (searching, counting) = columns.times(limit)
+      keep_within("the best {limit} of {count} close columns", searching, counting * most_slowdown)
+    }
+  }
 }
 
 // The decoys all share some common values, and the winner has more values that are its own. So the
@@ -163,7 +177,7 @@ fn time_wide_table() {
 }
 
 fn main() {
-  time_close_race()
+  time_close_races()
   time_columns()
   time_pairs("some of each half", n => ["a{n % 5}", "b{n * 2 % 5}"])
   time_pairs("every first half", n => ["a{n % 10}", "b{n * 2 % 5}"])
