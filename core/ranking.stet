@@ -69,17 +69,18 @@ fn Race.new(values: [[Holder]], column_count: Size, limit: Size, needed: Int) ->
 fn Race.run(edit self) -> List<Size> {
   claim is_top(result, scores_of(old @values, old @counts.size), old @limit, old @needed)
 
-  var work = i128(0)
+  var work = i128(0), reviewed_at = i128(0)
   while @read < @values.size {
     decreases @values.size - @read
 
     work += @read_next()
 
-    // Reading has to pay for each review, so that reviews which drop nothing can't take over.
-    if work >= @review_cost() {
+    // The work grows fourfold between reviews, so those that drop nothing can't take over, even
+    // if they cost far more than the estimate.
+    if work >= 4 * reviewed_at + @review_cost() {
       @raise_bar()
       @drop_losers()
-      work = 0
+      reviewed_at = work
     }
   }
 
