@@ -37,6 +37,14 @@ test "columns that can't win are dropped before most of the common values are re
   expect race.counts[0] < 100
 }
 
+test "a column that could only tie with the leaders, and would lose the tie, is dropped" {
+  values = List.filled(1000, held_by(List.filled_by(500, i => i)))
+  slices = values.map(holders => holders[..])
+  var race = Race.new(slices, 500, 3, 1)
+  expect race.run() == [0, 1, 2]
+  expect race.counts[3] < 100 and race.running == [0, 1, 2]
+}
+
 // Generated lists are too short to set off a review, so these come from a seed.
 test "the winners are those of a full count" (seed: u32) {
   var rng = random.new(seed)
