@@ -78,8 +78,7 @@ fn Race.run(edit self) -> List<Size> {
     // The work grows fourfold between reviews, so those that drop nothing can't take over, even
     // if they cost far more than the estimate.
     if work >= 4 * reviewed_at + @review_cost() {
-      @raise_bar()
-      @drop_losers()
+      @review()
       reviewed_at = work
     }
   }
@@ -134,6 +133,24 @@ fn Race.leaders(self) -> List<Size> {
   columns.sort_with((a, b) => @counts[a] > @counts[b] or (@counts[a] == @counts[b] and a < b))
   columns.truncate(@limit)
   columns
+}
+
+fn Race.review(edit self) {
+  claim @has_terms_of(old self) and @read == old @read
+
+  // Once the leaders fill the places, a column stays only if it could still take one of them.
+  spec leaders = (old self).leaders()
+  claim if leaders.size == @limit and @limit > 0 {
+    every column in @running {
+      most = @counts[column] + @values.size - @read
+      any leader in leaders {
+        most > held(@values, leader) or (most == held(@values, leader) and column <= leader)
+      }
+    }
+  }
+
+  @raise_bar()
+  @drop_losers()
 }
 
 // If there are enough leaders to take every place, a winner has to do as well as the worst of them.

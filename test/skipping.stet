@@ -98,24 +98,18 @@ fn time_close_races() {
   }
 }
 
-// The decoys all share some common values, and the winner has more values that are its own. So the
-// decoys can be dropped early only if the rare values are read first.
-fn time_columns() {
-  common = List.filled_by(1000, n => "common {n}")
-  rare = List.filled_by(1100, n => "rare {n}")
-  decoys = List.filled_by(4000, n => "decoy {n}")
-  rows: List<List<Text>> = common.map(value => [value])
-  var index = Index.new()
-  for decoy in decoys { index.add_table(decoy, ["code"], rows) }
-  index.add_table("winner", ["code"], rare.map(value => [value]))
+// The decoys all share 1,000 common values, and the last column has more values that are its own.
+// So the decoys can be dropped early only if the rare values are read first.
+fn time_clear_winner() {
+  columns = Columns.new(8001, 2100, (column, n) => (column == 8000) == (n >= 1000))
+  (searching, counting) = columns.times(limit: 1)
+  compare("the column with the rare values", searching, counting)
+}
 
-  // The decoys tie for second place, so a search for two columns can drop none.
-  wanted = common + rare
-  compare(
-    "the best column",
-    time<Text>(() => index.search(wanted, Options { limit: 1 })),
-    time<Text>(() => index.search(wanted, Options { limit: 2 })),
-  )
+// Every column holds every value, so none can take the place of the first.
+fn time_tie() {
+  (searching, counting) = Columns.new(12_000, 1000, (_, _) => true).times(limit: 1)
+  compare("the first of many that tie", searching, counting)
 }
 
 // Each decoy has enough halves for 5 of the 10 wanted pairs, in many rows, but fewer whole pairs.
@@ -178,7 +172,8 @@ fn time_wide_table() {
 
 fn main() {
   time_close_races()
-  time_columns()
+  time_clear_winner()
+  time_tie()
   time_pairs("some of each half", n => ["a{n % 5}", "b{n * 2 % 5}"])
   time_pairs("every first half", n => ["a{n % 10}", "b{n * 2 % 5}"])
   time_pairs("every second half", n => ["a{n * 2 % 5}", "b{n % 10}"])
