@@ -12,6 +12,11 @@ import ./store { Holder, credit, is_tidy, listed_rows, rows_in }
 // them. It affects only the speed.
 const search_cost = 8
 
+// A higher standing is a better place: it has more values, or as many in an earlier column.
+type Standing = (Int, Int)
+
+fn standing(count: Int, column: Size) -> Standing { (count, -column) }
+
 type Race {
   values: [[Holder]],
   limit: Size,
@@ -19,7 +24,7 @@ type Race {
   read: Size,           // How many of the values have been read.
   running: List<Size>,  // The columns that can still win.
   counts: List<Int>,    // For a running column, how many of the values read so far it holds.
-  bar: Int,             // A column needs at least this many in the end to win.
+  bar: Standing,        // A column has to end at least this high to win.
 }
   claim @read <= @values.size and all_tidy(@values, @counts.size)
   claim is_rarest_first(@values)
@@ -29,10 +34,11 @@ type Race {
 
   // Every dropped column is under the bar, which only rises if enough columns reach it.
   claim every column in 0..@counts.size {
-    held(@values, column) < @bar or is_among(@running, column)
+    not reaches(@values, column, @bar) or is_among(@running, column)
   }
-  claim @bar >= @needed
-  claim @bar == @needed or @running.count(column => held(@values, column) >= @bar) >= @limit
+  claim @bar >= standing(@needed, @counts.size)
+  claim @bar == standing(@needed, @counts.size)
+    or @running.count(column => reaches(@values, column, @bar)) >= @limit
 
 // Returns the best `limit` columns, best first, of those that hold at least `needed` values.
 // `values` has the holders of each of the query's values.
@@ -61,7 +67,7 @@ fn Race.new(values: [[Holder]], column_count: Size, limit: Size, needed: Int) ->
     read: 0,
     running,
     counts: List.filled(column_count, 0),
-    bar: needed,
+    bar: standing(needed, column_count),
   }
 }
 
@@ -158,12 +164,12 @@ fn Race.raise_bar(edit self) {
   claim @has_terms_of(old self) and @read == old @read
 
   leaders = @leaders()
-  finals = leaders.map(column => @final_count(column))
+  finals = leaders.map(column => standing(@final_count(column), column))
   if finals.size == @limit and finals.min() is some(worst) and worst > @bar {
     proof pigeonhole(
       leaders,
       column => column,
-      @running.filter(column => held(@values, column) >= worst),
+      @running.filter(column => reaches(@values, column, worst)),
     )
     @bar = worst
   }
@@ -175,14 +181,15 @@ fn Race.final_count(self, column: Size) -> Int {
   @counts[column] + @values[@read..].count(holders => rows_in(holders, column) > 0)
 }
 
-// A column that can only reach the bar stays, since it might win the tie.
 fn Race.drop_losers(edit self) {
   claim @has_terms_of(old self) and @read == old @read
-  claim every column in @running { @counts[column] + @values.size - @read >= @bar }
+  claim every column in @running {
+    standing(@counts[column] + @values.size - @read, column) >= @bar
+  }
 
   unread = @values.size - @read
   prove every column in @running { held(@values, column) <= @counts[column] + unread }
-  @running.retain(column => @counts[column] + unread >= @bar)
+  @running.retain(column => standing(@counts[column] + unread, column) >= @bar)
 }
 
 // The claims are written in these terms. `scores` has each column's full count.
@@ -213,6 +220,11 @@ pub spec fn scores_of(values: [[Holder]], column_count: Int) -> [Int] {
 
 pub spec fn held(values: [[Holder]], column: Int) -> Int {
   values.count(holders => listed_rows(holders, column) > 0)
+}
+
+// Whether a column's standing is at least this, once all the values are counted.
+spec fn reaches(values: [[Holder]], column: Int, bar: Standing) -> Bool {
+  held(values, column) > bar.0 or (held(values, column) == bar.0 and -column >= bar.1)
 }
 
 pub spec fn all_tidy(values: [[Holder]], column_count: Int) -> Bool {
