@@ -110,6 +110,9 @@ pub fn Index.add_table(edit self, name: Str, header: [Text], rows: [List<Text>])
     @labels == old @labels + labels_of(name, header)
       and @store.columns() == (old @store).columns() + columns_of(rows, header.size)
       and identical(@blanks, old @blanks)
+      and every table: Text {
+        @tables.has(table) == (table == name or (old @tables).has(table))
+      }
   }
 
   claim terminates

@@ -54,6 +54,12 @@ test "a refused table leaves the index as it was" {
   expect index == ports()
 }
 
+test "a table with no columns still takes its name" {
+  var index = Index.new()
+  index.add_table("t", [], [])
+  expect index.add_table("t", ["a"], []) fails :duplicate_table("t")
+}
+
 test "a refusal says what was wrong" {
   expect "{TableError.wrong_cell_count(4, 1, 2)}"
     == "the row at index 4 has 1 cell, and the header has 2"
@@ -142,6 +148,11 @@ test "a compound key doesn't span two tables, or use one column twice" {
   index.add_table("left", ["a"], [["x"]])
   index.add_table("right", ["b"], [["y"]])
   expect index.search_pairs([("x", "y"), ("x", "x")]).is_empty()
+}
+
+test "a check of a compound key may name one column twice" {
+  mine: List<Pair> = [("PT", "PT"), ("PT", "ES")]
+  expect harvests().check_pair(mine, "harvests", ("country", "country"))?.join.inner_rows == 3
 }
 
 test "a tie between pairs goes to the first column that was added earlier, and then the second" {

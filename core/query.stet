@@ -9,6 +9,8 @@ pub data Coverage { matched: Size, total: Size }
 
 // From 0 to 1. It's none if the query had only blanks, which is never so in a search's results.
 pub fn Coverage.fraction(self) -> F64? {
+  claim (result is none) == (@total == 0)
+
   if @total == 0 { none } else { F64(@matched) / F64(@total) }
 }
 

@@ -13,6 +13,9 @@ test "coverage counts distinct keys" {
   coverage = sample().coverage([3, 0, 1, 0])
   expect coverage == Coverage { matched: 2, total: 4 } and coverage.fraction() == 0.5
   expect Coverage { matched: 0, total: 0 }.fraction() is none
+  expect Coverage { matched: 0, total: 3 }.fraction() == 0.0
+  expect Coverage { matched: 3, total: 4 }.fraction() == 0.75
+  expect Coverage { matched: 3, total: 3 }.fraction() == 1.0
 }
 
 test "the unmatched examples are the first keys with no match" {
@@ -34,4 +37,14 @@ test "a join's size is exact up to the largest Int, and one row more panics" {
 
   sim.allow_panics(1)
   expect tasks.isolated(() => mine.join_size([1 << 56, 1 << 56])) fails tasks.StopReport { .. }
+}
+
+test "a left join's size is exact up to the largest Int, and one row more panics" {
+  rows = List<Text>.filled(127, "a") + ["b", "c"]
+  mine = Query<Text>.of(rows, _ => false)
+  expect mine.join_size([1 << 56, (1 << 56) - 2, 0]).left_rows() == Int.max_value()
+
+  join = mine.join_size([1 << 56, (1 << 56) - 1, 0])
+  sim.allow_panics(1)
+  expect tasks.isolated(() => join.left_rows()) fails tasks.StopReport { .. }
 }
