@@ -52,6 +52,7 @@ pub fn best(
   proved require are_spans(tables, store) and lookup.is_for(store, keys) and lookup.is_distinct()
   claim is_top(result, store, tables, keys, limit, needed)
   claim never uses Store.cells_of except [Search.try_column]
+  claim before Search.try_column(_, _, terms) { terms.limit == limit and terms.needed == needed }
 
   // No column is tried after one that begins only less promising pairs.
   claim before Search.try_column(_, later) {
