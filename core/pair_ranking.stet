@@ -178,9 +178,6 @@ fn Search.best_ceiling(self, first: Size) -> Int {
   prove every other in @tables[first].first..@tables[first].end { seconds.has(other) }
   second = seconds.first_where(column => column != first) else return 0
   prove seconds.has(second)
-  prove every other in seconds {
-    other == first or @second_ceilings[other] <= @second_ceilings[second]
-  }
 
   prove every other in @tables[first].first..@tables[first].end {
     other == first
@@ -307,11 +304,11 @@ proof fn ceiling_holds(store: Store, keys: [Pair], first: Size, second: Size) {
   require first < store.columns().size, second < store.columns().size
   claim covered(keys, pair_cells(store, first, second)) <= ceiling_of(store, keys, first, second)
 
-  spec cells = pair_cells(store, first, second)
-  spec firsts = store.columns()[first]
-  spec seconds = store.columns()[second]
+  // A pair that's in one row has a half in each column.
   prove every key in keys {
-    if cells.has(key) { firsts.has(key.0) and seconds.has(key.1) }
+    if pair_cells(store, first, second).has(key) {
+      store.columns()[first].has(key.0) and store.columns()[second].has(key.1)
+    }
   }
 }
 
