@@ -9,6 +9,10 @@
   table and every query. So "NA" can't be blank in one table and Namibia in another.
 - **Does a compound key start from one column of codes or from two?** From two. The analyst gives
   pairs of values, and they're matched against two columns of one table, in the same row.
+- **Must a search for pairs be exact, however long it takes?** We take it so. A wide table whose
+  columns all share the query's values has every pair read, which takes 10 s or more at 1,000
+  columns. The alternative is a limit on that work, past which the search would fail or could miss
+  the best pair.
 
 ## Rules that must always hold
 1. I get the same top columns, or pairs of columns, as if every one had been compared in full.
@@ -24,3 +28,4 @@
 - Two tables can't have the same name, and nor can two columns of one table, since a suggestion
   couldn't say which it meant.
 - A row with more or fewer cells than the header is refused, and isn't padded.
+- `check_pair` may name one column twice, though a search never suggests that.

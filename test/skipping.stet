@@ -1,6 +1,6 @@
 // Fails unless searches skip the columns that can't win. Skipping changes no answer, so it shows
-// only in the time. That's compared with the time of a search that has to read everything, which
-// leaves the machine's own speed out of it.
+// only in the time. That's compared with the time of reading everything, or of an easier search,
+// which leaves the machine's own speed out of it.
 import joinable { Index, Options, Pair, Suggestion }
 import random
 
