@@ -27,6 +27,10 @@ pub data Suggestion<K> {
   coverage: Coverage,
   unmatched: List<K>,  // The first few of the query's values that the column lacks.
   join: JoinSize,
+
+  // The table's rows that match none of the query's, repeats and blanks included. The default lets
+  // programs that were written without this field still build.
+  unused_rows: Size = 0,
 }
 
 pub type Percent = Int where 0 <= it <= 100
@@ -199,7 +203,8 @@ fn Index.describe(
 
   Label { table, column } = @labels[number]
   matches = holders.map(each => rows_in(each, number))
-  suggestion(wanted, table, column, matches, examples, proof_only(@store.columns()[number]))
+  rows = @store.cells_of(number).size
+  suggestion(wanted, table, column, rows, matches, examples, proof_only(@store.columns()[number]))
 }
 
 // Like `search`, for a compound key. It ranks every two different columns of a table, in both
@@ -271,7 +276,8 @@ fn Index.describe_pair(
     pairs.ids_count_alike(lookup, @store, wanted.keys, first, second)
   }
 
-  suggestion(wanted, @labels[first].table, columns, matches, examples, proof_only(cells))
+  rows = @store.cells_of(first).size
+  suggestion(wanted, @labels[first].table, columns, rows, matches, examples, proof_only(cells))
 }
 
 // Describes the join to a column that you name, however little it matches.
@@ -349,47 +355,53 @@ fn suggestion<K: Key + Copy>(
   wanted: Query<K>,
   table: Str,
   take column: K,
+  table_rows: Size,
   matches: [Size],
   examples: Size,
   cells: ProofOnly<List<K>>,
 ) -> Suggestion<K> {
   require matches.size == wanted.keys.size
+  proved require table_rows == cells.size and matches == wanted.keys.map(key => cells.count_of(key))
   claim result.table == table and result.column == old column
-  claim if matches == wanted.keys.map(key => cells.count_of(key)) {
-    describes(result.figures(), wanted.rows, wanted.keys, cells, examples)
-  }
+  claim describes(result.figures(), wanted.rows, wanted.keys, cells, examples)
 
   prove every at, key in wanted.keys { wanted.matches_of(matches, key) == matches[at] }
   proof matches_agree(wanted.keys, cells, key => wanted.matches_of(matches, key))
+  proof query.by_key_is_by_row(cells, wanted.keys, _ => 1)
+  prove matches.sum() == cells.count(cell => wanted.keys.has(cell))
   Suggestion {
     table,
     column,
     coverage: wanted.coverage(matches),
     unmatched: wanted.unmatched(matches, examples),
     join: wanted.join_size(matches),
+    unused_rows: table_rows - matches.sum(),
   }
 }
 
 // The claims are written in these terms. `rows` is the query as it was given, `keys` is its
 // distinct keys that aren't blank, and `cells` is the table's key in each of its rows.
 
-spec fn Suggestion.figures(self) -> (Coverage, [K], JoinSize) { (@coverage, @unmatched, @join) }
+spec fn Suggestion.figures(self) -> (Coverage, [K], JoinSize, Size) {
+  (@coverage, @unmatched, @join, @unused_rows)
+}
 
 // Whether a suggestion's figures are what joining the rows to the cells would give.
 spec fn describes<K: Exact>(
-  figures: (Coverage, [K], JoinSize),
+  figures: (Coverage, [K], JoinSize, Size),
   rows: [K],
   keys: [K],
   cells: [K],
   examples: Int,
 ) -> Bool {
-  (coverage, unmatched, join) = figures
+  (coverage, unmatched, join, unused_rows) = figures
   missing = keys.filter(key => not cells.has(key))
   coverage.matched == covered(keys, cells)
     and coverage.total == keys.size
     and unmatched.size == min(examples, missing.size)
     and unmatched.is_prefix_of(missing)
     and join.is_of(rows.map(row => if keys.has(row) { cells.count_of(row) } else { 0 }))
+    and unused_rows == cells.count(cell => not keys.has(cell))
 }
 
 spec fn Index.keys_of(self, values: [Text]) -> [Text] {

@@ -16,6 +16,7 @@ test "a check gives the coverage, the unmatched values and the size of the join"
     coverage: Coverage { matched: 2, total: 4 },
     unmatched: ["CH", "AT"],
     join: JoinSize { kept: 3, dropped: 2, multiplied: 2, most_matches: 2, inner_rows: 5 },
+    unused_rows: 2,
   }
 }
 
@@ -23,6 +24,11 @@ test "blanks match nothing, and aren't counted against a column" {
   found = ports().check(["", "n/a", "ES"], "ports", "country") else panic("it's a column")
   expect found.coverage == Coverage { matched: 1, total: 1 } and found.unmatched.is_empty()
   expect found.join.inner_rows == 1 and found.join.dropped == 2
+}
+
+test "a row whose key is blank is unused, even if one of mine has the same blank" {
+  expect ports().check(["", "n/a", "PT", "ES"], "ports", "country")?.unused_rows == 2
+  expect ports().check([], "ports", "country")?.unused_rows == 5
 }
 
 test "only the empty text is blank unless you say otherwise" {
@@ -124,6 +130,7 @@ test "a pair matches only where one row has both of its values" {
     coverage: Coverage { matched: 2, total: 3 },
     unmatched: [("ES", "2025")],
     join: JoinSize { kept: 3, dropped: 2, multiplied: 2, most_matches: 2, inner_rows: 5 },
+    unused_rows: 3,
   }
 }
 

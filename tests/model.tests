@@ -89,5 +89,6 @@ fn run_join<K: Equal + Copy>(
 
   coverage = Coverage { matched: matched.size, total: matched.size + unmatched.size }
   unmatched.truncate(examples)
-  Suggestion { table, column, coverage, unmatched, join }
+  unused_rows = right.count(theirs => is_blank(theirs) or not left.has(theirs))
+  Suggestion { table, column, coverage, unmatched, join, unused_rows }
 }

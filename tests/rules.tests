@@ -1,5 +1,5 @@
 // Tries the rules in NOTES.md on random tables, through the package's public names.
-import joinable { Index, Options, Pair }
+import joinable { Index, Options, Pair, Suggestion }
 import random { Rng }
 import ./model { Table }
 
@@ -76,21 +76,30 @@ test "any text can be a value or a blank" (cells: List<Text>, values: List<Text>
   expect index.search(mine) == model.top(model.compare_columns([table], own, mine, 5), Options {})
 }
 
-test "unrelated rows change no suggestion" (seed: u32) {
+fn with_more_unused<K: Copy>(
+  found: [Suggestion<K>],
+  added: Map<Text, Size>,
+) -> List<Suggestion<K>> {
+  found.map(one => Suggestion { ..one, unused_rows: one.unused_rows + added[one.table] })
+}
+
+test "unrelated rows are all unused, and change nothing else in a suggestion" (seed: u32) {
   var rng = random.new(seed)
   var tables = random_tables(edit rng, 30)
   values = List.filled_by(rng.below(80), _ => random_value(edit rng, 30))
   pairs = random_pairs(edit rng, 30)
   before = index_of(tables)
 
+  var added = Map<Text, Size>()
   for edit table in tables {
-    for _ in 0..rng.below(50) {
+    added[table.name] = rng.below(50)
+    for _ in 0..added[table.name] {
       row = table.header.map(_ => "unrelated {rng.below(99)}")
       table.rows.insert(rng.below(table.rows.size + 1), row)
     }
   }
 
   after = index_of(tables)
-  expect after.search(values) == before.search(values)
-  expect after.search_pairs(pairs) == before.search_pairs(pairs)
+  expect after.search(values) == with_more_unused(before.search(values), added)
+  expect after.search_pairs(pairs) == with_more_unused(before.search_pairs(pairs), added)
 }

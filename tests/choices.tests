@@ -1,0 +1,58 @@
+// Worked cases of what an analyst can ask of a join.
+import joinable { Index, Pair, Suggestion }
+
+fn add_codes(edit index: Index, table: Str, codes: [Text]) {
+  index.add_table(table, ["code"], codes.map(code => [code]))
+}
+
+fn atlas() -> Index {
+  var index = Index.new()
+  index.add_table(
+    "trips",
+    ["from", "to"],
+    [["PT", "ES"], ["PT", "ES"], ["ES", "FR"], ["FR", "PT"], ["DE", "PT"]],
+  )
+
+  add_codes(edit index, "world", ["PT", "ES", "FR", "DE", "DE", "", ""])
+  add_codes(edit index, "countries", ["PT", "ES", "FR", "IT"])
+  add_codes(edit index, "neighbours", ["ES", "FR"])
+  add_codes(edit index, "home", ["PT"])
+  index
+}
+
+const my_codes: List<Text> = ["PT", "PT", "PT", "ES", "FR", ""]
+
+// A table with one column goes by its name.
+fn names(found: [Suggestion<Text>]) -> Text {
+  found.map(one => "{one.table}.{one.column}".replace(".code", "")).join(", ")
+}
+
+fn network() -> Index {
+  var index = Index.new()
+  index.add_table("legs", ["a", "b", "c"], [["1", "2", "2"], ["1", "2", "9"], ["3", "4", "4"]])
+  index.add_table("fares", ["x", "y"], [["2", "1"], ["4", "3"], ["", "1"]])
+  index.add_table("hub", ["x", "y"], [["5", "6"]])
+  index
+}
+
+const my_pairs: List<Pair> = [("1", "2"), ("3", "4"), ("5", "6"), ("5", "6"), ("5", "6"), ("1", "")]
+
+fn pair_names(found: [Suggestion<Pair>]) -> Text {
+  found.map(one => "{one.table} ({one.column.0}, {one.column.1})").join(", ")
+}
+
+test "a search and a check both give a column's unused rows" {
+  found = atlas().search(my_codes)
+  expect names(found) == "trips.from, trips.to, world, countries, neighbours, home"
+  expect found.map(one => one.unused_rows) == [1, 0, 4, 1, 0, 0]
+  for one in found { expect atlas().check(my_codes, one.table, one.column) == one }
+}
+
+test "a search and a check both give a compound key's unused rows" {
+  found = network().search_pairs(my_pairs)
+  expect pair_names(found) == "legs (a, b), legs (a, c), fares (y, x), hub (x, y)"
+  expect found.map(one => one.unused_rows) == [0, 1, 1, 0]
+  for one in found {
+    expect network().check_pair(my_pairs, one.table, one.column) == one
+  }
+}
