@@ -5,12 +5,13 @@ pub module
 
 part proofs/laws
 
-import ./core/pair_ranking { Span }
+import ./core/pair_ranking
 import ./core/pairs { Lookup, pair_cells }
-import ./core/podium { Entry }
+import ./core/podium { is_top }
 import ./core/query { Query, covered, distinct, join_too_large, safe_rows }
-import ./core/ranking { is_top }
+import ./core/ranking
 import ./core/store { Holder, Store, column_of, listed_rows, rows_in }
+import ./core/terms { Entry, Span, Terms }
 
 const default_examples = 5
 
@@ -73,24 +74,26 @@ TableError is Shown {
 
 type Label { table: Text, column: Text }
 
-// Tables that can be searched. `labels` has the table and the name of each column in the store.
-pub type Index { blanks: Set<Text>, tables: Map<Text, Span>, labels: List<Label>, store: Store }
+// Tables that can be searched.
+pub type Index {
+  blanks: Set<Text>,
+  tables: Map<Text, Span>,
+  labels: List<Label>,  // The names of each column in the store, and of its table.
+  spans: List<Span>,    // The table of each column.
+  store: Store,
+}
   claim @labels.size == @store.columns().size and @labels.all_distinct(label => label)
   claim every name, span in @tables {
     span.first <= span.end <= @labels.size
       and every number in span.first..span.end { @labels[number].table == name }
   }
 
-  claim every number, label in @labels {
-    @tables.get(label.table) is some(span) and span.first <= number < span.end
+  claim @spans.size == @labels.size and every number, span in @spans {
+    @tables.get(@labels[number].table) == span and span.first <= number < span.end
   }
 
   // The columns of one table have the same number of rows, so a compound key can pair them up.
-  claim every a, label in @labels {
-    every b, other in @labels {
-      if label.table == other.table { @store.row_count(a) == @store.row_count(b) }
-    }
-  }
+  claim every number, span in @spans { @store.row_count(number) == span.rows }
 
 // Returns an index with no tables. `blanks` is every value that means "no value", and so never
 // matches anything. Values are compared exactly, so include "" in a list of your own.
@@ -101,7 +104,7 @@ pub fn Index.new(blanks: [Text] = [""]) -> Index {
   claim terminates
   claim never panics
 
-  Index { blanks: Set.of(blanks), tables: Map(), labels: [], store: Store.new() }
+  Index { blanks: Set.of(blanks), tables: Map(), labels: [], spans: [], store: Store.new() }
 }
 
 // Adds a table, whose rows each have a cell for every name in the header. If it fails, the index is
@@ -124,7 +127,9 @@ pub fn Index.add_table(edit self, name: Str, header: [Text], rows: [List<Text>])
 
   if @refusal(name, header, rows) is some(reason) { fail reason }
 
-  @tables[name] = Span { first: @labels.size, end: @labels.size + header.size }
+  span = Span { first: @labels.size, end: @labels.size + header.size, rows: rows.size }
+  @tables[name] = span
+  @spans.grow_by(header.size, span)
   for at, column in header {
     invariant @labels == old @labels + labels_of(name, header[..at])
     invariant @store.columns() == (old @store).columns() + columns_of(rows, at)
@@ -166,9 +171,9 @@ fn Index.refusal(self, name: Str, header: [Text], rows: [List<Text>]) -> TableEr
 // get the true size of each join.
 pub fn Index.search(self, values: [Text], options: Options = Options {}) -> List<Suggestion<Text>> {
   spec keys = @keys_of(values)
-  spec scores = @store.columns().map(cells => covered(keys, cells))
-  spec winners = result.map(found => @number_of(found.table, found.column))
-  claim is_top(winners, scores, options.limit, options.needed(keys.size))
+  spec asked = @terms_of(options, keys.size)
+  spec winners = result.map(found => @entry_of(found, found.column, found.column))
+  claim is_top(winners, options.limit, entry => @is_true(entry, asked, keys))
   claim every found in result { @is_right(found, values, options.examples) }
   claim terminates
   claim never panics except [join_too_large]
@@ -176,16 +181,28 @@ pub fn Index.search(self, values: [Text], options: Options = Options {}) -> List
 
   wanted = @query_of(values)
   holders = wanted.keys.map(value => @store.holders_of(value))
-  needed = options.needed(wanted.keys.size)
+  terms = @terms_of(options, wanted.keys.size)
   prove every number, cells in @store.columns() {
     ranking.held(holders, number) == covered(keys, cells)
   } by {
     prove every at, key in keys { (listed_rows(holders[at], number) > 0) == cells.has(key) }
   }
 
-  prove ranking.scores_of(holders, @labels.size) == scores
-  numbers = ranking.best(holders, @store.column_count(), options.limit, needed)
-  numbers.map(number => @describe(wanted, holders, number, options.examples))
+  entries = ranking.best(holders, terms)
+  entries.map(entry => @describe(wanted, holders, entry.first, options.examples))
+}
+
+// The terms of a search for `total` distinct keys.
+fn Index.terms_of(self, options: Options, total: Size) -> Terms {
+  claim result.limit == options.limit and result.needed == options.needed(total)
+  claim pair_ranking.are_spans(result.tables, @store)
+  claim every number, span in result.tables {
+    every other, label in @labels {
+      (span.first <= other < span.end) == (label.table == @labels[number].table)
+    }
+  }
+
+  Terms { tables: @spans, limit: options.limit, needed: options.needed(total) }
 }
 
 // `holders` has the holders of each of the query's keys.
@@ -215,15 +232,9 @@ pub fn Index.search_pairs(
   options: Options = Options {},
 ) -> List<Suggestion<Pair>> {
   spec keys = @pair_keys_of(values)
-  spec winners = result.map(found => @entry_of(found))
-  claim pair_ranking.is_top(
-    winners,
-    @store,
-    @spans(),
-    keys,
-    options.limit,
-    options.needed(keys.size),
-  )
+  spec asked = @terms_of(options, keys.size)
+  spec winners = result.map(found => @entry_of(found, found.column.0, found.column.1))
+  claim is_top(winners, options.limit, entry => pair_ranking.is_true(entry, @store, asked, keys))
   claim every found in result { @is_right_pair(found, values, options.examples) }
   claim terminates
   claim never panics except [join_too_large]
@@ -231,27 +242,14 @@ pub fn Index.search_pairs(
 
   wanted = @pair_query_of(values)
   lookup = Lookup.new(@store, wanted.keys)
-  spans = @spans()
-  needed = options.needed(wanted.keys.size)
-  entries = pair_ranking.best(@store, spans, wanted.keys, lookup, options.limit, needed)
+  terms = @terms_of(options, wanted.keys.size)
+  entries = pair_ranking.best(@store, terms, wanted.keys, lookup)
   suggestions = entries.map(entry => {
     @describe_pair(wanted, lookup, entry.first, entry.second, options.examples)
   })
 
-  prove suggestions.map(found => @entry_of(found)) == entries
+  prove suggestions.map(found => @entry_of(found, found.column.0, found.column.1)) == entries
   suggestions
-}
-
-// Returns, for each column, the columns of its table.
-fn Index.spans(self) -> List<Span> {
-  claim pair_ranking.are_spans(result, @store)
-  claim every number, span in result {
-    every other, label in @labels {
-      (span.first <= other < span.end) == (label.table == @labels[number].table)
-    }
-  }
-
-  @labels.map(label => @tables[label.table])
 }
 
 fn Index.describe_pair(
@@ -333,7 +331,7 @@ fn Index.column_number(self, table: Str, column: Str) -> Size? {
   claim (result else @labels.size) == @number_of(table, column)
   claim if result is some(number) { number < @labels.size }
 
-  Span { first, end } = try @tables.get(table)
+  Span { first, end, .. } = try @tables.get(table)
   first + try @labels[first..end].find_where(label => label.column == column)
 }
 
@@ -437,11 +435,18 @@ spec fn Index.is_right_pair(self, found: Suggestion<Pair>, values: [Pair], examp
     )
 }
 
-spec fn Index.entry_of(self, found: Suggestion<Pair>) -> Entry {
+// Whether this is the entry of a column that may be suggested.
+spec fn Index.is_true(self, entry: Entry, terms: Terms, keys: [Text]) -> Bool {
+  entry.second == entry.first
+    and @store.columns().get(entry.first) is some(cells)
+    and terms.is_entry(entry, covered(keys, cells))
+}
+
+spec fn Index.entry_of<K>(self, found: Suggestion<K>, first: Str, second: Str) -> Entry {
   Entry {
-    matched: found.coverage.matched,
-    first: @number_of(found.table, found.column.0),
-    second: @number_of(found.table, found.column.1),
+    score: found.coverage.matched,
+    first: @number_of(found.table, first),
+    second: @number_of(found.table, second),
   }
 }
 

@@ -5,73 +5,65 @@
 // of columns, whose ceiling would earn them a place.
 
 import ./pairs { Lookup, Pair, pair_cells }
-import ./podium { Entry, Podium, is_descending, is_settled }
+import ./podium { Podium, is_top }
 import ./query { Query, by_key, covered }
 import ./store { Store, credit }
-
-// The columns of one table, from `first` up to but not `end`.
-pub data Span { first: Size, end: Size }
+import ./terms { Entry, Span, Terms }
 
 // What stays the same throughout one search. The ceilings have an item for each column.
 type Search {
   store: read Store,
-  tables: [Span],
+  terms: read Terms,
   keys: [Pair],
   lookup: read Lookup,
   first_ceilings: List<Int>,
   second_ceilings: List<Int>,
   seconds: Map<Span, List<Size>>,  // Each table's columns, from the highest second ceiling down.
 }
-  claim are_spans(@tables, @store) and @lookup.is_for(@store, @keys) and @lookup.is_distinct()
+  claim are_spans(@terms.tables, @store) and @lookup.is_for(@store, @keys) and @lookup.is_distinct()
   claim @first_ceilings == @store.columns().map(cells => covered(@keys.map(key => key.0), cells))
   claim @second_ceilings == @store.columns().map(cells => covered(@keys.map(key => key.1), cells))
-  claim every table in @tables {
-    @seconds.get(table) is some(columns) and is_highest_first(columns, table, @second_ceilings)
+  claim every table in @terms.tables {
+    @seconds.get(table) is some(columns)
+      and is_highest_first(columns, table.first, table.end, @second_ceilings)
   }
 
-fn Search.new(store: Store, tables: [Span], keys: [Pair], lookup: Lookup) -> Search {
-  proved require are_spans(tables, store) and lookup.is_for(store, keys) and lookup.is_distinct()
-  claim identical(result.store, store) and result.tables == tables and result.keys == keys
+fn Search.new(store: Store, terms: Terms, keys: [Pair], lookup: Lookup) -> Search {
+  proved require are_spans(terms.tables, store)
+  proved require lookup.is_for(store, keys) and lookup.is_distinct()
+  claim identical(result.store, store) and identical(result.terms, terms) and result.keys == keys
 
   first_ceilings = ceilings(store, keys.map(key => key.0))
   second_ceilings = ceilings(store, keys.map(key => key.1))
-  seconds = order_each_table(tables, second_ceilings)
-  Search { store, tables, keys, lookup, first_ceilings, second_ceilings, seconds }
+  seconds = order_each_table(terms.tables, second_ceilings)
+  Search { store, terms, keys, lookup, first_ceilings, second_ceilings, seconds }
 }
 
-// Returns the best `limit` pairs of different columns in one table, best first, of those that match
-// at least `needed` of the keys. `tables` has the span of each column's table.
-pub fn best(
-  store: Store,
-  tables: [Span],
-  keys: [Pair],
-  lookup: Lookup,
-  limit: Size,
-  needed: Int,
-) -> List<Entry> {
-  proved require are_spans(tables, store) and lookup.is_for(store, keys) and lookup.is_distinct()
-  claim is_top(result, store, tables, keys, limit, needed)
+// Returns the best pairs of different columns in one table, best first.
+pub fn best(store: Store, terms: Terms, keys: [Pair], lookup: Lookup) -> List<Entry> {
+  proved require are_spans(terms.tables, store)
+  proved require lookup.is_for(store, keys) and lookup.is_distinct()
+  claim is_top(result, terms.limit, entry => is_true(entry, store, terms, keys))
   claim never uses Store.cells_of except [Search.try_column]
-  claim before Search.try_column(_, _, terms) { terms.limit == limit and terms.needed == needed }
+  claim before Search.try_column(asked, _, places) {
+    identical(asked.terms, terms) and places.limit == terms.limit
+  }
 
   // No column is tried after one that begins only less promising pairs.
   claim before Search.try_column(_, later) {
     every Search.try_column(_, earlier) returned _ {
-      best_ceiling_of(store, tables, keys, earlier) >= best_ceiling_of(store, tables, keys, later)
+      best_ceiling_of(store, terms, keys, earlier) >= best_ceiling_of(store, terms, keys, later)
     }
   }
 
-  search = Search.new(store, tables, keys, lookup)
+  search = Search.new(store, terms, keys, lookup)
 
   // Starting with the highest ceilings tends to fill the podium with entries that are hard to beat.
-  best_ceilings = List.filled_by(tables.size, first => search.best_ceiling(first))
-  columns = highest_first(Span { first: 0, end: tables.size }, best_ceilings)
-  var places = Podium.new(limit, needed)
+  best_ceilings = List.filled_by(terms.tables.size, first => search.best_ceiling(first))
+  columns = highest_first(0, terms.tables.size, best_ceilings)
+  var places = Podium.new(terms.limit)
   for at, first in columns {
-    invariant every entry in places.items() {
-      search.is_true(entry) and columns[..at].has(entry.first)
-    }
-
+    invariant every entry in places.items() { search.is_true(entry) }
     invariant every entry: Entry {
       if search.is_true(entry) and columns[..at].has(entry.first) { places.settles(entry) }
     }
@@ -90,8 +82,8 @@ pub fn best(
 
 // Offers the podium each promising pair that begins with this column.
 fn Search.try_column(self, first: Size, edit places: Podium) {
-  proved require first < @tables.size and every entry in places.items() { entry.first != first }
-  claim places.limit == (old places).limit and places.needed == (old places).needed
+  proved require first < @terms.tables.size
+  claim places.limit == (old places).limit
   claim every entry in places.items() {
     (old places).items().has(entry) or (@is_true(entry) and entry.first == first)
   }
@@ -106,16 +98,15 @@ fn Search.try_column(self, first: Size, edit places: Podium) {
   claim before Store.cells_of(_, column) {
     last Podium.admits(_, hope) returned true
       and (column == hope.first or column == hope.second)
-      and hope.matched == ceiling_of(@store, @keys, hope.first, hope.second)
+      and @terms.is_entry(hope, ceiling_of(@store, @keys, hope.first, hope.second))
   }
 
-  seconds = @seconds[@tables[first]]
+  seconds = @seconds[@terms.tables[first]]
   var rows = List<Size>(), has_rows = false
   for at, second in seconds {
     invariant if has_rows { @lookup.has_all_candidates(rows, @store.cells_of(first)) }
     invariant every entry in places.items() {
-      (old places).items().has(entry)
-        or (@is_true(entry) and entry.first == first and seconds[..at].has(entry.second))
+      (old places).items().has(entry) or (@is_true(entry) and entry.first == first)
     }
 
     invariant every entry: Entry {
@@ -126,25 +117,10 @@ fn Search.try_column(self, first: Size, edit places: Podium) {
     }
 
     if second == first { continue }
-    hope = Entry { matched: @ceiling(first, second), first, second }
 
     // The ceilings only fall from here, so stop at one that would get no place even on a tie.
-    if not places.admits(Entry { ..hope, second: 0 }) {
-      prove every entry: Entry {
-        if @is_true(entry) and entry.first == first and not seconds[..at].has(entry.second) {
-          entry.matched <= hope.matched
-        }
-      } by {
-        if @is_true(entry) and entry.first == first and not seconds[..at].has(entry.second) {
-          prove seconds.has(entry.second)
-          prove @second_ceilings[entry.second] <= @second_ceilings[second]
-          ceiling_holds(@store, @keys, first, entry.second)
-        }
-      }
-
-      break
-    }
-
+    hope = @terms.entry(@ceiling(first, second), first, second) else break
+    if not places.admits(Entry { ..hope, second: 0 }) { break }
     if not places.admits(hope) { continue }
 
     // Most columns begin no promising pair, and so are never read.
@@ -155,13 +131,13 @@ fn Search.try_column(self, first: Size, edit places: Podium) {
 
     matched = @lookup.matched(firsts, @store.cells_of(second), rows)
     proof pairs.ids_count_alike(@lookup, @store, @keys, first, second)
-    places.offer(Entry { matched, first, second })
+    if @terms.entry(matched, first, second) is some(entry) { places.offer(entry) }
   }
 }
 
 // The most keys that these two columns could match, whatever rows their values are in.
 fn Search.ceiling(self, first: Size, second: Size) -> Int {
-  require first < @tables.size, second < @tables.size
+  require first < @terms.tables.size, second < @terms.tables.size
   claim result == ceiling_of(@store, @keys, first, second)
   claim covered(@keys, pair_cells(@store, first, second)) <= result
 
@@ -171,15 +147,16 @@ fn Search.ceiling(self, first: Size, second: Size) -> Int {
 
 // The most keys that any pair which begins with this column could match.
 fn Search.best_ceiling(self, first: Size) -> Int {
-  require first < @tables.size
-  claim result == best_ceiling_of(@store, @tables, @keys, first)
+  require first < @terms.tables.size
+  claim result == best_ceiling_of(@store, @terms, @keys, first)
 
-  seconds = @seconds[@tables[first]]
-  prove every other in @tables[first].first..@tables[first].end { seconds.has(other) }
+  table = @terms.tables[first]
+  seconds = @seconds[table]
+  prove every other in table.first..table.end { seconds.has(other) }
   second = seconds.first_where(column => column != first) else return 0
   prove seconds.has(second)
 
-  prove every other in @tables[first].first..@tables[first].end {
+  prove every other in table.first..table.end {
     other == first
       or ceiling_of(@store, @keys, first, other) <= ceiling_of(@store, @keys, first, second)
   }
@@ -215,63 +192,46 @@ fn ceilings(store: Store, halves: [Text]) -> List<Int> {
 fn order_each_table(tables: [Span], scores: [Int]) -> Map<Span, List<Size>> {
   proved require every table in tables { table.first <= table.end <= scores.size }
   claim every table in tables {
-    result.get(table) is some(columns) and is_highest_first(columns, table, scores)
+    result.get(table) is some(columns) and is_highest_first(columns, table.first, table.end, scores)
   }
 
   var orders = Map<Span, List<Size>>()
   for table in tables {
-    if not orders.has(table) { orders[table] = highest_first(table, scores) }
+    if not orders.has(table) {
+      orders[table] = highest_first(table.first, table.end, scores)
+    }
   }
 
   orders
 }
 
-// Returns a span's columns, from the highest score down. `scores` has an item for each column.
-fn highest_first(span: Span, scores: [Int]) -> List<Size> {
-  proved require span.first <= span.end <= scores.size
-  claim is_highest_first(result, span, scores)
+// Returns a range of columns, from the highest score down. `scores` has an item for each column.
+fn highest_first(first: Size, end: Size, scores: [Int]) -> List<Size> {
+  proved require first <= end <= scores.size
+  claim is_highest_first(result, first, end, scores)
 
-  var columns = List<Size>.filled_by(span.end - span.first, at => span.first + at)
+  var columns = List<Size>.filled_by(end - first, at => first + at)
   columns.sort_with((a, b) => scores[a] > scores[b])
   columns
 }
 
 // The claims are written in these terms.
 
-spec fn is_highest_first(columns: [Size], span: Span, scores: [Int]) -> Bool {
-  span.end <= scores.size
+spec fn is_highest_first(columns: [Size], first: Int, end: Int, scores: [Int]) -> Bool {
+  end <= scores.size
     and columns.all_distinct(column => column)
-    and (every column: Size { columns.has(column) == (span.first <= column < span.end) })
+    and (every column: Size { columns.has(column) == (first <= column < end) })
     and every i in 0..columns.size {
       every j in 0..i { scores[columns[j]] >= scores[columns[i]] }
     }
 }
 
-// Whether `winners` is what comparing every pair of columns would give.
-pub spec fn is_top(
-  winners: [Entry],
-  store: Store,
-  tables: [Span],
-  keys: [Pair],
-  limit: Int,
-  needed: Int,
-) -> Bool {
-  winners.size <= limit
-    and is_descending(winners)
-    and (every entry in winners {
-      is_true(entry, store, tables, keys) and entry.matched >= needed
-    })
-    and every entry: Entry {
-      if is_true(entry, store, tables, keys) { is_settled(entry, winners, limit, needed) }
-    }
-}
-
-// Whether an entry has two different columns of one table, and the keys that they really match.
-pub spec fn is_true(entry: Entry, store: Store, tables: [Span], keys: [Pair]) -> Bool {
-  tables.get(entry.first) is some(table)
+// Whether this is the entry of two different columns of one table, which may be suggested.
+pub spec fn is_true(entry: Entry, store: Store, terms: Terms, keys: [Pair]) -> Bool {
+  terms.tables.get(entry.first) is some(table)
     and table.first <= entry.second < table.end
     and entry.second != entry.first
-    and entry.matched == covered(keys, pair_cells(store, entry.first, entry.second))
+    and terms.is_entry(entry, covered(keys, pair_cells(store, entry.first, entry.second)))
 }
 
 // How many keys have their first half in one column, or their second half in the other, whichever
@@ -284,8 +244,8 @@ spec fn ceiling_of(store: Store, keys: [Pair], first: Int, second: Int) -> Int {
 }
 
 // The highest ceiling of any pair that begins with this column.
-spec fn best_ceiling_of(store: Store, tables: [Span], keys: [Pair], first: Int) -> Int {
-  table = tables.get(first) else return 0
+spec fn best_ceiling_of(store: Store, terms: Terms, keys: [Pair], first: Int) -> Int {
+  table = terms.tables.get(first) else return 0
   highest(table.first, table.end, second => {
     if second == first { 0 } else { ceiling_of(store, keys, first, second) }
   })
@@ -312,7 +272,7 @@ proof fn ceiling_holds(store: Store, keys: [Pair], first: Size, second: Size) {
   }
 }
 
-spec fn Search.is_true(self, entry: Entry) -> Bool { is_true(entry, @store, @tables, @keys) }
+spec fn Search.is_true(self, entry: Entry) -> Bool { is_true(entry, @store, @terms, @keys) }
 
 pub spec fn are_spans(tables: [Span], store: Store) -> Bool {
   tables.size == store.columns().size and every column, table in tables {

@@ -11,8 +11,9 @@ test "a pair's ceiling is the lower of its two columns' ceilings" {
   rows: List<List<Text>> = [["PT", "2024"], ["ES", "1999"]]
   for at in 0..2 { columns.add_column(rows, at) }
   keys: List<Pair> = [("PT", "2025"), ("ES", "2024"), ("CH", "2025")]
-  tables = List.filled(2, Span { first: 0, end: 2 })
+  tables = List.filled(2, Span { first: 0, end: 2, rows: 2 })
   lookup = Lookup.new(columns, keys)
-  search = Search.new(columns, tables, keys, lookup)
+  top_one = Terms { tables, limit: 1, needed: 1 }
+  search = Search.new(columns, top_one, keys, lookup)
   expect search.ceiling(0, 1) == 1 and search.ceiling(1, 0) == 0
 }

@@ -1,103 +1,73 @@
-// Keeps the best few of the pairs of columns that it's offered.
+// Keeps the best few of the entries that it's offered.
 
-pub data Entry { matched: Int, first: Size, second: Size }
+import ./terms { Entry, is_ahead, is_worse }
 
-// The worst entry is on top of the heap.
-pub type Podium { entries: Heap<Entry>, pub readonly limit: Size, pub readonly needed: Int }
-  claim is_heap(@entries.items(), is_worse) and @entries.size <= @limit
-  claim @entries.items().all_distinct(entry => entry)
-  claim every entry in @entries.items() { entry.matched >= @needed }
+// The heap has the same entries as `held`, with the worst on top.
+pub type Podium { held: Set<Entry>, heap: Heap<Entry>, pub readonly limit: Size }
+  claim is_heap(@heap.items(), is_worse) and @held.size <= @limit
+  claim every entry: Entry { @heap.items().count_of(entry) == Int(@held.has(entry)) }
 
-// It has `limit` places, for entries that match at least `needed` keys.
-pub fn Podium.new(limit: Size, needed: Int) -> Podium {
-  claim result.limit == limit and result.needed == needed and result.items().size == 0
+pub fn Podium.new(limit: Size) -> Podium {
+  claim result.limit == limit and result.items().size == 0
 
-  Podium { entries: Heap(), limit, needed }
-}
-
-fn is_worse(a: Entry, b: Entry) -> Bool {
-  claim result == is_ahead(b, a)
-
-  (a.matched, b.first, b.second) < (b.matched, a.first, a.second)
+  Podium { held: Set(), heap: Heap(), limit }
 }
 
 pub fn Podium.admits(self, entry: Entry) -> Bool {
-  claim result == @has_place_for(entry)
+  claim result == not @shuts_out(entry)
 
-  // If an entry isn't admitted, one that's no better would get no new place either.
-  claim if not result {
-    every lesser: Entry {
-      if not is_ahead(lesser, entry) { @settles(lesser) }
-    }
-  }
-
-  entry.matched >= @needed
-    and (@entries.size < @limit or (@entries.peek() is some(worst) and is_worse(worst, entry)))
+  @held.size < @limit or (@heap.peek() is some(worst) and not is_worse(entry, worst))
 }
 
+// An entry may be offered more than once.
 pub fn Podium.offer(edit self, entry: Entry) {
-  proved require not @items().has(entry)
-  claim @limit == old @limit and @needed == old @needed
+  claim @limit == old @limit
   claim every kept in @items() { kept == entry or (old self).items().has(kept) }
   claim every other: Entry {
     if other == entry or (old self).settles(other) { @settles(other) }
   }
 
-  if not @admits(entry) { return }
-  if @entries.size == @limit {
-    @entries.pop(is_worse)
-    proof permutation_distinct(
-      @entries.items() + [(old self).items()[0]],
-      (old self).items(),
-      each => each,
-    )
-  }
-
-  spec others = @entries.items()
-  prove others.all_distinct(each => each) and not others.has(entry)
-  @entries.push(entry, is_worse)
-  proof permutation_distinct(@entries.items(), others + [entry], each => each)
+  if not @admits(entry) or not @held.add(entry) { return }
+  @heap.push(entry, is_worse)
+  if @held.size > @limit and @heap.pop(is_worse) is some(worst) { @held.swap_remove(worst) }
 }
 
 pub fn Podium.best_first(self) -> List<Entry> {
   claim result.size <= @limit and is_descending(result)
-  claim every entry in result { entry.matched >= @needed and @items().has(entry) }
+  claim every entry in result { @items().has(entry) }
   claim every entry: Entry {
-    if @settles(entry) { is_settled(entry, result, @limit, @needed) }
+    if @settles(entry) { is_settled(entry, result, @limit) }
   }
 
-  var entries = copy @entries.unordered()
+  var entries = @held.keys()
   entries.sort_with((a, b) => is_worse(b, a))
   entries
 }
 
 // The claims are written in these terms.
 
-// The order that callers are promised: more matches, then the earlier first column, and then the
-// earlier second. It's kept apart from `is_worse`, so that a slip there can't change the promise.
-pub spec fn is_ahead(a: Entry, b: Entry) -> Bool {
-  a.matched > b.matched
-    or (a.matched == b.matched and a.first < b.first)
-    or (a.matched == b.matched and a.first == b.first and a.second < b.second)
-}
+pub spec fn Podium.items(self) -> [Entry] { @held.keys() }
 
-pub spec fn Podium.items(self) -> [Entry] { @entries.items() }
-
-// Whether an entry matches enough, and would take a free place or push another entry out.
-pub spec fn Podium.has_place_for(self, entry: Entry) -> Bool {
-  entry.matched >= @needed
-    and (@items().size < @limit or any kept in @items() { is_ahead(entry, kept) })
-}
-
-pub spec fn Podium.settles(self, entry: Entry) -> Bool {
-  is_settled(entry, @items(), @limit, @needed)
+// Whether every place is taken by an entry that's ahead of this one.
+pub spec fn Podium.shuts_out(self, entry: Entry) -> Bool {
+  @items().size == @limit and every kept in @items() { is_ahead(kept, entry) }
 }
 
 // Whether an entry either has a place or doesn't deserve one.
-pub spec fn is_settled(entry: Entry, places: [Entry], limit: Int, needed: Int) -> Bool {
-  entry.matched < needed
-    or places.has(entry)
-    or (places.size == limit and every kept in places { is_ahead(kept, entry) })
+pub spec fn Podium.settles(self, entry: Entry) -> Bool { @items().has(entry) or @shuts_out(entry) }
+
+// Whether `winners` is what comparing every candidate's entry would give.
+pub spec fn is_top(winners: [Entry], limit: Int, is_candidate: fn(Entry) -> Bool) -> Bool {
+  winners.size <= limit
+    and is_descending(winners)
+    and (every entry in winners { is_candidate(entry) })
+    and every entry: Entry {
+      if is_candidate(entry) { is_settled(entry, winners, limit) }
+    }
+}
+
+pub spec fn is_settled(entry: Entry, winners: [Entry], limit: Int) -> Bool {
+  winners.has(entry) or (winners.size == limit and every kept in winners { is_ahead(kept, entry) })
 }
 
 pub spec fn is_descending(entries: [Entry]) -> Bool {

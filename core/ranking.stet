@@ -6,74 +6,61 @@
 // them even by holding every value that's left. So by the time the common values are read, few
 // columns are left to look for.
 
+import ./podium { Podium, is_top }
 import ./store { Holder, credit, is_tidy, listed_rows, rows_in }
+import ./terms { Entry, Terms }
 
 // Roughly how many holders can be read in the time that it takes to search for one column among
 // them. It affects only the speed.
 const search_cost = 8
 
-// A higher standing is a better place: it has more values, or as many in an earlier column.
-type Standing = (Int, Int)
-
-fn standing(count: Int, column: Size) -> Standing { (count, -column) }
-
 type Race {
   values: [[Holder]],
-  limit: Size,
-  needed: Int,
+  terms: read Terms,
   read: Size,           // How many of the values have been read.
   running: List<Size>,  // The columns that can still win.
   counts: List<Int>,    // For a running column, how many of the values read so far it holds.
-  bar: Standing,        // A column has to end at least this high to win.
+  places: Podium,       // The best of the columns that have been counted to the end.
 }
   claim @read <= @values.size and all_tidy(@values, @counts.size)
   claim is_rarest_first(@values)
-  claim are_columns(@running, @counts.size)
+  claim @counts.size == @terms.tables.size and are_columns(@running, @counts.size)
   claim every count in @counts { 0 <= count <= @read }
   claim every column in @running { @counts[column] == held(@values[..@read], column) }
+  claim @places.limit == @terms.limit
+  claim every entry in @places.items() { is_true(entry, @values, @terms) }
 
-  // Every dropped column is under the bar, which only rises if enough columns reach it.
-  claim every column in 0..@counts.size {
-    not reaches(@values, column, @bar) or is_among(@running, column)
+  // No column is dropped while it could still take a place.
+  claim every entry: Entry {
+    if is_true(entry, @values, @terms) { @running.has(entry.first) or @places.settles(entry) }
   }
-  claim @bar >= standing(@needed, @counts.size)
-  claim @bar == standing(@needed, @counts.size)
-    or @running.count(column => reaches(@values, column, @bar)) >= @limit
 
-// Returns the best `limit` columns, best first, of those that hold at least `needed` values.
-// `values` has the holders of each of the query's values.
-pub fn best(
-  take values: List<[Holder]>,
-  column_count: Size,
-  limit: Size,
-  needed: Int,
-) -> List<Size> {
-  proved require all_tidy(values, column_count)
-  claim is_top(result, scores_of(old values, column_count), limit, needed)
+// Returns the best columns, best first. `values` has the holders of each of the query's values.
+pub fn best(take values: List<[Holder]>, terms: Terms) -> List<Entry> {
+  proved require all_tidy(values, terms.tables.size)
+  claim is_top(result, terms.limit, entry => is_true(entry, old values, terms))
 
   values.sort_by_int(holders => holders.size)
-  var race = Race.new(values, column_count, limit, needed)
+  var race = Race.new(values, terms)
   race.run()
 }
 
-fn Race.new(values: [[Holder]], column_count: Size, limit: Size, needed: Int) -> Race {
-  proved require all_tidy(values, column_count) and is_rarest_first(values)
+fn Race.new(values: [[Holder]], terms: Terms) -> Race {
+  proved require all_tidy(values, terms.tables.size) and is_rarest_first(values)
 
-  running = List<Size>.filled_by(column_count, column => column)
   Race {
     values,
-    limit,
-    needed,
+    terms,
     read: 0,
-    running,
-    counts: List.filled(column_count, 0),
-    bar: standing(needed, column_count),
+    running: List<Size>.filled_by(terms.tables.size, column => column),
+    counts: List.filled(terms.tables.size, 0),
+    places: Podium.new(terms.limit),
   }
 }
 
 // Reads all the values, and returns the winners.
-fn Race.run(edit self) -> List<Size> {
-  claim is_top(result, scores_of(old @values, old @counts.size), old @limit, old @needed)
+fn Race.run(edit self) -> List<Entry> {
+  claim is_top(result, old @terms.limit, entry => is_true(entry, old @values, old @terms))
 
   var work = i128(0), reviewed_at = i128(0)
   while @read < @values.size {
@@ -89,9 +76,12 @@ fn Race.run(edit self) -> List<Size> {
     }
   }
 
-  @drop_losers()
-  winners = @leaders()
-  winners
+  // Nothing is left to read, so each column's hope is its true entry.
+  for column in @running {
+    if @hope(column) is some(entry) { @places.offer(entry) }
+  }
+
+  @places.best_first()
 }
 
 // Counts the next value for the running columns that hold it, and returns what that cost.
@@ -128,103 +118,65 @@ fn count_some(edit counts: List<Int>, holders: [Holder], columns: [Size]) {
 }
 
 fn Race.review_cost(self) -> i128 {
-  (i128(min(@limit, @running.size)) * i128(@values.size - @read) + @running.size) * search_cost
+  (i128(min(@terms.limit, @running.size)) * i128(@values.size - @read) + @running.size)
+    * search_cost
 }
 
-// Returns the running columns with the highest counts. A tie goes to the lower number.
-fn Race.leaders(self) -> List<Size> {
-  claim @is_led_by(result)
+// The entry that a running column would have if it held every value that's left.
+fn Race.hope(self, column: Size) -> Entry? {
+  require column < @counts.size
 
-  var columns = @running
-  columns.sort_with((a, b) => @counts[a] > @counts[b] or (@counts[a] == @counts[b] and a < b))
-  columns.truncate(@limit)
-  columns
+  @terms.entry(@counts[column] + @values.size - @read, column, column)
+}
+
+// Counts a running column to the end.
+fn Race.final_entry(self, column: Size) -> Entry? {
+  require column < @counts.size
+
+  rest = @values[@read..].count(holders => rows_in(holders, column) > 0)
+  @terms.entry(@counts[column] + rest, column, column)
+}
+
+// Returns the hopes that would win if they all came true.
+fn Race.leaders(self) -> List<Entry> {
+  claim is_top(result, @terms.limit, hope => @running.has(hope.first) and @hope(hope.first) == hope)
+
+  var leaders = Podium.new(@terms.limit)
+  for column in @running {
+    if @hope(column) is some(hope) { leaders.offer(hope) }
+  }
+
+  leaders.best_first()
 }
 
 fn Race.review(edit self) {
   claim @has_terms_of(old self) and @read == old @read
 
-  // Once the leaders fill the places, a column stays only if it could still take one of them.
-  spec leaders = (old self).leaders()
-  claim if leaders.size == @limit and @limit > 0 {
-    every column in @running {
-      most = @counts[column] + @values.size - @read
-      any leader in leaders {
-        most > held(@values, leader) or (most == held(@values, leader) and column <= leader)
-      }
+  // The leaders get the places that they've earned, and a column stays only if it could take one.
+  claim every leader in (old self).leaders() {
+    every entry: Entry {
+      if is_true(entry, @values, @terms) and entry.first == leader.first { @places.settles(entry) }
     }
   }
 
-  @raise_bar()
-  @drop_losers()
-}
+  claim every column in @running { @hope(column) is some(hope) and not @places.shuts_out(hope) }
 
-// If there are enough leaders to take every place, a winner has to do as well as the worst of them.
-fn Race.raise_bar(edit self) {
-  claim @has_terms_of(old self) and @read == old @read
-
-  leaders = @leaders()
-  finals = leaders.map(column => standing(@final_count(column), column))
-  if finals.size == @limit and finals.min() is some(worst) and worst > @bar {
-    proof pigeonhole(
-      leaders,
-      column => column,
-      @running.filter(column => reaches(@values, column, worst)),
-    )
-    @bar = worst
-  }
-}
-
-fn Race.final_count(self, column: Size) -> Int {
-  claim if @running.has(column) { result == held(@values, column) }
-
-  @counts[column] + @values[@read..].count(holders => rows_in(holders, column) > 0)
-}
-
-fn Race.drop_losers(edit self) {
-  claim @has_terms_of(old self) and @read == old @read
-  claim every column in @running {
-    standing(@counts[column] + @values.size - @read, column) >= @bar
+  for leader in @leaders() {
+    if @final_entry(leader.first) is some(entry) { @places.offer(entry) }
   }
 
-  unread = @values.size - @read
-  prove every column in @running { held(@values, column) <= @counts[column] + unread }
-  @running.retain(column => standing(@counts[column] + unread, column) >= @bar)
+  @running = @running.filter(column => @hope(column) is some(hope) and @places.admits(hope))
 }
 
-// The claims are written in these terms. `scores` has each column's full count.
+// The claims are written in these terms.
 
-// Whether `winners` is what comparing every column would give.
-pub spec fn is_top(winners: [Size], scores: [Int], limit: Int, needed: Int) -> Bool {
-  winners.size <= limit
-    and (every column in winners { column < scores.size and scores[column] >= needed })
-    and (every i in 0..winners.size {
-      every j in 0..i { is_ahead(scores, winners[j], winners[i]) }
-    })
-    and every column in 0..scores.size {
-      scores[column] < needed
-        or is_among(winners, column)
-        or (winners.size == limit and every winner in winners { is_ahead(scores, winner, column) })
-    }
-}
-
-pub spec fn is_ahead(scores: [Int], a: Int, b: Int) -> Bool {
-  0 <= a < scores.size
-    and 0 <= b < scores.size
-    and (scores[a] > scores[b] or (scores[a] == scores[b] and a < b))
-}
-
-pub spec fn scores_of(values: [[Holder]], column_count: Int) -> [Int] {
-  range_list(0, column_count).map(column => held(values, column))
+// Whether this is the entry of a column that may be suggested, once all the values are counted.
+pub spec fn is_true(entry: Entry, values: [[Holder]], terms: Terms) -> Bool {
+  entry.second == entry.first and terms.is_entry(entry, held(values, entry.first))
 }
 
 pub spec fn held(values: [[Holder]], column: Int) -> Int {
   values.count(holders => listed_rows(holders, column) > 0)
-}
-
-// Whether a column's standing is at least this, once all the values are counted.
-spec fn reaches(values: [[Holder]], column: Int, bar: Standing) -> Bool {
-  held(values, column) > bar.0 or (held(values, column) == bar.0 and -column >= bar.1)
 }
 
 pub spec fn all_tidy(values: [[Holder]], column_count: Int) -> Bool {
@@ -240,26 +192,6 @@ spec fn are_columns(columns: [Size], column_count: Int) -> Bool {
   columns.all_distinct(column => column) and every column in columns { column < column_count }
 }
 
-pub spec fn is_among(columns: [Size], column: Int) -> Bool {
-  any each in columns { each == column }
-}
-
 spec fn Race.has_terms_of(self, other: Race) -> Bool {
-  @values == other.values
-    and @counts.size == other.counts.size
-    and @limit == other.limit
-    and @needed == other.needed
-}
-
-spec fn Race.is_led_by(self, leaders: [Size]) -> Bool {
-  leaders.size == min(@limit, @running.size)
-    and (every column in leaders { @running.has(column) })
-    and (every i in 0..leaders.size {
-      every j in 0..i { is_ahead(@counts, leaders[j], leaders[i]) }
-    })
-    and every column in @running {
-      leaders.has(column)
-        or (leaders.size == @limit
-          and every leader in leaders { is_ahead(@counts, leader, column) })
-    }
+  @values == other.values and identical(@terms, other.terms)
 }

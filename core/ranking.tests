@@ -1,11 +1,19 @@
 import random
+import ./terms { Span }
 
 fn held_by(columns: [Int]) -> List<Holder> {
   columns.map(column => Holder { column: u32(column), rows: 1 })
 }
 
+// Each column is a table of its own.
+fn tables_of(column_count: Size) -> List<Span> {
+  List.filled_by(column_count, first => Span { first, end: first + 1, rows: 2000 })
+}
+
 fn best_of(values: [List<Holder>], column_count: Size, limit: Size, needed: Int) -> List<Size> {
-  best(values.map(holders => holders[..]), column_count, limit, needed)
+  tables = tables_of(column_count)
+  best(values.map(holders => holders[..]), Terms { tables, limit, needed })
+    .map(entry => entry.first)
 }
 
 test "the columns with the most values come first, and the lower number wins a tie" {
@@ -31,8 +39,10 @@ test "columns that can't win are dropped before most of the common values are re
   everyone = held_by(List.filled_by(100, i => i))
   values = List.filled(10, held_by([7])) + List.filled(1000, everyone)
   slices = values.map(holders => holders[..])
-  var race = Race.new(slices, 100, 1, 1)
-  expect race.run() == [7]
+  tables = tables_of(100)
+  top_one = Terms { tables, limit: 1, needed: 1 }
+  var race = Race.new(slices, top_one)
+  expect race.run().map(entry => entry.first) == [7]
   expect race.running == [7] and race.counts[7] == 1010
   expect race.counts[0] < 100
 }
@@ -40,8 +50,10 @@ test "columns that can't win are dropped before most of the common values are re
 test "a column that could only tie with the leaders, and would lose the tie, is dropped" {
   values = List.filled(1000, held_by(List.filled_by(500, i => i)))
   slices = values.map(holders => holders[..])
-  var race = Race.new(slices, 500, 3, 1)
-  expect race.run() == [0, 1, 2]
+  tables = tables_of(500)
+  top_three = Terms { tables, limit: 3, needed: 1 }
+  var race = Race.new(slices, top_three)
+  expect race.run().map(entry => entry.first) == [0, 1, 2]
   expect race.counts[3] < 100 and race.running == [0, 1, 2]
 }
 
