@@ -51,6 +51,13 @@ fn Options.needed(self, total: Size) -> Int {
   max(1, (total * @min_percent).ceil_div(100))
 }
 
+// What makes a good join, for one search. Each choice is off unless you set it. They aren't among
+// the Options, since a new field there would break a caller's pattern that lists them all.
+pub data Choices {
+  // The names of tables not to suggest, such as your own. An unknown name is ignored.
+  leave_out: List<Text> = [],
+}
+
 // Why a table was refused.
 pub type TableError =
   | duplicate_table(Text)
@@ -169,9 +176,14 @@ fn Index.refusal(self, name: Str, header: [Text], rows: [List<Text>]) -> TableEr
 // Returns the columns that hold the most of your distinct values, best first. A tie goes to the
 // column that was added first. Pass a value for each of your rows, with its repeats and blanks, to
 // get the true size of each join.
-pub fn Index.search(self, values: [Text], options: Options = Options {}) -> List<Suggestion<Text>> {
+pub fn Index.search(
+  self,
+  values: [Text],
+  options: Options = Options {},
+  choices: Choices = Choices {},
+) -> List<Suggestion<Text>> {
   spec keys = @keys_of(values)
-  spec asked = @terms_of(options, keys.size)
+  spec asked = @terms_of(options, choices, keys.size)
   spec winners = result.map(found => @entry_of(found, found.column, found.column))
   claim is_top(winners, options.limit, entry => @is_true(entry, asked, keys))
   claim every found in result { @is_right(found, values, options.examples) }
@@ -181,7 +193,7 @@ pub fn Index.search(self, values: [Text], options: Options = Options {}) -> List
 
   wanted = @query_of(values)
   holders = wanted.keys.map(value => @store.holders_of(value))
-  terms = @terms_of(options, wanted.keys.size)
+  terms = @terms_of(options, choices, wanted.keys.size)
   prove every number, cells in @store.columns() {
     ranking.held(holders, number) == covered(keys, cells)
   } by {
@@ -193,7 +205,7 @@ pub fn Index.search(self, values: [Text], options: Options = Options {}) -> List
 }
 
 // The terms of a search for `total` distinct keys.
-fn Index.terms_of(self, options: Options, total: Size) -> Terms {
+fn Index.terms_of(self, options: Options, choices: Choices, total: Size) -> Terms {
   claim result.limit == options.limit and result.needed == options.needed(total)
   claim pair_ranking.are_spans(result.tables, @store)
   claim every number, span in result.tables {
@@ -202,7 +214,16 @@ fn Index.terms_of(self, options: Options, total: Size) -> Terms {
     }
   }
 
-  Terms { tables: @spans, limit: options.limit, needed: options.needed(total) }
+  claim every number, span in result.tables {
+    result.left_out.has(span) == choices.leave_out.has(@labels[number].table)
+  }
+
+  Terms {
+    tables: @spans,
+    limit: options.limit,
+    needed: options.needed(total),
+    left_out: Set.of(choices.leave_out.filter_map(name => @tables.get(name))),
+  }
 }
 
 // `holders` has the holders of each of the query's keys.
@@ -230,9 +251,10 @@ pub fn Index.search_pairs(
   self,
   values: [Pair],
   options: Options = Options {},
+  choices: Choices = Choices {},
 ) -> List<Suggestion<Pair>> {
   spec keys = @pair_keys_of(values)
-  spec asked = @terms_of(options, keys.size)
+  spec asked = @terms_of(options, choices, keys.size)
   spec winners = result.map(found => @entry_of(found, found.column.0, found.column.1))
   claim is_top(winners, options.limit, entry => pair_ranking.is_true(entry, @store, asked, keys))
   claim every found in result { @is_right_pair(found, values, options.examples) }
@@ -242,7 +264,7 @@ pub fn Index.search_pairs(
 
   wanted = @pair_query_of(values)
   lookup = Lookup.new(@store, wanted.keys)
-  terms = @terms_of(options, wanted.keys.size)
+  terms = @terms_of(options, choices, wanted.keys.size)
   entries = pair_ranking.best(@store, terms, wanted.keys, lookup)
   suggestions = entries.map(entry => {
     @describe_pair(wanted, lookup, entry.first, entry.second, options.examples)

@@ -24,8 +24,7 @@ type Search {
   claim @first_ceilings == @store.columns().map(cells => covered(@keys.map(key => key.0), cells))
   claim @second_ceilings == @store.columns().map(cells => covered(@keys.map(key => key.1), cells))
   claim every table in @terms.tables {
-    @seconds.get(table) is some(columns)
-      and is_highest_first(columns, table.first, table.end, @second_ceilings)
+    @seconds.get(table) is some(columns) and is_order_of(columns, table, @second_ceilings)
   }
 
 fn Search.new(store: Store, terms: Terms, keys: [Pair], lookup: Lookup) -> Search {
@@ -60,7 +59,7 @@ pub fn best(store: Store, terms: Terms, keys: [Pair], lookup: Lookup) -> List<En
 
   // Starting with the highest ceilings tends to fill the podium with entries that are hard to beat.
   best_ceilings = List.filled_by(terms.tables.size, first => search.best_ceiling(first))
-  columns = highest_first(0, terms.tables.size, best_ceilings)
+  columns = highest_first(terms.columns(), best_ceilings)
   var places = Podium.new(terms.limit)
   for at, first in columns {
     invariant every entry in places.items() { search.is_true(entry) }
@@ -82,7 +81,7 @@ pub fn best(store: Store, terms: Terms, keys: [Pair], lookup: Lookup) -> List<En
 
 // Offers the podium each promising pair that begins with this column.
 fn Search.try_column(self, first: Size, edit places: Podium) {
-  proved require first < @terms.tables.size
+  proved require @terms.includes(first)
   claim places.limit == (old places).limit
   claim every entry in places.items() {
     (old places).items().has(entry) or (@is_true(entry) and entry.first == first)
@@ -192,38 +191,40 @@ fn ceilings(store: Store, halves: [Text]) -> List<Int> {
 fn order_each_table(tables: [Span], scores: [Int]) -> Map<Span, List<Size>> {
   proved require every table in tables { table.first <= table.end <= scores.size }
   claim every table in tables {
-    result.get(table) is some(columns) and is_highest_first(columns, table.first, table.end, scores)
+    result.get(table) is some(columns) and is_order_of(columns, table, scores)
   }
 
   var orders = Map<Span, List<Size>>()
   for table in tables {
-    if not orders.has(table) {
-      orders[table] = highest_first(table.first, table.end, scores)
-    }
+    if orders.has(table) { continue }
+    columns = List<Size>.filled_by(table.end - table.first, at => table.first + at)
+    orders[table] = highest_first(columns, scores)
   }
 
   orders
 }
 
-// Returns a range of columns, from the highest score down. `scores` has an item for each column.
-fn highest_first(first: Size, end: Size, scores: [Int]) -> List<Size> {
-  proved require first <= end <= scores.size
-  claim is_highest_first(result, first, end, scores)
+// Returns the columns from the highest score down. `scores` has an item for each column.
+fn highest_first(take columns: List<Size>, scores: [Int]) -> List<Size> {
+  proved require every column in columns { column < scores.size }
+  claim is_permutation(result, old columns) and is_highest_first(result, scores)
 
-  var columns = List<Size>.filled_by(end - first, at => first + at)
   columns.sort_with((a, b) => scores[a] > scores[b])
   columns
 }
 
 // The claims are written in these terms.
 
-spec fn is_highest_first(columns: [Size], first: Int, end: Int, scores: [Int]) -> Bool {
-  end <= scores.size
+spec fn is_highest_first(columns: [Size], scores: [Int]) -> Bool {
+  (every column in columns { column < scores.size }) and every i in 0..columns.size {
+    every j in 0..i { scores[columns[j]] >= scores[columns[i]] }
+  }
+}
+
+spec fn is_order_of(columns: [Size], table: Span, scores: [Int]) -> Bool {
+  is_highest_first(columns, scores)
     and columns.all_distinct(column => column)
-    and (every column: Size { columns.has(column) == (first <= column < end) })
-    and every i in 0..columns.size {
-      every j in 0..i { scores[columns[j]] >= scores[columns[i]] }
-    }
+    and every column: Size { columns.has(column) == (table.first <= column < table.end) }
 }
 
 // Whether this is the entry of two different columns of one table, which may be suggested.

@@ -25,6 +25,7 @@ type Race {
   claim @read <= @values.size and all_tidy(@values, @counts.size)
   claim is_rarest_first(@values)
   claim @counts.size == @terms.tables.size and are_columns(@running, @counts.size)
+  claim every column in @running { @terms.includes(column) }
   claim every count in @counts { 0 <= count <= @read }
   claim every column in @running { @counts[column] == held(@values[..@read], column) }
   claim @places.limit == @terms.limit
@@ -52,7 +53,7 @@ fn Race.new(values: [[Holder]], terms: Terms) -> Race {
     values,
     terms,
     read: 0,
-    running: List<Size>.filled_by(terms.tables.size, column => column),
+    running: terms.columns(),
     counts: List.filled(terms.tables.size, 0),
     places: Podium.new(terms.limit),
   }

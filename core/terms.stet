@@ -17,9 +17,20 @@ pub data Terms {
   tables: [Span],  // The table of each column.
   limit: Size,
   needed: Int,  // The fewest of the query's keys that a candidate has to match.
+  left_out: Set<Span> = Set(),
 }
 
-// Returns the entry of a candidate that matches this many keys, or none if it can't be suggested.
+// Returns the columns of the tables that aren't left out.
+pub fn Terms.columns(self) -> List<Size> {
+  claim result.all_distinct(column => column)
+  claim every column: Size { result.has(column) == @includes(column) }
+
+  var columns = List<Size>.filled_by(@tables.size, column => column)
+  if not @left_out.is_empty() { columns.retain(column => not @left_out.has(@tables[column])) }
+  columns
+}
+
+// Returns the entry of a candidate from among those columns, or none if it can't be suggested.
 pub fn Terms.entry(self, matched: Int, first: Size, second: Size) -> Entry? {
   if matched < @needed { return none }
   Entry { score: matched, first, second }
@@ -36,7 +47,11 @@ pub spec fn is_ahead(a: Entry, b: Entry) -> Bool {
   a.second < b.second
 }
 
+pub spec fn Terms.includes(self, column: Int) -> Bool {
+  @tables.get(column) is some(table) and not @left_out.has(table)
+}
+
 // Whether a candidate that matches this many keys may be suggested, and this is its entry.
 pub spec fn Terms.is_entry(self, entry: Entry, matched: Int) -> Bool {
-  entry.first < @tables.size and matched >= @needed and entry.score == matched
+  @includes(entry.first) and matched >= @needed and entry.score == matched
 }

@@ -50,26 +50,38 @@ pub proof fn extra_rows_never_lower_pair_coverage(
 }
 
 // Whatever the tables hold, a join loses every blank row, and blanks alone find nothing.
-pub proof fn blanks_never_match(index: Index, values: [Text], options: Options) {
-  claim every found in index.search(values, options) {
+pub proof fn blanks_never_match(index: Index, values: [Text], options: Options, choices: Choices) {
+  claim every found in index.search(values, options, choices) {
     found.join.dropped >= values.count(value => index.blanks.has(value))
   }
 
-  claim if values.all(value => index.blanks.has(value)) { index.search(values, options).size == 0 }
+  claim if values.all(value => index.blanks.has(value)) {
+    index.search(values, options, choices).size == 0
+  }
 }
 
-pub proof fn half_blank_pairs_never_match(index: Index, values: [Pair], options: Options) {
-  claim every found in index.search_pairs(values, options) {
+pub proof fn half_blank_pairs_never_match(
+  index: Index,
+  values: [Pair],
+  options: Options,
+  choices: Choices,
+) {
+  claim every found in index.search_pairs(values, options, choices) {
     found.join.dropped >= values.count(pair => index.blanks.has(pair.0) or index.blanks.has(pair.1))
   }
 
   claim if values.all(pair => index.blanks.has(pair.0) or index.blanks.has(pair.1)) {
-    index.search_pairs(values, options).size == 0
+    index.search_pairs(values, options, choices).size == 0
   }
 }
 
-pub proof fn examples_are_really_missing(index: Index, values: [Text], options: Options) {
-  claim every found in index.search(values, options) {
+pub proof fn examples_are_really_missing(
+  index: Index,
+  values: [Text],
+  options: Options,
+  choices: Choices,
+) {
+  claim every found in index.search(values, options, choices) {
     every example in found.unmatched {
       values.has(example)
         and not index.blanks.has(example)

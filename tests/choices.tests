@@ -1,5 +1,5 @@
 // Worked cases of what an analyst can ask of a join.
-import joinable { Index, Pair, Suggestion }
+import joinable { Choices, Index, Options, Pair, Suggestion }
 
 fn add_codes(edit index: Index, table: Str, codes: [Text]) {
   index.add_table(table, ["code"], codes.map(code => [code]))
@@ -55,4 +55,22 @@ test "a search and a check both give a compound key's unused rows" {
   for one in found {
     expect network().check_pair(my_pairs, one.table, one.column) == one
   }
+}
+
+test "a table that's left out uses up no place, and is back in the next search" {
+  index = atlas()
+  top_two = Options { limit: 2 }
+  choices = Choices { leave_out: ["trips", "nowhere", "trips", "World", "countries "] }
+  expect names(index.search(my_codes, top_two, choices)) == "world, countries"
+  expect names(index.search(my_codes, top_two)) == "trips.from, trips.to"
+
+  found = network().search_pairs(my_pairs, top_two, Choices { leave_out: ["legs"] })
+  expect pair_names(found) == "fares (y, x), hub (x, y)"
+}
+
+test "leaving out a table with no columns doesn't leave out the next one" {
+  var index = Index.new()
+  index.add_table("empty", [], [[]])
+  add_codes(edit index, "home", ["PT"])
+  expect names(index.search(my_codes, choices: Choices { leave_out: ["empty"] })) == "home"
 }

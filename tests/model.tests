@@ -1,5 +1,5 @@
 // A slow, plain version of the package, which runs every join row by row.
-import joinable { Coverage, JoinSize, Options, Pair, Suggestion }
+import joinable { Choices, Coverage, JoinSize, Options, Pair, Suggestion }
 
 pub data Table { name: Text, header: List<Text>, rows: List<List<Text>> }
 
@@ -47,12 +47,17 @@ pub fn compare_pairs(
 
 fn has_blank(pair: Pair, blanks: [Text]) -> Bool { blanks.has(pair.0) or blanks.has(pair.1) }
 
-pub fn top<K: Copy>(all: [Suggestion<K>], options: Options) -> List<Suggestion<K>> {
+pub fn top<K: Copy>(
+  all: [Suggestion<K>],
+  options: Options,
+  choices: Choices = Choices {},
+) -> List<Suggestion<K>> {
   var found = all.filter(one => {
     Coverage { matched, total } = one.coverage
     matched > 0 and matched * 100 >= total * options.min_percent
   })
 
+  found.retain(one => not choices.leave_out.has(one.table))
   found.sort_by(one => -one.coverage.matched)
   found.truncate(options.limit)
   found

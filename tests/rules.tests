@@ -1,5 +1,5 @@
 // Tries the rules in NOTES.md on random tables, through the package's public names.
-import joinable { Index, Options, Pair, Suggestion }
+import joinable { Choices, Index, Options, Pair, Suggestion }
 import random { Rng }
 import ./model { Table }
 
@@ -32,6 +32,15 @@ fn random_options(edit rng: Rng) -> Options {
   Options { limit: rng.below(6), min_percent, examples: rng.below(4) }
 }
 
+fn random_choices(edit rng: Rng) -> Choices {
+  var choices = Choices {}
+  if rng.chance(0.5) {
+    choices.leave_out = List.filled_by(rng.below(12), _ => "t{rng.below(20)}")
+  }
+
+  choices
+}
+
 fn index_of(tables: [Table]) -> Index {
   var index = Index.new(blanks)
   for table in tables { index.add_table(table.name, table.header, table.rows) }
@@ -48,6 +57,11 @@ test "a search and a check agree with running every join" (seed: u32) {
   index = index_of(tables)
   all = model.compare_columns(tables, blanks, values, options.examples)
   expect index.search(values, options) == model.top(all, options)
+  for _ in 0..10 {
+    choices = random_choices(edit rng)
+    expect index.search(values, options, choices) == model.top(all, options, choices)
+  }
+
   for one in all {
     expect index.check(values, one.table, one.column, options.examples) == one
   }
@@ -63,6 +77,11 @@ test "a compound key agrees with running every join" (seed: u32) {
   index = index_of(tables)
   all = model.compare_pairs(tables, blanks, values, options.examples)
   expect index.search_pairs(values, options) == model.top(all, options)
+  for _ in 0..10 {
+    choices = random_choices(edit rng)
+    expect index.search_pairs(values, options, choices) == model.top(all, options, choices)
+  }
+
   for one in all {
     expect index.check_pair(values, one.table, one.column, options.examples) == one
   }
