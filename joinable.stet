@@ -7,9 +7,9 @@ part proofs/laws
 
 import ./core/pair_ranking
 import ./core/pairs { Lookup, pair_cells }
-import ./core/podium { is_top }
 import ./core/query { Query, covered, distinct, join_too_large, safe_rows }
 import ./core/ranking
+import ./core/shortlist { is_top }
 import ./core/store { Holder, Store, column_of, listed_rows, rows_in }
 import ./core/terms { Entry, Span, Terms }
 
@@ -56,6 +56,9 @@ fn Options.needed(self, total: Size) -> Int {
 pub data Choices {
   // The names of tables not to suggest, such as your own. An unknown name is ignored.
   leave_out: List<Text> = [],
+
+  // The most suggestions from any one table.
+  per_table: Size? = none,
 }
 
 // Why a table was refused.
@@ -185,7 +188,7 @@ pub fn Index.search(
   spec keys = @keys_of(values)
   spec asked = @terms_of(options, choices, keys.size)
   spec winners = result.map(found => @entry_of(found, found.column, found.column))
-  claim is_top(winners, options.limit, entry => @is_true(entry, asked, keys))
+  claim is_top(winners, asked, entry => @is_true(entry, asked, keys))
   claim every found in result { @is_right(found, values, options.examples) }
   claim terminates
   claim never panics except [join_too_large]
@@ -207,6 +210,7 @@ pub fn Index.search(
 // The terms of a search for `total` distinct keys.
 fn Index.terms_of(self, options: Options, choices: Choices, total: Size) -> Terms {
   claim result.limit == options.limit and result.needed == options.needed(total)
+  claim result.per_table == choices.per_table
   claim pair_ranking.are_spans(result.tables, @store)
   claim every number, span in result.tables {
     every other, label in @labels {
@@ -223,6 +227,7 @@ fn Index.terms_of(self, options: Options, choices: Choices, total: Size) -> Term
     limit: options.limit,
     needed: options.needed(total),
     left_out: Set.of(choices.leave_out.filter_map(name => @tables.get(name))),
+    per_table: choices.per_table,
   }
 }
 
@@ -256,7 +261,7 @@ pub fn Index.search_pairs(
   spec keys = @pair_keys_of(values)
   spec asked = @terms_of(options, choices, keys.size)
   spec winners = result.map(found => @entry_of(found, found.column.0, found.column.1))
-  claim is_top(winners, options.limit, entry => pair_ranking.is_true(entry, @store, asked, keys))
+  claim is_top(winners, asked, entry => pair_ranking.is_true(entry, @store, asked, keys))
   claim every found in result { @is_right_pair(found, values, options.examples) }
   claim terminates
   claim never panics except [join_too_large]

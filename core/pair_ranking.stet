@@ -5,8 +5,8 @@
 // of columns, whose ceiling would earn them a place.
 
 import ./pairs { Lookup, Pair, pair_cells }
-import ./podium { Podium, is_top }
 import ./query { Query, by_key, covered }
+import ./shortlist { Shortlist, is_top }
 import ./store { Store, credit }
 import ./terms { Entry, Span, Terms }
 
@@ -42,10 +42,10 @@ fn Search.new(store: Store, terms: Terms, keys: [Pair], lookup: Lookup) -> Searc
 pub fn best(store: Store, terms: Terms, keys: [Pair], lookup: Lookup) -> List<Entry> {
   proved require are_spans(terms.tables, store)
   proved require lookup.is_for(store, keys) and lookup.is_distinct()
-  claim is_top(result, terms.limit, entry => is_true(entry, store, terms, keys))
+  claim is_top(result, terms, entry => is_true(entry, store, terms, keys))
   claim never uses Store.cells_of except [Search.try_column]
   claim before Search.try_column(asked, _, places) {
-    identical(asked.terms, terms) and places.limit == terms.limit
+    identical(asked.terms, terms) and identical(places.terms, terms)
   }
 
   // No column is tried after one that begins only less promising pairs.
@@ -57,10 +57,11 @@ pub fn best(store: Store, terms: Terms, keys: [Pair], lookup: Lookup) -> List<En
 
   search = Search.new(store, terms, keys, lookup)
 
-  // Starting with the highest ceilings tends to fill the podium with entries that are hard to beat.
+  // Starting with the highest ceilings tends to fill the shortlist with entries that are hard to
+  // beat.
   best_ceilings = List.filled_by(terms.tables.size, first => search.best_ceiling(first))
   columns = highest_first(terms.columns(), best_ceilings)
-  var places = Podium.new(terms.limit)
+  var places = Shortlist.new(terms)
   for at, first in columns {
     invariant every entry in places.items() { search.is_true(entry) }
     invariant every entry: Entry {
@@ -79,10 +80,10 @@ pub fn best(store: Store, terms: Terms, keys: [Pair], lookup: Lookup) -> List<En
   places.best_first()
 }
 
-// Offers the podium each promising pair that begins with this column.
-fn Search.try_column(self, first: Size, edit places: Podium) {
-  proved require @terms.includes(first)
-  claim places.limit == (old places).limit
+// Offers the shortlist each promising pair that begins with this column.
+fn Search.try_column(self, first: Size, edit places: Shortlist) {
+  proved require @terms.includes(first) and identical(places.terms, @terms)
+  claim identical(places.terms, @terms)
   claim every entry in places.items() {
     (old places).items().has(entry) or (@is_true(entry) and entry.first == first)
   }
@@ -93,9 +94,9 @@ fn Search.try_column(self, first: Size, edit places: Podium) {
     }
   }
 
-  // A column's cells are fetched only for a pair that the podium has just found promising.
+  // A column's cells are fetched only for a pair that the shortlist has just found promising.
   claim before Store.cells_of(_, column) {
-    last Podium.admits(_, hope) returned true
+    last Shortlist.admits(_, hope) returned true
       and (column == hope.first or column == hope.second)
       and @terms.is_entry(hope, ceiling_of(@store, @keys, hope.first, hope.second))
   }

@@ -2,10 +2,12 @@
 
 import ./terms { Entry, is_ahead, is_worse }
 
-// The heap has the same entries as `held`, with the worst on top.
+// The heap has the worst entry on top. One that's withdrawn stays in it until it reaches the top,
+// since looking for it would take a pass over the heap.
 pub type Podium { held: Set<Entry>, heap: Heap<Entry>, pub readonly limit: Size }
   claim is_heap(@heap.items(), is_worse) and @held.size <= @limit
-  claim every entry: Entry { @heap.items().count_of(entry) == Int(@held.has(entry)) }
+  claim every entry in @held { @heap.items().has(entry) }
+  claim @heap.size == 0 or @held.has(@heap.items()[0])
 
 pub fn Podium.new(limit: Size) -> Podium {
   claim result.limit == limit and result.items().size == 0
@@ -19,25 +21,48 @@ pub fn Podium.admits(self, entry: Entry) -> Bool {
   @held.size < @limit or (@heap.peek() is some(worst) and not is_worse(entry, worst))
 }
 
-// An entry may be offered more than once.
-pub fn Podium.offer(edit self, entry: Entry) {
+// Returns the entry that lost its place to this one, if any did. An entry may be offered again.
+pub fn Podium.offer(edit self, entry: Entry) -> ignorable Entry? {
   claim @limit == old @limit
-  claim every kept in @items() { kept == entry or (old self).items().has(kept) }
+  claim every other: Entry {
+    @holds(other)
+      == (result != other
+        and ((old self).holds(other) or (other == entry and not (old self).shuts_out(entry))))
+  }
+
+  claim if result is some(loser) { (old self).holds(loser) and is_ahead(entry, loser) }
+  claim if (old self).holds(entry) { result is none }
   claim every other: Entry {
     if other == entry or (old self).settles(other) { @settles(other) }
   }
 
-  if not @admits(entry) or not @held.add(entry) { return }
+  if not @admits(entry) or @held.has(entry) { return none }
+  loser: Entry? = if @held.size == @limit { @heap.peek() } else { none }
+  if loser is some(worst) { @withdraw(worst) }
+  @held.add(entry)
   @heap.push(entry, is_worse)
-  if @held.size > @limit and @heap.pop(is_worse) is some(worst) { @held.swap_remove(worst) }
+  loser
+}
+
+// Frees an entry's place, if it has one.
+pub fn Podium.withdraw(edit self, entry: Entry) {
+  claim @limit == old @limit
+  claim @items().size == (old self).items().size - Int((old self).holds(entry))
+  claim every other: Entry {
+    @holds(other) == (other != entry and (old self).holds(other))
+  }
+
+  @held.swap_remove(entry)
+  while @heap.peek() is some(worst) and not @held.has(worst) {
+    decreases @heap.size
+
+    @heap.pop(is_worse)
+  }
 }
 
 pub fn Podium.best_first(self) -> List<Entry> {
-  claim result.size <= @limit and is_descending(result)
-  claim every entry in result { @items().has(entry) }
-  claim every entry: Entry {
-    if @settles(entry) { is_settled(entry, result, @limit) }
-  }
+  claim result.size == @items().size and result.size <= @limit and is_descending(result)
+  claim every entry: Entry { result.has(entry) == @holds(entry) }
 
   var entries = @held.keys()
   entries.sort_with((a, b) => is_worse(b, a))
@@ -48,27 +73,15 @@ pub fn Podium.best_first(self) -> List<Entry> {
 
 pub spec fn Podium.items(self) -> [Entry] { @held.keys() }
 
+pub spec fn Podium.holds(self, entry: Entry) -> Bool { @held.has(entry) }
+
 // Whether every place is taken by an entry that's ahead of this one.
 pub spec fn Podium.shuts_out(self, entry: Entry) -> Bool {
   @items().size == @limit and every kept in @items() { is_ahead(kept, entry) }
 }
 
 // Whether an entry either has a place or doesn't deserve one.
-pub spec fn Podium.settles(self, entry: Entry) -> Bool { @items().has(entry) or @shuts_out(entry) }
-
-// Whether `winners` is what comparing every candidate's entry would give.
-pub spec fn is_top(winners: [Entry], limit: Int, is_candidate: fn(Entry) -> Bool) -> Bool {
-  winners.size <= limit
-    and is_descending(winners)
-    and (every entry in winners { is_candidate(entry) })
-    and every entry: Entry {
-      if is_candidate(entry) { is_settled(entry, winners, limit) }
-    }
-}
-
-pub spec fn is_settled(entry: Entry, winners: [Entry], limit: Int) -> Bool {
-  winners.has(entry) or (winners.size == limit and every kept in winners { is_ahead(kept, entry) })
-}
+pub spec fn Podium.settles(self, entry: Entry) -> Bool { @holds(entry) or @shuts_out(entry) }
 
 pub spec fn is_descending(entries: [Entry]) -> Bool {
   every i in 0..entries.size {

@@ -6,7 +6,7 @@
 // them even by holding every value that's left. So by the time the common values are read, few
 // columns are left to look for.
 
-import ./podium { Podium, is_top }
+import ./shortlist { Shortlist, is_top }
 import ./store { Holder, credit, is_tidy, listed_rows, rows_in }
 import ./terms { Entry, Terms }
 
@@ -20,7 +20,7 @@ type Race {
   read: Size,           // How many of the values have been read.
   running: List<Size>,  // The columns that can still win.
   counts: List<Int>,    // For a running column, how many of the values read so far it holds.
-  places: Podium,       // The best of the columns that have been counted to the end.
+  places: Shortlist,    // The best of the columns that have been counted to the end.
 }
   claim @read <= @values.size and all_tidy(@values, @counts.size)
   claim is_rarest_first(@values)
@@ -28,7 +28,7 @@ type Race {
   claim every column in @running { @terms.includes(column) }
   claim every count in @counts { 0 <= count <= @read }
   claim every column in @running { @counts[column] == held(@values[..@read], column) }
-  claim @places.limit == @terms.limit
+  claim identical(@places.terms, @terms)
   claim every entry in @places.items() { is_true(entry, @values, @terms) }
 
   // No column is dropped while it could still take a place.
@@ -39,7 +39,7 @@ type Race {
 // Returns the best columns, best first. `values` has the holders of each of the query's values.
 pub fn best(take values: List<[Holder]>, terms: Terms) -> List<Entry> {
   proved require all_tidy(values, terms.tables.size)
-  claim is_top(result, terms.limit, entry => is_true(entry, old values, terms))
+  claim is_top(result, terms, entry => is_true(entry, old values, terms))
 
   values.sort_by_int(holders => holders.size)
   var race = Race.new(values, terms)
@@ -55,13 +55,13 @@ fn Race.new(values: [[Holder]], terms: Terms) -> Race {
     read: 0,
     running: terms.columns(),
     counts: List.filled(terms.tables.size, 0),
-    places: Podium.new(terms.limit),
+    places: Shortlist.new(terms),
   }
 }
 
 // Reads all the values, and returns the winners.
 fn Race.run(edit self) -> List<Entry> {
-  claim is_top(result, old @terms.limit, entry => is_true(entry, old @values, old @terms))
+  claim is_top(result, old @terms, entry => is_true(entry, old @values, old @terms))
 
   var work = i128(0), reviewed_at = i128(0)
   while @read < @values.size {
@@ -140,9 +140,9 @@ fn Race.final_entry(self, column: Size) -> Entry? {
 
 // Returns the hopes that would win if they all came true.
 fn Race.leaders(self) -> List<Entry> {
-  claim is_top(result, @terms.limit, hope => @running.has(hope.first) and @hope(hope.first) == hope)
+  claim is_top(result, @terms, hope => @running.has(hope.first) and @hope(hope.first) == hope)
 
-  var leaders = Podium.new(@terms.limit)
+  var leaders = Shortlist.new(@terms)
   for column in @running {
     if @hope(column) is some(hope) { leaders.offer(hope) }
   }

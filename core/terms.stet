@@ -18,6 +18,7 @@ pub data Terms {
   limit: Size,
   needed: Int,  // The fewest of the query's keys that a candidate has to match.
   left_out: Set<Span> = Set(),
+  per_table: Size? = none,
 }
 
 // Returns the columns of the tables that aren't left out.

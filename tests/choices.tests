@@ -74,3 +74,18 @@ test "leaving out a table with no columns doesn't leave out the next one" {
   add_codes(edit index, "home", ["PT"])
   expect names(index.search(my_codes, choices: Choices { leave_out: ["empty"] })) == "home"
 }
+
+test "the limit per table comes before the overall limit" {
+  found = atlas().search(my_codes, Options { limit: 2 }, Choices { per_table: 1 })
+  expect names(found) == "trips.from, world"
+
+  pairs = network().search_pairs(my_pairs, Options { limit: 2 }, Choices { per_table: 1 })
+  expect pair_names(pairs) == "legs (a, b), fares (y, x)"
+}
+
+test "0 per table gives no suggestions, and the largest limit per table changes nothing" {
+  expect atlas().search(my_codes, choices: Choices { per_table: 0 }).is_empty()
+  expect network().search_pairs(my_pairs, choices: Choices { per_table: 0 }).is_empty()
+  expect atlas().search(my_codes, choices: Choices { per_table: 1 << 56 })
+    == atlas().search(my_codes)
+}

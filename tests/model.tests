@@ -59,8 +59,14 @@ pub fn top<K: Copy>(
 
   found.retain(one => not choices.leave_out.has(one.table))
   found.sort_by(one => -one.coverage.matched)
-  found.truncate(options.limit)
-  found
+
+  var kept = List<Suggestion<K>>()
+  for one in found {
+    if kept.count(other => other.table == one.table) != choices.per_table { kept.push(one) }
+  }
+
+  kept.truncate(options.limit)
+  kept
 }
 
 fn run_join<K: Equal + Copy>(

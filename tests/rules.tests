@@ -38,6 +38,7 @@ fn random_choices(edit rng: Rng) -> Choices {
     choices.leave_out = List.filled_by(rng.below(12), _ => "t{rng.below(20)}")
   }
 
+  if rng.chance(0.5) { choices.per_table = rng.below(4) }
   choices
 }
 
