@@ -57,6 +57,9 @@ pub data Choices {
   // The names of tables not to suggest, such as your own. An unknown name is ignored.
   leave_out: List<Text> = [],
 
+  // The most matches that any one of your rows may find. So 1 asks for joins that don't multiply.
+  max_matches: Size? = none,
+
   // The most suggestions from any one table.
   per_table: Size? = none,
 }
@@ -210,7 +213,7 @@ pub fn Index.search(
 // The terms of a search for `total` distinct keys.
 fn Index.terms_of(self, options: Options, choices: Choices, total: Size) -> Terms {
   claim result.limit == options.limit and result.needed == options.needed(total)
-  claim result.per_table == choices.per_table
+  claim result.per_table == choices.per_table and result.cap == choices.max_matches
   claim pair_ranking.are_spans(result.tables, @store)
   claim every number, span in result.tables {
     every other, label in @labels {
@@ -227,6 +230,7 @@ fn Index.terms_of(self, options: Options, choices: Choices, total: Size) -> Term
     limit: options.limit,
     needed: options.needed(total),
     left_out: Set.of(choices.leave_out.filter_map(name => @tables.get(name))),
+    cap: choices.max_matches,
     per_table: choices.per_table,
   }
 }
@@ -466,7 +470,7 @@ spec fn Index.is_right_pair(self, found: Suggestion<Pair>, values: [Pair], examp
 spec fn Index.is_true(self, entry: Entry, terms: Terms, keys: [Text]) -> Bool {
   entry.second == entry.first
     and @store.columns().get(entry.first) is some(cells)
-    and terms.is_entry(entry, covered(keys, cells))
+    and terms.is_entry(entry, terms.totals(keys, cells))
 }
 
 spec fn Index.entry_of<K>(self, found: Suggestion<K>, first: Str, second: Str) -> Entry {

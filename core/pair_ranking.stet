@@ -4,10 +4,11 @@
 // halves. The index gives those ceilings cheaply, so the rows are read only for the promising pairs
 // of columns, whose ceiling would earn them a place.
 
-import ./pairs { Lookup, Pair, pair_cells }
+import ./pairs { Lookup, Pair, Sifted, pair_cells }
 import ./query { Query, by_key, covered }
 import ./shortlist { Shortlist, is_top }
 import ./store { Store, credit }
+import ./tallies { Tally }
 import ./terms { Entry, Span, Terms }
 
 // What stays the same throughout one search. The ceilings have an item for each column.
@@ -98,13 +99,15 @@ fn Search.try_column(self, first: Size, edit places: Shortlist) {
   claim before Store.cells_of(_, column) {
     last Shortlist.admits(_, hope) returned true
       and (column == hope.first or column == hope.second)
-      and @terms.is_entry(hope, ceiling_of(@store, @keys, hope.first, hope.second))
+      and @terms.includes(hope.first)
+      and hope.score == ceiling_of(@store, @keys, hope.first, hope.second)
+      and hope.score >= @terms.needed
   }
 
   seconds = @seconds[@terms.tables[first]]
-  var rows = List<Size>(), has_rows = false
+  var sifted = Sifted {}
   for at, second in seconds {
-    invariant if has_rows { @lookup.has_all_candidates(rows, @store.cells_of(first)) }
+    invariant @lookup.is_sifted(sifted, @store.cells_of(first))
     invariant every entry in places.items() {
       (old places).items().has(entry) or (@is_true(entry) and entry.first == first)
     }
@@ -119,20 +122,34 @@ fn Search.try_column(self, first: Size, edit places: Shortlist) {
     if second == first { continue }
 
     // The ceilings only fall from here, so stop at one that would get no place even on a tie.
-    hope = @terms.entry(@ceiling(first, second), first, second) else break
+    hope = @hope(Tally {}, first, second) else break
     if not places.admits(Entry { ..hope, second: 0 }) { break }
     if not places.admits(hope) { continue }
 
     // Most columns begin no promising pair, and so are never read.
-    firsts = @store.cells_of(first)
-    if not has_rows {
-      (rows, has_rows) = (@lookup.rows_worth_reading(firsts), true)
-    }
-
-    matched = @lookup.matched(firsts, @store.cells_of(second), rows)
-    proof pairs.ids_count_alike(@lookup, @store, @keys, first, second)
-    if @terms.entry(matched, first, second) is some(entry) { places.offer(entry) }
+    tally = @tally(first, second, edit sifted, places) else continue
+    if @terms.entry(tally, first, second) is some(entry) { places.offer(entry) }
   }
+}
+
+// Reads two columns' rows. It returns none if it finds, on the way, that they can't earn a place.
+fn Search.tally(self, first: Size, second: Size, edit sifted: Sifted, places: Shortlist) -> Tally? {
+  firsts = @store.cells_of(first)
+  seconds = @store.cells_of(second)
+  proof pairs.ids_count_alike(@lookup, @store, @keys, first, second)
+  if not @terms.counts_rows() {
+    @lookup.sift(firsts, edit sifted, firsts.size)
+    return Tally { matched: @lookup.matched(firsts, seconds, sifted.rows) }
+  }
+
+  @lookup.tally(firsts, seconds, edit sifted, @terms.cap, so_far => {
+    @hope(so_far, first, second) is some(hope) and places.admits(hope)
+  })
+}
+
+// The best entry that two columns could have, given the tally of some of their rows.
+fn Search.hope(self, so_far: Tally, first: Size, second: Size) -> Entry? {
+  @terms.entry(Tally { ..so_far, matched: @ceiling(first, second) }, first, second)
 }
 
 // The most keys that these two columns could match, whatever rows their values are in.
@@ -233,7 +250,7 @@ pub spec fn is_true(entry: Entry, store: Store, terms: Terms, keys: [Pair]) -> B
   terms.tables.get(entry.first) is some(table)
     and table.first <= entry.second < table.end
     and entry.second != entry.first
-    and terms.is_entry(entry, covered(keys, pair_cells(store, entry.first, entry.second)))
+    and terms.is_entry(entry, terms.totals(keys, pair_cells(store, entry.first, entry.second)))
 }
 
 // How many keys have their first half in one column, or their second half in the other, whichever

@@ -2,6 +2,10 @@
 
 import ./query { covered }
 import ./store { Store }
+import ./tallies { Tally, totals_of }
+
+// How many rows a tally reads before it asks again whether to go on. It affects only the speed.
+const batch_rows = 64
 
 pub type Pair = (Text, Text)
 type IdPair = (u32, u32)
@@ -47,17 +51,59 @@ pub fn Lookup.matches(self, firsts: [u32], seconds: [u32]) -> List<Size> {
   @ids.map(ids => if ids is some(pair) { rows.get(pair) else 0 } else { 0 })
 }
 
-// Returns the rows whose cell in this column begins one of the query's pairs.
-pub fn Lookup.rows_worth_reading(self, firsts: [u32]) -> List<Size> {
-  claim @has_all_candidates(result, firsts)
-  claim every row in result { row < firsts.size and @begins_a_pair(firsts[row]) }
+// The rows whose cell in some column begins one of the query's pairs, of those before `end`.
+pub data Sifted { rows: List<Size> = [], end: Size = 0 }
 
-  var rows = List<Size>()
-  for row, first in firsts {
-    if @first_halves.has(first) { rows.push(row) }
+// Carries on sifting a column's cells, up to `end`.
+pub fn Lookup.sift(self, firsts: [u32], edit sifted: Sifted, end: Size) {
+  proved require @is_sifted(sifted, firsts) and sifted.end <= end <= firsts.size
+  claim @is_sifted(sifted, firsts) and sifted.end == end
+  claim (old sifted).rows.is_prefix_of(sifted.rows)
+
+  for row in sifted.end..end {
+    if @first_halves.has(firsts[row]) { sifted.rows.push(row) }
   }
 
-  rows
+  sifted.end = end
+}
+
+// Tallies the rows of two columns, and sifts only as many as it reads. It gives up, and returns
+// none, once `can_win` rejects the tally so far.
+pub fn Lookup.tally(
+  self,
+  firsts: [u32],
+  seconds: [u32],
+  edit sifted: Sifted,
+  cap: Size?,
+  can_win: fn(Tally) -> Bool,
+) -> Tally? {
+  proved require firsts.size == seconds.size and @is_sifted(sifted, firsts) and @is_distinct()
+  spec totals = totals_of(@ids, ids => rows_with(ids, zip(firsts, seconds)), cap)
+  claim @is_sifted(sifted, firsts)
+  claim if result is some(whole) { whole.totals() == totals }
+
+  var tally = Tally {}, found = Map<IdPair, Size>(), at = 0
+  while at < sifted.rows.size or sifted.end < firsts.size {
+    decreases (firsts.size - sifted.end, sifted.rows.size - at)
+
+    if at == sifted.rows.size {
+      @sift(firsts, edit sifted, min(sifted.end + batch_rows, firsts.size))
+      continue
+    }
+
+    row = sifted.rows[at]
+    pair = (firsts[row], seconds[row])
+    if @known.has(pair) {
+      edit rows = found.get_or_insert(pair, 0)
+      tally.add(rows, rows + 1, cap)
+      rows += 1
+    }
+
+    at += 1
+    if (tally.is_over_cap or at % batch_rows == 0) and not can_win(tally) { return none }
+  }
+
+  tally
 }
 
 // Returns how many of the query's pairs are in these rows of two columns.
@@ -112,6 +158,11 @@ pub spec fn Lookup.is_distinct(self) -> Bool {
   every i in 0..@ids.size {
     every j in 0..i { @ids[i] is none or @ids[i] != @ids[j] }
   }
+}
+
+pub spec fn Lookup.is_sifted(self, sifted: Sifted, firsts: [u32]) -> Bool {
+  sifted.end <= firsts.size
+    and sifted.rows == range_list(0, sifted.end).filter(row => @begins_a_pair(firsts[row]))
 }
 
 pub spec fn Lookup.has_all_candidates(self, rows: [Size], firsts: [u32]) -> Bool {

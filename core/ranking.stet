@@ -8,6 +8,7 @@
 
 import ./shortlist { Shortlist, is_top }
 import ./store { Holder, credit, is_tidy, listed_rows, rows_in }
+import ./tallies { Tally, Totals, totals_of }
 import ./terms { Entry, Terms }
 
 // Roughly how many holders can be read in the time that it takes to search for one column among
@@ -19,15 +20,26 @@ type Race {
   terms: read Terms,
   read: Size,           // How many of the values have been read.
   running: List<Size>,  // The columns that can still win.
-  counts: List<Int>,    // For a running column, how many of the values read so far it holds.
   places: Shortlist,    // The best of the columns that have been counted to the end.
+
+  // What each running column has of the values read so far. There are tallies if the terms count
+  // rows, and otherwise just counts of the values.
+  tallies: List<Tally>,
+  counts: List<Int>,
 }
   claim @read <= @values.size and all_tidy(@values, @counts.size)
   claim is_rarest_first(@values)
   claim @counts.size == @terms.tables.size and are_columns(@running, @counts.size)
   claim every column in @running { @terms.includes(column) }
   claim every count in @counts { 0 <= count <= @read }
-  claim every column in @running { @counts[column] == held(@values[..@read], column) }
+  claim if @terms.counts_rows() {
+    @tallies.size == @counts.size and every column in @running {
+      @tallies[column].totals() == column_totals(@values[..@read], column, @terms.cap)
+    }
+  } else {
+    every column in @running { @counts[column] == held(@values[..@read], column) }
+  }
+
   claim identical(@places.terms, @terms)
   claim every entry in @places.items() { is_true(entry, @values, @terms) }
 
@@ -54,8 +66,9 @@ fn Race.new(values: [[Holder]], terms: Terms) -> Race {
     terms,
     read: 0,
     running: terms.columns(),
-    counts: List.filled(terms.tables.size, 0),
     places: Shortlist.new(terms),
+    tallies: if terms.counts_rows() { List.filled(terms.tables.size, Tally {}) } else { [] },
+    counts: List.filled(terms.tables.size, 0),
   }
 }
 
@@ -92,7 +105,14 @@ fn Race.read_next(edit self) -> Size {
 
   holders = @values[@read]
   searches = @running.size * search_cost
-  if searches < holders.size {
+  is_sparse = searches < holders.size
+  if @terms.counts_rows() and is_sparse {
+    for column in @running {
+      @tallies[column].add(0, rows_in(holders, column), @terms.cap)
+    }
+  } else if @terms.counts_rows() {
+    for holder in holders { @tallies[holder.column].add(0, holder.rows, @terms.cap) }
+  } else if is_sparse {
     count_some(edit @counts, holders, @running)
   } else {
     credit(edit @counts, holders, 1)
@@ -123,19 +143,32 @@ fn Race.review_cost(self) -> i128 {
     * search_cost
 }
 
-// The entry that a running column would have if it held every value that's left.
+// The entry that a running column would have if it held each value that's left, just once.
 fn Race.hope(self, column: Size) -> Entry? {
   require column < @counts.size
 
-  @terms.entry(@counts[column] + @values.size - @read, column, column)
+  var tally = if @terms.counts_rows() {
+    @tallies[column]
+  } else {
+    Tally { matched: @counts[column] }
+  }
+
+  tally.matched += @values.size - @read
+  @terms.entry(tally, column, column)
 }
 
 // Counts a running column to the end.
 fn Race.final_entry(self, column: Size) -> Entry? {
   require column < @counts.size
 
-  rest = @values[@read..].count(holders => rows_in(holders, column) > 0)
-  @terms.entry(@counts[column] + rest, column, column)
+  if not @terms.counts_rows() {
+    rest = @values[@read..].count(holders => rows_in(holders, column) > 0)
+    return @terms.entry(Tally { matched: @counts[column] + rest }, column, column)
+  }
+
+  var tally = @tallies[column]
+  for holders in @values[@read..] { tally.add(0, rows_in(holders, column), @terms.cap) }
+  @terms.entry(tally, column, column)
 }
 
 // Returns the hopes that would win if they all came true.
@@ -173,7 +206,12 @@ fn Race.review(edit self) {
 
 // Whether this is the entry of a column that may be suggested, once all the values are counted.
 pub spec fn is_true(entry: Entry, values: [[Holder]], terms: Terms) -> Bool {
-  entry.second == entry.first and terms.is_entry(entry, held(values, entry.first))
+  entry.second == entry.first
+    and terms.is_entry(entry, column_totals(values, entry.first, terms.cap))
+}
+
+pub spec fn column_totals(values: [[Holder]], column: Int, cap: Size?) -> Totals {
+  totals_of(values, holders => listed_rows(holders, column), cap)
 }
 
 pub spec fn held(values: [[Holder]], column: Int) -> Int {

@@ -1,6 +1,8 @@
 // The terms of one search: which candidates it may suggest, and what it ranks them by. A candidate
 // is a column, or an ordered pair of columns.
 
+import ./tallies { Tally, Totals, totals_of }
+
 // The columns of one table, from `first` up to but not `end`, and how many rows they have.
 pub data Span { first: Size, end: Size, rows: Size }
 
@@ -18,8 +20,13 @@ pub data Terms {
   limit: Size,
   needed: Int,  // The fewest of the query's keys that a candidate has to match.
   left_out: Set<Span> = Set(),
+  cap: Size? = none,  // The most rows that may match any one key.
   per_table: Size? = none,
 }
+
+// Whether it matters how many rows have a key. If not, a tally only needs its `matched`, which is
+// quicker to count.
+pub fn Terms.counts_rows(self) -> Bool { @cap is not none }
 
 // Returns the columns of the tables that aren't left out.
 pub fn Terms.columns(self) -> List<Size> {
@@ -32,9 +39,9 @@ pub fn Terms.columns(self) -> List<Size> {
 }
 
 // Returns the entry of a candidate from among those columns, or none if it can't be suggested.
-pub fn Terms.entry(self, matched: Int, first: Size, second: Size) -> Entry? {
-  if matched < @needed { return none }
-  Entry { score: matched, first, second }
+pub fn Terms.entry(self, tally: Tally, first: Size, second: Size) -> Entry? {
+  if tally.matched < @needed or tally.is_over_cap { return none }
+  Entry { score: tally.matched, first, second }
 }
 
 // The claims are written in these terms.
@@ -52,7 +59,15 @@ pub spec fn Terms.includes(self, column: Int) -> Bool {
   @tables.get(column) is some(table) and not @left_out.has(table)
 }
 
-// Whether a candidate that matches this many keys may be suggested, and this is its entry.
-pub spec fn Terms.is_entry(self, entry: Entry, matched: Int) -> Bool {
-  @includes(entry.first) and matched >= @needed and entry.score == matched
+// The totals of a candidate whose rows have these keys, which are its `cells`.
+pub spec fn Terms.totals<K: Exact>(self, keys: [K], cells: [K]) -> Totals {
+  totals_of(keys, key => cells.count_of(key), @cap)
+}
+
+// Whether a candidate with these totals may be suggested, and this is its entry.
+pub spec fn Terms.is_entry(self, entry: Entry, totals: Totals) -> Bool {
+  @includes(entry.first)
+    and totals.matched >= @needed
+    and not totals.is_over_cap
+    and entry.score == totals.matched
 }

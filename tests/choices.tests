@@ -89,3 +89,35 @@ test "0 per table gives no suggestions, and the largest limit per table changes 
   expect atlas().search(my_codes, choices: Choices { per_table: 1 << 56 })
     == atlas().search(my_codes)
 }
+
+test "a cap leaves out the columns where one of my rows finds more matches" {
+  top_two = Options { limit: 2 }
+  expect names(atlas().search(my_codes, top_two, Choices { max_matches: 2 }))
+    == "trips.from, trips.to"
+  expect atlas().search(my_codes, top_two, Choices { max_matches: 0 }).is_empty()
+
+  // The repeats in world are of a blank, and of a code that I don't hold.
+  expect names(atlas().search(my_codes, top_two, Choices { max_matches: 1 })) == "world, countries"
+  choices = Choices { max_matches: 1, leave_out: ["world", "nowhere"] }
+  expect names(atlas().search(my_codes, top_two, choices)) == "countries, neighbours"
+}
+
+test "a cap counts the repeats of a whole pair, and not of one half" {
+  choices = Choices { max_matches: 1, per_table: 1 }
+  expect pair_names(network().search_pairs(my_pairs, Options { limit: 1 }, choices))
+    == "legs (a, c)"
+  expect network().search_pairs(my_pairs, choices: Choices { max_matches: 0 }).is_empty()
+}
+
+test "one repeat in a table's last row breaks the cap" {
+  var rows = List<List<Text>>.filled_by(each(63, 64, 65, 1000), n => ["a{n}", "b{n}"])
+  var index = Index.new()
+  index.add_table("unique", ["a", "b"], rows)
+  rows.push(rows[0])
+  index.add_table("repeated", ["a", "b"], rows)
+
+  choices = Choices { max_matches: 1 }
+  expect names(index.search(rows.map(row => row[0]), choices: choices)) == "unique.a"
+  pairs: List<Pair> = rows.map(row => (row[0], row[1]))
+  expect pair_names(index.search_pairs(pairs, choices: choices)) == "unique (a, b)"
+}

@@ -39,6 +39,7 @@ fn random_choices(edit rng: Rng) -> Choices {
   }
 
   if rng.chance(0.5) { choices.per_table = rng.below(4) }
+  if rng.chance(0.5) { choices.max_matches = rng.below(6) }
   choices
 }
 
