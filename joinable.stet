@@ -8,7 +8,7 @@ part proofs/laws
 import ./core/pair_ranking
 import ./core/pairs { Lookup, pair_cells }
 import ./core/query { Query, covered, distinct, join_too_large, safe_rows }
-import ./core/ranking
+import ./core/ranking { Value }
 import ./core/shortlist { is_top }
 import ./core/store { Holder, Store, column_of, listed_rows, rows_in }
 import ./core/terms { Entry, Span, Terms }
@@ -59,6 +59,10 @@ pub data Choices {
 
   // The most matches that any one of your rows may find. So 1 asks for joins that don't multiply.
   max_matches: Size? = none,
+
+  // Puts the most of your rows first, in place of the most distinct values. Coverage, and so
+  // `min_percent`, is still in distinct values.
+  by_rows_kept: Bool = false,
 
   // The most suggestions from any one table.
   per_table: Size? = none,
@@ -190,8 +194,8 @@ pub fn Index.search(
 ) -> List<Suggestion<Text>> {
   spec keys = @keys_of(values)
   spec asked = @terms_of(options, choices, keys.size)
-  spec winners = result.map(found => @entry_of(found, found.column, found.column))
-  claim is_top(winners, asked, entry => @is_true(entry, asked, keys))
+  spec winners = result.map(found => @entry_of(found, found.column, found.column, choices))
+  claim is_top(winners, asked, entry => @is_true(entry, asked, values, keys))
   claim every found in result { @is_right(found, values, options.examples) }
   claim terminates
   claim never panics except [join_too_large]
@@ -200,13 +204,10 @@ pub fn Index.search(
   wanted = @query_of(values)
   holders = wanted.keys.map(value => @store.holders_of(value))
   terms = @terms_of(options, choices, wanted.keys.size)
-  prove every number, cells in @store.columns() {
-    ranking.held(holders, number) == covered(keys, cells)
-  } by {
-    prove every at, key in keys { (listed_rows(holders[at], number) > 0) == cells.has(key) }
-  }
-
-  entries = ranking.best(holders, terms)
+  entries = ranking.best(
+    List.filled_by(holders.size, at => Value { holders: holders[at], repeats: wanted.repeats[at] }),
+    terms,
+  )
   entries.map(entry => @describe(wanted, holders, entry.first, options.examples))
 }
 
@@ -214,6 +215,7 @@ pub fn Index.search(
 fn Index.terms_of(self, options: Options, choices: Choices, total: Size) -> Terms {
   claim result.limit == options.limit and result.needed == options.needed(total)
   claim result.per_table == choices.per_table and result.cap == choices.max_matches
+  claim result.by_rows_kept == choices.by_rows_kept
   claim pair_ranking.are_spans(result.tables, @store)
   claim every number, span in result.tables {
     every other, label in @labels {
@@ -231,6 +233,7 @@ fn Index.terms_of(self, options: Options, choices: Choices, total: Size) -> Term
     needed: options.needed(total),
     left_out: Set.of(choices.leave_out.filter_map(name => @tables.get(name))),
     cap: choices.max_matches,
+    by_rows_kept: choices.by_rows_kept,
     per_table: choices.per_table,
   }
 }
@@ -264,8 +267,8 @@ pub fn Index.search_pairs(
 ) -> List<Suggestion<Pair>> {
   spec keys = @pair_keys_of(values)
   spec asked = @terms_of(options, choices, keys.size)
-  spec winners = result.map(found => @entry_of(found, found.column.0, found.column.1))
-  claim is_top(winners, asked, entry => pair_ranking.is_true(entry, @store, asked, keys))
+  spec winners = result.map(found => @entry_of(found, found.column.0, found.column.1, choices))
+  claim is_top(winners, asked, entry => pair_ranking.is_true(entry, @store, asked, values, keys))
   claim every found in result { @is_right_pair(found, values, options.examples) }
   claim terminates
   claim never panics except [join_too_large]
@@ -274,12 +277,13 @@ pub fn Index.search_pairs(
   wanted = @pair_query_of(values)
   lookup = Lookup.new(@store, wanted.keys)
   terms = @terms_of(options, choices, wanted.keys.size)
-  entries = pair_ranking.best(@store, terms, wanted.keys, lookup)
+  entries = pair_ranking.best(@store, terms, wanted, lookup)
   suggestions = entries.map(entry => {
     @describe_pair(wanted, lookup, entry.first, entry.second, options.examples)
   })
 
-  prove suggestions.map(found => @entry_of(found, found.column.0, found.column.1)) == entries
+  prove suggestions.map(found => @entry_of(found, found.column.0, found.column.1, choices))
+    == entries
   suggestions
 }
 
@@ -467,15 +471,21 @@ spec fn Index.is_right_pair(self, found: Suggestion<Pair>, values: [Pair], examp
 }
 
 // Whether this is the entry of a column that may be suggested.
-spec fn Index.is_true(self, entry: Entry, terms: Terms, keys: [Text]) -> Bool {
+spec fn Index.is_true(self, entry: Entry, terms: Terms, values: [Text], keys: [Text]) -> Bool {
   entry.second == entry.first
     and @store.columns().get(entry.first) is some(cells)
-    and terms.is_entry(entry, terms.totals(keys, cells))
+    and terms.is_entry(entry, terms.totals(values, keys, cells))
 }
 
-spec fn Index.entry_of<K>(self, found: Suggestion<K>, first: Str, second: Str) -> Entry {
+spec fn Index.entry_of<K>(
+  self,
+  found: Suggestion<K>,
+  first: Str,
+  second: Str,
+  choices: Choices,
+) -> Entry {
   Entry {
-    score: found.coverage.matched,
+    score: if choices.by_rows_kept { found.join.kept } else { found.coverage.matched },
     first: @number_of(found.table, first),
     second: @number_of(found.table, second),
   }

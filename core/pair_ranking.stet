@@ -11,39 +11,79 @@ import ./store { Store, credit }
 import ./tallies { Tally }
 import ./terms { Entry, Span, Terms }
 
-// What stays the same throughout one search. The ceilings have an item for each column.
+// For each column, the most that it could give a pair of columns, as the first and as the second.
+type Ceilings { as_first: List<Int>, as_second: List<Int> }
+
+// Returns the ceilings on how many of `wanted` two columns could match, repeats included.
+fn Ceilings.new(store: Store, wanted: [Pair]) -> Ceilings {
+  claim result.are(store, (first, second) => ceiling_of(store, wanted, first, second))
+
+  Ceilings {
+    as_first: ceilings(store, wanted.map(pair => pair.0)),
+    as_second: ceilings(store, wanted.map(pair => pair.1)),
+  }
+}
+
+fn Ceilings.of(self, first: Size, second: Size) -> Int { min(@as_first[first], @as_second[second]) }
+
+// A column that can't match the `needed` keys gets 0, so that it comes after all those that can.
+fn ceilings_on_rows_kept(
+  store: Store,
+  wanted: Query<Pair>,
+  matched: Ceilings,
+  needed: Int,
+) -> Ceilings {
+  keys = Set.of(wanted.keys)
+  var kept = Ceilings.new(store, wanted.rows.filter(row => keys.has(row)))
+  for column in 0..store.column_count() {
+    if matched.as_first[column] < needed { kept.as_first[column] = 0 }
+    if matched.as_second[column] < needed { kept.as_second[column] = 0 }
+  }
+
+  kept
+}
+
+// What stays the same throughout one search.
 type Search {
   store: read Store,
   terms: read Terms,
-  keys: [Pair],
+  wanted: read Query<Pair>,
   lookup: read Lookup,
-  first_ceilings: List<Int>,
-  second_ceilings: List<Int>,
-  seconds: Map<Span, List<Size>>,  // Each table's columns, from the highest second ceiling down.
+  matched: Ceilings,
+  scores: Ceilings,
+  seconds: Map<Span, List<Size>>,  // Each table's columns, from the highest second score down.
 }
-  claim are_spans(@terms.tables, @store) and @lookup.is_for(@store, @keys) and @lookup.is_distinct()
-  claim @first_ceilings == @store.columns().map(cells => covered(@keys.map(key => key.0), cells))
-  claim @second_ceilings == @store.columns().map(cells => covered(@keys.map(key => key.1), cells))
+  claim are_spans(@terms.tables, @store)
+    and @lookup.is_for(@store, @wanted.keys)
+    and @lookup.is_distinct()
+  claim @matched.are(@store, (first, second) => ceiling_of(@store, @wanted.keys, first, second))
+  claim @scores.are(@store, (first, second) => top_score(@store, @terms, @wanted, first, second))
   claim every table in @terms.tables {
-    @seconds.get(table) is some(columns) and is_order_of(columns, table, @second_ceilings)
+    @seconds.get(table) is some(columns) and is_order_of(columns, table, @scores.as_second)
   }
 
-fn Search.new(store: Store, terms: Terms, keys: [Pair], lookup: Lookup) -> Search {
+fn Search.new(store: Store, terms: Terms, wanted: Query<Pair>, lookup: Lookup) -> Search {
   proved require are_spans(terms.tables, store)
-  proved require lookup.is_for(store, keys) and lookup.is_distinct()
-  claim identical(result.store, store) and identical(result.terms, terms) and result.keys == keys
+  proved require lookup.is_for(store, wanted.keys) and lookup.is_distinct()
+  claim identical(result.store, store) and identical(result.terms, terms)
+  claim identical(result.wanted, wanted)
 
-  first_ceilings = ceilings(store, keys.map(key => key.0))
-  second_ceilings = ceilings(store, keys.map(key => key.1))
-  seconds = order_each_table(terms.tables, second_ceilings)
-  Search { store, terms, keys, lookup, first_ceilings, second_ceilings, seconds }
+  matched = Ceilings.new(store, wanted.keys)
+  scores = if terms.by_rows_kept {
+    ceilings_on_rows_kept(store, wanted, matched, terms.needed)
+  } else {
+    matched
+  }
+
+  seconds = order_each_table(terms.tables, scores.as_second)
+  Search { store, terms, wanted, lookup, matched, scores, seconds }
 }
 
 // Returns the best pairs of different columns in one table, best first.
-pub fn best(store: Store, terms: Terms, keys: [Pair], lookup: Lookup) -> List<Entry> {
+pub fn best(store: Store, terms: Terms, wanted: Query<Pair>, lookup: Lookup) -> List<Entry> {
   proved require are_spans(terms.tables, store)
-  proved require lookup.is_for(store, keys) and lookup.is_distinct()
-  claim is_top(result, terms, entry => is_true(entry, store, terms, keys))
+  proved require lookup.is_for(store, wanted.keys) and lookup.is_distinct()
+  claim is_top(result, terms, entry => is_true(entry, store, terms, wanted.rows, wanted.keys))
   claim never uses Store.cells_of except [Search.try_column]
   claim before Search.try_column(asked, _, places) {
     identical(asked.terms, terms) and identical(places.terms, terms)
@@ -52,11 +92,11 @@ pub fn best(store: Store, terms: Terms, keys: [Pair], lookup: Lookup) -> List<En
   // No column is tried after one that begins only less promising pairs.
   claim before Search.try_column(_, later) {
     every Search.try_column(_, earlier) returned _ {
-      best_ceiling_of(store, terms, keys, earlier) >= best_ceiling_of(store, terms, keys, later)
+      best_ceiling_of(store, terms, wanted, earlier) >= best_ceiling_of(store, terms, wanted, later)
     }
   }
 
-  search = Search.new(store, terms, keys, lookup)
+  search = Search.new(store, terms, wanted, lookup)
 
   // Starting with the highest ceilings tends to fill the shortlist with entries that are hard to
   // beat.
@@ -100,8 +140,8 @@ fn Search.try_column(self, first: Size, edit places: Shortlist) {
     last Shortlist.admits(_, hope) returned true
       and (column == hope.first or column == hope.second)
       and @terms.includes(hope.first)
-      and hope.score == ceiling_of(@store, @keys, hope.first, hope.second)
-      and hope.score >= @terms.needed
+      and hope.score == top_score(@store, @terms, @wanted, hope.first, hope.second)
+      and ceiling_of(@store, @wanted.keys, hope.first, hope.second) >= @terms.needed
   }
 
   seconds = @seconds[@terms.tables[first]]
@@ -136,36 +176,27 @@ fn Search.try_column(self, first: Size, edit places: Shortlist) {
 fn Search.tally(self, first: Size, second: Size, edit sifted: Sifted, places: Shortlist) -> Tally? {
   firsts = @store.cells_of(first)
   seconds = @store.cells_of(second)
-  proof pairs.ids_count_alike(@lookup, @store, @keys, first, second)
+  proof pairs.ids_count_alike(@lookup, @store, @wanted.keys, first, second)
   if not @terms.counts_rows() {
     @lookup.sift(firsts, edit sifted, firsts.size)
     return Tally { matched: @lookup.matched(firsts, seconds, sifted.rows) }
   }
 
-  @lookup.tally(firsts, seconds, edit sifted, @terms.cap, so_far => {
+  @lookup.tally(firsts, seconds, edit sifted, @wanted.repeats, @terms.cap, so_far => {
     @hope(so_far, first, second) is some(hope) and places.admits(hope)
   })
 }
 
 // The best entry that two columns could have, given the tally of some of their rows.
 fn Search.hope(self, so_far: Tally, first: Size, second: Size) -> Entry? {
-  @terms.entry(Tally { ..so_far, matched: @ceiling(first, second) }, first, second)
+  matched = @matched.of(first, second)
+  @terms.entry(Tally { ..so_far, matched, kept: @scores.of(first, second) }, first, second)
 }
 
-// The most keys that these two columns could match, whatever rows their values are in.
-fn Search.ceiling(self, first: Size, second: Size) -> Int {
-  require first < @terms.tables.size, second < @terms.tables.size
-  claim result == ceiling_of(@store, @keys, first, second)
-  claim covered(@keys, pair_cells(@store, first, second)) <= result
-
-  proof ceiling_holds(@store, @keys, first, second)
-  min(@first_ceilings[first], @second_ceilings[second])
-}
-
-// The most keys that any pair which begins with this column could match.
+// The highest score that any pair which begins with this column could have.
 fn Search.best_ceiling(self, first: Size) -> Int {
   require first < @terms.tables.size
-  claim result == best_ceiling_of(@store, @terms, @keys, first)
+  claim result == best_ceiling_of(@store, @terms, @wanted, first)
 
   table = @terms.tables[first]
   seconds = @seconds[table]
@@ -175,10 +206,11 @@ fn Search.best_ceiling(self, first: Size) -> Int {
 
   prove every other in table.first..table.end {
     other == first
-      or ceiling_of(@store, @keys, first, other) <= ceiling_of(@store, @keys, first, second)
+      or top_score(@store, @terms, @wanted, first, other)
+        <= top_score(@store, @terms, @wanted, first, second)
   }
 
-  @ceiling(first, second)
+  @scores.of(first, second)
 }
 
 // Returns how many of `halves` each column holds, repeats included.
@@ -246,11 +278,14 @@ spec fn is_order_of(columns: [Size], table: Span, scores: [Int]) -> Bool {
 }
 
 // Whether this is the entry of two different columns of one table, which may be suggested.
-pub spec fn is_true(entry: Entry, store: Store, terms: Terms, keys: [Pair]) -> Bool {
+pub spec fn is_true(entry: Entry, store: Store, terms: Terms, rows: [Pair], keys: [Pair]) -> Bool {
   terms.tables.get(entry.first) is some(table)
     and table.first <= entry.second < table.end
     and entry.second != entry.first
-    and terms.is_entry(entry, terms.totals(keys, pair_cells(store, entry.first, entry.second)))
+    and terms.is_entry(
+      entry,
+      terms.totals(rows, keys, pair_cells(store, entry.first, entry.second)),
+    )
 }
 
 // How many keys have their first half in one column, or their second half in the other, whichever
@@ -262,11 +297,28 @@ spec fn ceiling_of(store: Store, keys: [Pair], first: Int, second: Int) -> Int {
   )
 }
 
+// The ceiling on two columns' score. It's 0 rows kept if they can't match enough keys.
+spec fn top_score(store: Store, terms: Terms, wanted: Query<Pair>, first: Int, second: Int) -> Int {
+  matched = ceiling_of(store, wanted.keys, first, second)
+  if not terms.by_rows_kept { return matched }
+  if matched < terms.needed { return 0 }
+  ceiling_of(store, wanted.rows.filter(row => wanted.keys.has(row)), first, second)
+}
+
+spec fn Ceilings.are(self, store: Store, ceiling: fn(Int, Int) -> Int) -> Bool {
+  count = store.columns().size
+  @as_first.size == count and @as_second.size == count and every first in 0..count {
+    every second in 0..count {
+      min(@as_first[first], @as_second[second]) == ceiling(first, second)
+    }
+  }
+}
+
 // The highest ceiling of any pair that begins with this column.
-spec fn best_ceiling_of(store: Store, terms: Terms, keys: [Pair], first: Int) -> Int {
+spec fn best_ceiling_of(store: Store, terms: Terms, wanted: Query<Pair>, first: Int) -> Int {
   table = terms.tables.get(first) else return 0
   highest(table.first, table.end, second => {
-    if second == first { 0 } else { ceiling_of(store, keys, first, second) }
+    if second == first { 0 } else { top_score(store, terms, wanted, first, second) }
   })
 }
 
@@ -291,7 +343,9 @@ proof fn ceiling_holds(store: Store, keys: [Pair], first: Size, second: Size) {
   }
 }
 
-spec fn Search.is_true(self, entry: Entry) -> Bool { is_true(entry, @store, @terms, @keys) }
+spec fn Search.is_true(self, entry: Entry) -> Bool {
+  is_true(entry, @store, @terms, @wanted.rows, @wanted.keys)
+}
 
 pub spec fn are_spans(tables: [Span], store: Store) -> Bool {
   tables.size == store.columns().size and every column, table in tables {

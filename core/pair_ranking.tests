@@ -14,6 +14,7 @@ test "a pair's ceiling is the lower of its two columns' ceilings" {
   tables = List.filled(2, Span { first: 0, end: 2, rows: 2 })
   lookup = Lookup.new(columns, keys)
   top_one = Terms { tables, limit: 1, needed: 1 }
-  search = Search.new(columns, top_one, keys, lookup)
-  expect search.ceiling(0, 1) == 1 and search.ceiling(1, 0) == 0
+  wanted = Query<Pair>.of(keys, _ => false)
+  search = Search.new(columns, top_one, wanted, lookup)
+  expect search.matched.of(0, 1) == 1 and search.matched.of(1, 0) == 0
 }

@@ -2,7 +2,7 @@
 
 import ./query { covered }
 import ./store { Store }
-import ./tallies { Tally, totals_of }
+import ./tallies { Tally, Totals, totals_of }
 
 // How many rows a tally reads before it asks again whether to go on. It affects only the speed.
 const batch_rows = 64
@@ -11,10 +11,13 @@ pub type Pair = (Text, Text)
 type IdPair = (u32, u32)
 
 // A query's pairs as the store's ids. One that has a value that's in no table is none in `ids`, and
-// isn't in `known`. `first_halves` has the first id of each known pair.
-pub type Lookup { ids: List<IdPair?>, known: Set<IdPair>, first_halves: Set<u32> }
+// isn't in `known`, which has the positions of the others. `first_halves` has the first id of each
+// known pair.
+pub type Lookup { ids: List<IdPair?>, known: Map<IdPair, Size>, first_halves: Set<u32> }
   claim every pair: IdPair { @known.has(pair) == @ids.has(pair) }
-  claim every pair in @known { @first_halves.has(pair.0) }
+  claim every pair, at in @known {
+    at < @ids.size and @ids[at] == pair and @first_halves.has(pair.0)
+  }
   claim every id in @first_halves { @begins_a_pair(id) }
 
 pub fn Lookup.new(store: Store, keys: [Pair]) -> Lookup {
@@ -22,8 +25,15 @@ pub fn Lookup.new(store: Store, keys: [Pair]) -> Lookup {
   claim if keys.all_distinct(key => key) { result.is_distinct() }
 
   ids = keys.map(key => ids_of(store, key))
-  known = ids.filter_map(pair => pair)
-  Lookup { ids, known: Set.of(known), first_halves: Set.of(known.map(pair => pair.0)) }
+  var known = Map<IdPair, Size>(), first_halves = Set<u32>()
+  known.reserve(ids.size)
+  for at, each in ids {
+    pair = each else continue
+    known[pair] = at
+    first_halves.add(pair.0)
+  }
+
+  Lookup { ids, known, first_halves }
 }
 
 fn ids_of(store: Store, key: Pair) -> IdPair? {
@@ -40,7 +50,7 @@ pub fn Lookup.matches(self, firsts: [u32], seconds: [u32]) -> List<Size> {
 
   var rows = Map<IdPair, Int>()
   for row, first in firsts {
-    invariant every each in @known {
+    invariant every each, _ in @known {
       (rows.get(each) else 0) == zip(firsts, seconds)[..row].count_of(each)
     }
 
@@ -74,15 +84,16 @@ pub fn Lookup.tally(
   firsts: [u32],
   seconds: [u32],
   edit sifted: Sifted,
+  repeats: [Int],
   cap: Size?,
   can_win: fn(Tally) -> Bool,
 ) -> Tally? {
   proved require firsts.size == seconds.size and @is_sifted(sifted, firsts) and @is_distinct()
-  spec totals = totals_of(@ids, ids => rows_with(ids, zip(firsts, seconds)), cap)
+  spec totals = @totals(repeats, zip(firsts, seconds), cap)
   claim @is_sifted(sifted, firsts)
   claim if result is some(whole) { whole.totals() == totals }
 
-  var tally = Tally {}, found = Map<IdPair, Size>(), at = 0
+  var tally = Tally {}, found = Map<Size, Size>(), at = 0
   while at < sifted.rows.size or sifted.end < firsts.size {
     decreases (firsts.size - sifted.end, sifted.rows.size - at)
 
@@ -92,10 +103,9 @@ pub fn Lookup.tally(
     }
 
     row = sifted.rows[at]
-    pair = (firsts[row], seconds[row])
-    if @known.has(pair) {
-      edit rows = found.get_or_insert(pair, 0)
-      tally.add(rows, rows + 1, cap)
+    if @known.get((firsts[row], seconds[row])) is some(key) {
+      edit rows = found.get_or_insert(key, 0)
+      tally.add(repeats[key], rows, rows + 1, cap)
       rows += 1
     }
 
@@ -128,7 +138,7 @@ pub fn Lookup.matched(self, firsts: [u32], seconds: [u32], rows: [Size]) -> Size
     proof one_more_found(self, before, found, pair)
   }
 
-  prove every each in @known { found.has(each) == cells.has(each) }
+  prove every each, _ in @known { found.has(each) == cells.has(each) }
   proof count_same(
     @ids,
     ids => ids is some(each) and found.has(each),
@@ -160,6 +170,15 @@ pub spec fn Lookup.is_distinct(self) -> Bool {
   }
 }
 
+pub spec fn Lookup.totals(self, repeats: [Int], cells: [IdPair], cap: Size?) -> Totals {
+  totals_of(
+    range_list(0, @ids.size),
+    key => repeats.get(key) else 0,
+    key => if @ids.get(key) is some(ids) { rows_with(ids, cells) } else { 0 },
+    cap,
+  )
+}
+
 pub spec fn Lookup.is_sifted(self, sifted: Sifted, firsts: [u32]) -> Bool {
   sifted.end <= firsts.size
     and sifted.rows == range_list(0, sifted.end).filter(row => @begins_a_pair(firsts[row]))
@@ -172,7 +191,7 @@ pub spec fn Lookup.has_all_candidates(self, rows: [Size], firsts: [u32]) -> Bool
 }
 
 pub spec fn Lookup.begins_a_pair(self, id: u32) -> Bool {
-  any pair in @known { pair.0 == id }
+  any pair, _ in @known { pair.0 == id }
 }
 
 spec fn spells(store: Store, pair: IdPair, key: Pair) -> Bool {

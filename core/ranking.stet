@@ -15,10 +15,14 @@ import ./terms { Entry, Terms }
 // them. It affects only the speed.
 const search_cost = 8
 
+// One of the query's distinct values, and how many of the query's rows have it.
+pub data Value { holders: [Holder], repeats: Int }
+
 type Race {
-  values: [[Holder]],
+  values: [Value],
   terms: read Terms,
   read: Size,           // How many of the values have been read.
+  unread_rows: Int,     // How many of the query's rows have the other values.
   running: List<Size>,  // The columns that can still win.
   places: Shortlist,    // The best of the columns that have been counted to the end.
 
@@ -29,6 +33,7 @@ type Race {
 }
   claim @read <= @values.size and all_tidy(@values, @counts.size)
   claim is_rarest_first(@values)
+  claim @unread_rows == @values[@read..].sum(value => value.repeats)
   claim @counts.size == @terms.tables.size and are_columns(@running, @counts.size)
   claim every column in @running { @terms.includes(column) }
   claim every count in @counts { 0 <= count <= @read }
@@ -48,23 +53,24 @@ type Race {
     if is_true(entry, @values, @terms) { @running.has(entry.first) or @places.settles(entry) }
   }
 
-// Returns the best columns, best first. `values` has the holders of each of the query's values.
-pub fn best(take values: List<[Holder]>, terms: Terms) -> List<Entry> {
+// Returns the best columns, best first.
+pub fn best(take values: List<Value>, terms: Terms) -> List<Entry> {
   proved require all_tidy(values, terms.tables.size)
   claim is_top(result, terms, entry => is_true(entry, old values, terms))
 
-  values.sort_by_int(holders => holders.size)
+  values.sort_by_int(value => value.holders.size)
   var race = Race.new(values, terms)
   race.run()
 }
 
-fn Race.new(values: [[Holder]], terms: Terms) -> Race {
+fn Race.new(values: [Value], terms: Terms) -> Race {
   proved require all_tidy(values, terms.tables.size) and is_rarest_first(values)
 
   Race {
     values,
     terms,
     read: 0,
+    unread_rows: values.sum(value => value.repeats),
     running: terms.columns(),
     places: Shortlist.new(terms),
     tallies: if terms.counts_rows() { List.filled(terms.tables.size, Tally {}) } else { [] },
@@ -103,15 +109,17 @@ fn Race.read_next(edit self) -> Size {
   require @read < @values.size
   claim @has_terms_of(old self) and @read == old @read + 1
 
-  holders = @values[@read]
+  Value { holders, repeats } = @values[@read]
   searches = @running.size * search_cost
   is_sparse = searches < holders.size
   if @terms.counts_rows() and is_sparse {
     for column in @running {
-      @tallies[column].add(0, rows_in(holders, column), @terms.cap)
+      @tallies[column].add(repeats, 0, rows_in(holders, column), @terms.cap)
     }
   } else if @terms.counts_rows() {
-    for holder in holders { @tallies[holder.column].add(0, holder.rows, @terms.cap) }
+    for holder in holders {
+      @tallies[holder.column].add(repeats, 0, holder.rows, @terms.cap)
+    }
   } else if is_sparse {
     count_some(edit @counts, holders, @running)
   } else {
@@ -119,6 +127,7 @@ fn Race.read_next(edit self) -> Size {
   }
 
   @read += 1
+  @unread_rows -= repeats
   min(searches, holders.size)
 }
 
@@ -154,6 +163,7 @@ fn Race.hope(self, column: Size) -> Entry? {
   }
 
   tally.matched += @values.size - @read
+  tally.kept += @unread_rows
   @terms.entry(tally, column, column)
 }
 
@@ -162,12 +172,15 @@ fn Race.final_entry(self, column: Size) -> Entry? {
   require column < @counts.size
 
   if not @terms.counts_rows() {
-    rest = @values[@read..].count(holders => rows_in(holders, column) > 0)
+    rest = @values[@read..].count(value => rows_in(value.holders, column) > 0)
     return @terms.entry(Tally { matched: @counts[column] + rest }, column, column)
   }
 
   var tally = @tallies[column]
-  for holders in @values[@read..] { tally.add(0, rows_in(holders, column), @terms.cap) }
+  for value in @values[@read..] {
+    tally.add(value.repeats, 0, rows_in(value.holders, column), @terms.cap)
+  }
+
   @terms.entry(tally, column, column)
 }
 
@@ -205,26 +218,27 @@ fn Race.review(edit self) {
 // The claims are written in these terms.
 
 // Whether this is the entry of a column that may be suggested, once all the values are counted.
-pub spec fn is_true(entry: Entry, values: [[Holder]], terms: Terms) -> Bool {
+pub spec fn is_true(entry: Entry, values: [Value], terms: Terms) -> Bool {
   entry.second == entry.first
     and terms.is_entry(entry, column_totals(values, entry.first, terms.cap))
 }
 
-pub spec fn column_totals(values: [[Holder]], column: Int, cap: Size?) -> Totals {
-  totals_of(values, holders => listed_rows(holders, column), cap)
+pub spec fn column_totals(values: [Value], column: Int, cap: Size?) -> Totals {
+  totals_of(values, value => value.repeats, value => listed_rows(value.holders, column), cap)
 }
 
-pub spec fn held(values: [[Holder]], column: Int) -> Int {
-  values.count(holders => listed_rows(holders, column) > 0)
+pub spec fn held(values: [Value], column: Int) -> Int {
+  values.count(value => listed_rows(value.holders, column) > 0)
 }
 
-pub spec fn all_tidy(values: [[Holder]], column_count: Int) -> Bool {
-  every holders in values { is_tidy(holders, column_count) }
+pub spec fn all_tidy(values: [Value], column_count: Int) -> Bool {
+  values.sum(value => value.repeats) <= 1 << 56
+    and every value in values { is_tidy(value.holders, column_count) and value.repeats > 0 }
 }
 
 // The fewer columns hold a value, the rarer it is.
-spec fn is_rarest_first(values: [[Holder]]) -> Bool {
-  every i in 1..values.size { values[i - 1].size <= values[i].size }
+spec fn is_rarest_first(values: [Value]) -> Bool {
+  every i in 1..values.size { values[i - 1].holders.size <= values[i].holders.size }
 }
 
 spec fn are_columns(columns: [Size], column_count: Int) -> Bool {

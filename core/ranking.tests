@@ -12,7 +12,7 @@ fn tables_of(column_count: Size) -> List<Span> {
 
 fn best_of(values: [List<Holder>], column_count: Size, limit: Size, needed: Int) -> List<Size> {
   tables = tables_of(column_count)
-  best(values.map(holders => holders[..]), Terms { tables, limit, needed })
+  best(values.map(holders => Value { holders, repeats: 1 }), Terms { tables, limit, needed })
     .map(entry => entry.first)
 }
 
@@ -38,7 +38,7 @@ test "a column that has only the commonest values can still win, even by a tie" 
 test "columns that can't win are dropped before most of the common values are read" {
   everyone = held_by(List.filled_by(100, i => i))
   values = List.filled(10, held_by([7])) + List.filled(1000, everyone)
-  slices = values.map(holders => holders[..])
+  slices = values.map(holders => Value { holders, repeats: 1 })
   tables = tables_of(100)
   top_one = Terms { tables, limit: 1, needed: 1 }
   var race = Race.new(slices, top_one)
@@ -49,7 +49,7 @@ test "columns that can't win are dropped before most of the common values are re
 
 test "a column that could only tie with the leaders, and would lose the tie, is dropped" {
   values = List.filled(1000, held_by(List.filled_by(500, i => i)))
-  slices = values.map(holders => holders[..])
+  slices = values.map(holders => Value { holders, repeats: 1 })
   tables = tables_of(500)
   top_three = Terms { tables, limit: 3, needed: 1 }
   var race = Race.new(slices, top_three)

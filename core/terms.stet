@@ -21,12 +21,13 @@ pub data Terms {
   needed: Int,  // The fewest of the query's keys that a candidate has to match.
   left_out: Set<Span> = Set(),
   cap: Size? = none,  // The most rows that may match any one key.
+  by_rows_kept: Bool = false,
   per_table: Size? = none,
 }
 
 // Whether it matters how many rows have a key. If not, a tally only needs its `matched`, which is
 // quicker to count.
-pub fn Terms.counts_rows(self) -> Bool { @cap is not none }
+pub fn Terms.counts_rows(self) -> Bool { @cap is not none or @by_rows_kept }
 
 // Returns the columns of the tables that aren't left out.
 pub fn Terms.columns(self) -> List<Size> {
@@ -41,7 +42,7 @@ pub fn Terms.columns(self) -> List<Size> {
 // Returns the entry of a candidate from among those columns, or none if it can't be suggested.
 pub fn Terms.entry(self, tally: Tally, first: Size, second: Size) -> Entry? {
   if tally.matched < @needed or tally.is_over_cap { return none }
-  Entry { score: tally.matched, first, second }
+  Entry { score: if @by_rows_kept { tally.kept } else { tally.matched }, first, second }
 }
 
 // The claims are written in these terms.
@@ -59,9 +60,9 @@ pub spec fn Terms.includes(self, column: Int) -> Bool {
   @tables.get(column) is some(table) and not @left_out.has(table)
 }
 
-// The totals of a candidate whose rows have these keys, which are its `cells`.
-pub spec fn Terms.totals<K: Exact>(self, keys: [K], cells: [K]) -> Totals {
-  totals_of(keys, key => cells.count_of(key), @cap)
+// `rows` is the query as it was given, and `cells` is the candidate's key in each of its rows.
+pub spec fn Terms.totals<K: Exact>(self, rows: [K], keys: [K], cells: [K]) -> Totals {
+  totals_of(keys, key => rows.count_of(key), key => cells.count_of(key), @cap)
 }
 
 // Whether a candidate with these totals may be suggested, and this is its entry.
@@ -69,5 +70,5 @@ pub spec fn Terms.is_entry(self, entry: Entry, totals: Totals) -> Bool {
   @includes(entry.first)
     and totals.matched >= @needed
     and not totals.is_over_cap
-    and entry.score == totals.matched
+    and entry.score == if @by_rows_kept { totals.kept } else { totals.matched }
 }

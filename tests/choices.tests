@@ -121,3 +121,19 @@ test "one repeat in a table's last row breaks the cap" {
   pairs: List<Pair> = rows.map(row => (row[0], row[1]))
   expect pair_names(index.search_pairs(pairs, choices: choices)) == "unique (a, b)"
 }
+
+test "ranking by rows kept puts the most of my rows first" {
+  found = atlas().search(my_codes, choices: Choices { by_rows_kept: true })
+  expect names(found) == "trips.from, trips.to, world, countries, home, neighbours"
+  expect found.map(one => one.join.kept) == [5, 5, 5, 5, 3, 2]
+
+  pairs = network().search_pairs(my_pairs, choices: Choices { by_rows_kept: true })
+  expect pair_names(pairs) == "hub (x, y), legs (a, b), legs (a, c), fares (y, x)"
+}
+
+test "the least coverage is in distinct values, even when the ranking is by rows" {
+  // Home keeps half my rows, but has only one of my three values.
+  options = Options { limit: 5, min_percent: 50 }
+  found = atlas().search(my_codes, options, Choices { by_rows_kept: true })
+  expect names(found) == "trips.from, trips.to, world, countries, neighbours"
+}

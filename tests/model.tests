@@ -59,7 +59,7 @@ pub fn top<K: Copy>(
 
   found.retain(one => not choices.leave_out.has(one.table))
   if choices.max_matches is some(cap) { found.retain(one => one.join.most_matches <= cap) }
-  found.sort_by(one => -one.coverage.matched)
+  found.sort_by(one => if choices.by_rows_kept { -one.join.kept } else { -one.coverage.matched })
 
   var kept = List<Suggestion<K>>()
   for one in found {
