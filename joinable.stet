@@ -64,6 +64,9 @@ pub data Choices {
   // `min_percent`, is still in distinct values.
   by_rows_kept: Bool = false,
 
+  // Breaks ties by the smaller left join, and then by the fewer unused rows.
+  closest_fit: Bool = false,
+
   // The most suggestions from any one table.
   per_table: Size? = none,
 }
@@ -215,7 +218,7 @@ pub fn Index.search(
 fn Index.terms_of(self, options: Options, choices: Choices, total: Size) -> Terms {
   claim result.limit == options.limit and result.needed == options.needed(total)
   claim result.per_table == choices.per_table and result.cap == choices.max_matches
-  claim result.by_rows_kept == choices.by_rows_kept
+  claim result.by_rows_kept == choices.by_rows_kept and result.closest_fit == choices.closest_fit
   claim pair_ranking.are_spans(result.tables, @store)
   claim every number, span in result.tables {
     every other, label in @labels {
@@ -234,6 +237,7 @@ fn Index.terms_of(self, options: Options, choices: Choices, total: Size) -> Term
     left_out: Set.of(choices.leave_out.filter_map(name => @tables.get(name))),
     cap: choices.max_matches,
     by_rows_kept: choices.by_rows_kept,
+    closest_fit: choices.closest_fit,
     per_table: choices.per_table,
   }
 }
@@ -486,6 +490,8 @@ spec fn Index.entry_of<K>(
 ) -> Entry {
   Entry {
     score: if choices.by_rows_kept { found.join.kept } else { found.coverage.matched },
+    added_rows: if choices.closest_fit { found.join.inner_rows - found.join.kept } else { 0 },
+    unused_rows: if choices.closest_fit { found.unused_rows } else { 0 },
     first: @number_of(found.table, first),
     second: @number_of(found.table, second),
   }

@@ -101,7 +101,7 @@ pub fn best(store: Store, terms: Terms, wanted: Query<Pair>, lookup: Lookup) -> 
   // Starting with the highest ceilings tends to fill the shortlist with entries that are hard to
   // beat.
   best_ceilings = List.filled_by(terms.tables.size, first => search.best_ceiling(first))
-  columns = highest_first(terms.columns(), best_ceilings)
+  columns = highest_first(likeliest_to_win_a_tie(terms), best_ceilings)
   var places = Shortlist.new(terms)
   for at, first in columns {
     invariant every entry in places.items() { search.is_true(entry) }
@@ -119,6 +119,15 @@ pub fn best(store: Store, terms: Terms, wanted: Query<Pair>, lookup: Lookup) -> 
   }
 
   places.best_first()
+}
+
+// Returns the columns that may be suggested. A small table tends to fit more closely.
+fn likeliest_to_win_a_tie(terms: Terms) -> List<Size> {
+  claim every column: Size { result.has(column) == terms.includes(column) }
+
+  var columns = terms.columns()
+  if terms.closest_fit { columns.sort_by_int(column => terms.tables[column].rows) }
+  columns
 }
 
 // Offers the shortlist each promising pair that begins with this column.
@@ -162,9 +171,8 @@ fn Search.try_column(self, first: Size, edit places: Shortlist) {
     if second == first { continue }
 
     // The ceilings only fall from here, so stop at one that would get no place even on a tie.
-    hope = @hope(Tally {}, first, second) else break
-    if not places.admits(Entry { ..hope, second: 0 }) { break }
-    if not places.admits(hope) { continue }
+    if not (@best_hope_from(first, second) is some(best) and places.admits(best)) { break }
+    if not (@hope(Tally {}, first, second) is some(hope) and places.admits(hope)) { continue }
 
     // Most columns begin no promising pair, and so are never read.
     tally = @tally(first, second, edit sifted, places) else continue
@@ -191,6 +199,13 @@ fn Search.tally(self, first: Size, second: Size, edit sifted: Sifted, places: Sh
 fn Search.hope(self, so_far: Tally, first: Size, second: Size) -> Entry? {
   matched = @matched.of(first, second)
   @terms.entry(Tally { ..so_far, matched, kept: @scores.of(first, second) }, first, second)
+}
+
+// The best entry that `first` could have with this second column, or with any that's tried later.
+fn Search.best_hope_from(self, first: Size, second: Size) -> Entry? {
+  // A later one may keep no more rows and yet match more keys, though never more keys than rows.
+  score = @scores.of(first, second)
+  @terms.entry(Tally { matched: min(@matched.as_first[first], score), kept: score }, first, 0)
 }
 
 // The highest score that any pair which begins with this column could have.

@@ -83,3 +83,10 @@ test "the winners are those of a full count" (seed: u32) {
   expected.sort_by(column => -totals[column])
   expect best_of(values, column_count, limit, needed) == expected.first_items(limit)
 }
+
+test "joins of 2^63 rows or more are still ranked by their size" {
+  holders = [Holder { column: 0, rows: 0xffff_ffff }, Holder { column: 1, rows: 0xffff_fffe }]
+  tables = List.filled(2, Span { first: 0, end: 2, rows: 0xffff_ffff })
+  closest = Terms { tables, limit: 2, needed: 1, closest_fit: true }
+  expect best([Value { holders, repeats: 1 << 48 }], closest).map(entry => entry.first) == [1, 0]
+}

@@ -7,12 +7,19 @@ import ./tallies { Tally, Totals, totals_of }
 pub data Span { first: Size, end: Size, rows: Size }
 
 // A candidate, and what it's ranked by. A single column is both `first` and `second`.
-pub data Entry { score: Int, first: Size, second: Size }
+pub data Entry {
+  score: Int,            // The keys that it matches, or the rows that it keeps.
+  added_rows: i128 = 0,  // This and the next are 0 unless the closest fit is preferred.
+  unused_rows: i128 = 0,
+  first: Size,
+  second: Size,
+}
 
 pub fn is_worse(a: Entry, b: Entry) -> Bool {
   claim result == is_ahead(b, a)
 
-  (a.score, b.first, b.second) < (b.score, a.first, a.second)
+  (a.score, b.added_rows, b.unused_rows, b.first, b.second)
+    < (b.score, a.added_rows, a.unused_rows, a.first, a.second)
 }
 
 pub data Terms {
@@ -22,12 +29,13 @@ pub data Terms {
   left_out: Set<Span> = Set(),
   cap: Size? = none,  // The most rows that may match any one key.
   by_rows_kept: Bool = false,
+  closest_fit: Bool = false,
   per_table: Size? = none,
 }
 
 // Whether it matters how many rows have a key. If not, a tally only needs its `matched`, which is
 // quicker to count.
-pub fn Terms.counts_rows(self) -> Bool { @cap is not none or @by_rows_kept }
+pub fn Terms.counts_rows(self) -> Bool { @cap is not none or @by_rows_kept or @closest_fit }
 
 // Returns the columns of the tables that aren't left out.
 pub fn Terms.columns(self) -> List<Size> {
@@ -42,16 +50,20 @@ pub fn Terms.columns(self) -> List<Size> {
 // Returns the entry of a candidate from among those columns, or none if it can't be suggested.
 pub fn Terms.entry(self, tally: Tally, first: Size, second: Size) -> Entry? {
   if tally.matched < @needed or tally.is_over_cap { return none }
-  Entry { score: if @by_rows_kept { tally.kept } else { tally.matched }, first, second }
+  score = if @by_rows_kept { tally.kept } else { tally.matched }
+  if not @closest_fit { return Entry { score, first, second } }
+  unused_rows = i128(@tables[first].rows) - tally.matched - tally.duplicates
+  Entry { score, added_rows: tally.added_rows, unused_rows, first, second }
 }
 
 // The claims are written in these terms.
 
-// The order that callers are promised: the higher score, then the earlier first column, and then
-// the earlier second. It's kept apart from `is_worse`, so that a slip there can't change the
-// promise.
+// The order that callers are promised. It's kept apart from `is_worse`, so that a slip there can't
+// change the promise.
 pub spec fn is_ahead(a: Entry, b: Entry) -> Bool {
   if a.score != b.score { return a.score > b.score }
+  if a.added_rows != b.added_rows { return a.added_rows < b.added_rows }
+  if a.unused_rows != b.unused_rows { return a.unused_rows < b.unused_rows }
   if a.first != b.first { return a.first < b.first }
   a.second < b.second
 }
@@ -71,4 +83,10 @@ pub spec fn Terms.is_entry(self, entry: Entry, totals: Totals) -> Bool {
     and totals.matched >= @needed
     and not totals.is_over_cap
     and entry.score == if @by_rows_kept { totals.kept } else { totals.matched }
+    and if @closest_fit {
+      entry.added_rows == totals.added_rows
+        and entry.unused_rows == @tables[entry.first].rows - totals.matched - totals.duplicates
+    } else {
+      entry.added_rows == 0 and entry.unused_rows == 0
+    }
 }

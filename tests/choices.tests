@@ -137,3 +137,45 @@ test "the least coverage is in distinct values, even when the ranking is by rows
   found = atlas().search(my_codes, options, Choices { by_rows_kept: true })
   expect names(found) == "trips.from, trips.to, world, countries, neighbours"
 }
+
+test "the closest fit breaks ties, and doesn't lift a column with less coverage" {
+  found = atlas().search(my_codes, choices: Choices { closest_fit: true })
+  expect names(found) == "countries, world, trips.from, trips.to, neighbours, home"
+  expect found.map(one => one.join.left_rows()) == [6, 6, 9, 10, 6, 6]
+}
+
+test "the smaller left join comes before the fewer unused rows" {
+  choices = Choices { closest_fit: true, per_table: 1 }
+  found = atlas().search(["PT", "ES"], choices: choices)
+  expect names(found) == "countries, world, trips.from, home, neighbours"
+  expect found.map(one => one.unused_rows) == [2, 5, 2, 0, 1]
+
+  loser = atlas().check(["PT", "ES"], "trips", "to") else panic("it's a column")
+  expect loser.unused_rows == 1 and loser.join.left_rows() == 4 and found[2].join.left_rows() == 3
+
+  pairs = network().search_pairs(my_pairs, choices: choices)
+  expect pair_names(pairs) == "legs (a, c), fares (y, x), hub (x, y)"
+}
+
+test "all five choices work together" {
+  choices = Choices {
+    leave_out: ["fares"],
+    max_matches: 1,
+    by_rows_kept: true,
+    closest_fit: true,
+    per_table: 1,
+  }
+
+  found = network().search_pairs(my_pairs, choices: choices)
+  expect pair_names(found) == "hub (x, y), legs (a, c)"
+  expect found.map(one => (one.join.kept, one.coverage.matched, one.coverage.total))
+    == [(3, 1, 3), (2, 2, 3)]
+}
+
+test "a pair that keeps as many rows with more keys fits closer, even if it's tried last" {
+  var index = Index.new()
+  index.add_table("t", ["key", "a", "b", "c"], [["k", "1", "1", "2"], ["k", "", "", "3"]])
+  mine: List<Pair> = [("k", "1"), ("k", "1"), ("k", "2"), ("k", "3")]
+  choices = Choices { by_rows_kept: true, closest_fit: true }
+  expect pair_names(index.search_pairs(mine, Options { limit: 1 }, choices)) == "t (key, c)"
+}

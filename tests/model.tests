@@ -59,6 +59,12 @@ pub fn top<K: Copy>(
 
   found.retain(one => not choices.leave_out.has(one.table))
   if choices.max_matches is some(cap) { found.retain(one => one.join.most_matches <= cap) }
+
+  // Sorts are stable, so the last one decides, and the earlier orders break its ties.
+  if choices.closest_fit {
+    found.sort_by(one => (one.join.left_rows(), one.unused_rows))
+  }
+
   found.sort_by(one => if choices.by_rows_kept { -one.join.kept } else { -one.coverage.matched })
 
   var kept = List<Suggestion<K>>()

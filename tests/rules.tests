@@ -33,7 +33,7 @@ fn random_options(edit rng: Rng) -> Options {
 }
 
 fn random_choices(edit rng: Rng) -> Choices {
-  var choices = Choices { by_rows_kept: rng.chance(0.5) }
+  var choices = Choices { by_rows_kept: rng.chance(0.5), closest_fit: rng.chance(0.5) }
   if rng.chance(0.5) {
     choices.leave_out = List.filled_by(rng.below(12), _ => "t{rng.below(20)}")
   }
