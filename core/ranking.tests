@@ -90,3 +90,19 @@ test "joins of 2^63 rows or more are still ranked by their size" {
   closest = Terms { tables, limit: 2, needed: 1, closest_fit: true }
   expect best([Value { holders, repeats: 1 << 48 }], closest).map(entry => entry.first) == [1, 0]
 }
+
+test "columns that multiply are dropped early, under a cap or the closest fit" {
+  holders =
+    List.filled_by(500, at => Holder { column: u32(at), rows: if at == 321 { 1 } else { 2 } })
+  values = List.filled(1000, Value { holders, repeats: 1 })
+  tables = tables_of(500)
+  asked = if each(true, false) {
+    Terms { tables, limit: 3, needed: 1, cap: 1 }
+  } else {
+    Terms { tables, limit: 1, needed: 1, closest_fit: true }
+  }
+
+  var race = Race.new(values, asked)
+  expect race.run().map(entry => entry.first) == [321]
+  expect race.running == [321] and race.tallies[0].matched < 100
+}

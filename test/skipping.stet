@@ -1,7 +1,7 @@
 // Fails unless searches skip the columns that can't win. Skipping changes no answer, so it shows
 // only in the time. That's compared with the time of reading everything, or of an easier search,
 // which leaves the machine's own speed out of it.
-import joinable { Index, Options, Pair, Suggestion }
+import joinable { Choices, Index, Options, Pair, Suggestion }
 import random
 
 // Skipping saves far more than this, and a search that skips nothing is no faster at all.
@@ -12,6 +12,24 @@ const most_slowdown = 4
 
 // Each time is the fastest of a few runs, since a busy machine can stall any one of them.
 const runs = 10
+
+const mixes: List<(Text, Choices)> = [
+  ("a table left out", Choices { leave_out: ["7", "decoy 7"] }),
+  ("a cap of 1", Choices { max_matches: 1 }),
+  ("rows kept", Choices { by_rows_kept: true }),
+  ("the closest fit", Choices { closest_fit: true }),
+  ("one per table", Choices { per_table: 1 }),
+  (
+    "all five choices",
+    Choices {
+      leave_out: ["7", "decoy 7"],
+      max_matches: 1,
+      by_rows_kept: true,
+      closest_fit: true,
+      per_table: 1,
+    },
+  ),
+]
 
 data TooSlow { search: Text, took: Duration, allowed: Duration }
 
@@ -71,11 +89,11 @@ fn Columns.count_all(self, limit: Size) -> List<Suggestion<Text>> {
 
 // Returns the best times of a search, and of counting everything. They take turns, so that a busy
 // spell slows both.
-fn Columns.times(self, limit: Size) -> (Duration, Duration) {
+fn Columns.times(self, limit: Size, choices: Choices = Choices {}) -> (Duration, Duration) {
   var searching = 1h, counting = 1h
   for _ in 0..runs {
     start = Clock.monotonic()
-    found = @index.search(@wanted, Options { limit })
+    found = @index.search(@wanted, Options { limit }, choices)
     searched = Clock.monotonic()
     if found != @count_all(limit) { panic("the search missed the best columns") }
     counting = min(counting, Clock.monotonic() - searched)
@@ -108,8 +126,15 @@ fn time_clear_winner() {
 
 // Every column holds every value, so none can take the place of the first.
 fn time_tie() {
-  (searching, counting) = Columns.new(12_000, 1000, (_, _) => true).times(limit: 1)
+  columns = Columns.new(12_000, 1000, (_, _) => true)
+  (searching, counting) = columns.times(limit: 1)
   compare("the first of many that tie", searching, counting)
+
+  // The count takes no notice of the choices, so it does less than a search that skipped nothing.
+  for (mix, choices) in mixes {
+    (choosing, plain) = columns.times(1, choices)
+    keep_within("the first of many that tie, with {mix}", choosing, plain / 2)
+  }
 }
 
 // Each decoy has enough halves for 5 of the 10 wanted pairs, in many rows, but fewer whole pairs.
@@ -133,6 +158,38 @@ fn time_pairs(decoys_have: Str, decoy_row: fn(Int) -> List<Text>) {
   compare(
     "pairs that cover 60%, where decoys have {decoys_have}",
     time<Pair>(() => index.search_pairs(wanted, Options { ..every_table, min_percent: 60 })),
+    reading_all,
+  )
+
+  for (mix, choices) in mixes {
+    compare(
+      "the best pair with {mix}, where decoys have {decoys_have}",
+      time<Pair>(() => index.search_pairs(wanted, Options { limit: 1 }, choices)),
+      reading_all,
+    )
+  }
+}
+
+// Every decoy holds all the wanted pairs many times over, and so could win until its rows are read.
+// The first few of them are enough to show that it multiplies.
+fn time_multiplying_pairs() {
+  rows = List<List<Text>>.filled_by(10_000, n => ["a{n % 10}", "b{n % 10}"])
+  var index = Index.new()
+  for n in 0..100 { index.add_table("decoy {n}", ["a", "b"], rows) }
+  index.add_table("winner", ["a", "b"], rows[..11])
+
+  wanted = List<Pair>.filled_by(10, n => ("a{n}", "b{n}"))
+  closest = Choices { closest_fit: true }
+  reading_all = time<Pair>(() => index.search_pairs(wanted, Options { limit: 101 }, closest))
+  compare(
+    "the pairs within a cap, where decoys multiply",
+    time<Pair>(() => index.search_pairs(wanted, choices: Choices { max_matches: 2 })),
+    reading_all,
+  )
+
+  compare(
+    "the closest pair, where decoys multiply",
+    time<Pair>(() => index.search_pairs(wanted, Options { limit: 1 }, closest)),
     reading_all,
   )
 }
@@ -166,6 +223,14 @@ fn time_wide_table() {
         time<Pair>(() => wide.search_pairs(wanted)),
         time<Pair>(() => narrow.search_pairs(wanted)) * 20,
       )
+
+      for (mix, choices) in mixes {
+        keep_within(
+          "a wide table with {mix}, that has one half {first} and the other {second}",
+          time<Pair>(() => wide.search_pairs(wanted, choices: choices)),
+          time<Pair>(() => narrow.search_pairs(wanted, choices: choices)) * 20,
+        )
+      }
     }
   }
 }
@@ -181,5 +246,6 @@ fn main() {
     [if n % 20 < 10 { "a{n % 10}" } else { "b{n % 10}" }, "b{n * 2 % 5}"]
   })
 
+  time_multiplying_pairs()
   time_wide_table()
 }

@@ -1,12 +1,32 @@
 // Indexes a thousand tables, times some searches, and fails unless each one agrees with checking
 // every column, or pair of columns, in turn. Its optional argument is the rows in each table.
-import joinable { Index, Options, Pair, Suggestion }
+import joinable { Choices, Index, Options, Pair, Suggestion }
 import random { Rng }
 
 const table_count = 1000
 const header: List<Text> = ["id", "product", "postcode", "country", "year", "amount"]
+const lookups: List<Text> = ["countries", "tariffs"]
 
-data Disagreement { search: Text }
+const mixes: List<(Text, Choices)> = [
+  ("no choices", Choices {}),
+  ("two tables left out", Choices { leave_out: ["t0", "t999"] }),
+  ("a cap of 1", Choices { max_matches: 1 }),
+  ("by rows kept", Choices { by_rows_kept: true }),
+  ("the closest fit", Choices { closest_fit: true }),
+  ("one per table", Choices { per_table: 1 }),
+  (
+    "all five",
+    Choices {
+      leave_out: ["t0", "t999"],
+      max_matches: 1,
+      by_rows_kept: true,
+      closest_fit: true,
+      per_table: 1,
+    },
+  ),
+]
+
+data Disagreement { search: Text, choices: Text }
 
 // The lower numbers are the commoner.
 fn skewed(edit rng: Rng, bound: Int) -> Int {
@@ -36,32 +56,59 @@ fn build(rows: Int) -> Index {
   }
 
   Console.print("indexed {(table_count * rows * header.size).with_commas()} cells in {spent}")
+  index.add_table("countries", ["country"], List<List<Text>>.filled_by(200, n => ["C{n}"]))
+  tariffs = List<List<Text>>.filled_by(200 * 36, n => ["C{n / 36}", "{1990 + n % 36}"])
+  index.add_table("tariffs", ["country", "year"], tariffs)
   index
+}
+
+// Follows the steps in NOTES.md, one at a time.
+fn top_ten<K: Copy>(all: [Suggestion<K>], choices: Choices) -> List<Suggestion<K>> {
+  var found = all.filter(one => one.coverage.matched > 0 and not choices.leave_out.has(one.table))
+  if choices.max_matches is some(cap) { found.retain(one => one.join.most_matches <= cap) }
+  if choices.closest_fit {
+    found.sort_by(one => (one.join.left_rows(), one.unused_rows))
+  }
+
+  found.sort_by(one => if choices.by_rows_kept { -one.join.kept } else { -one.coverage.matched })
+
+  var top = List<Suggestion<K>>()
+  for one in found {
+    if top.size < 10 and top.count(other => other.table == one.table) != choices.per_table {
+      top.push(one)
+    }
+  }
+
+  top
 }
 
 fn compare<K: Equal + Copy + Owned>(
   name: Str,
-  search: fn() -> List<Suggestion<K>>,
+  search: fn(Choices) -> List<Suggestion<K>>,
   check_table: fn(Str) -> List<Suggestion<K>>,
 ) {
   start = Clock.monotonic()
-  found = search()
-  searched = Clock.monotonic()
-
   var all = List<Suggestion<K>>()
   for table in 0..table_count { all.append(check_table("t{table}")) }
-  all.retain(one => one.coverage.matched > 0)
-  all.sort_by_int(one => -one.coverage.matched)
-  Console.print("{name}: {searched - start}, and {Clock.monotonic() - searched} to check them all")
-  if found.is_empty() or found != all.first_items(Options {}.limit) {
-    fail Disagreement { search: name }
+  for table in lookups { all.append(check_table(table)) }
+  Console.print("{name}: {Clock.monotonic() - start} to check them all")
+
+  for (mix, choices) in mixes {
+    started = Clock.monotonic()
+    found = search(choices)
+    Console.print("  {mix}: {Clock.monotonic() - started}")
+
+    // Only a cap can leave nothing to suggest.
+    if (found.is_empty() and choices.max_matches is none) or found != top_ten(all, choices) {
+      fail Disagreement { search: name, choices: mix }
+    }
   }
 }
 
 fn compare_columns(index: Index, name: Str, values: [Text]) {
   compare<Text>(
     name,
-    () => index.search(values),
+    choices => index.search(values, Options {}, choices),
     table => header.filter_map(column => index.check(values, table, column)),
   )
 }
@@ -70,7 +117,7 @@ fn compare_pairs(index: Index, name: Str, values: [Pair]) {
   columns: List<Pair> = header.flat_map(a => header.filter(b => b != a).map(b => (a, b)))
   compare<Pair>(
     name,
-    () => index.search_pairs(values),
+    choices => index.search_pairs(values, Options {}, choices),
     table => columns.filter_map(pair => index.check_pair(values, table, pair)),
   )
 }

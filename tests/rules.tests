@@ -124,3 +124,44 @@ test "unrelated rows are all unused, and change nothing else in a suggestion" (s
   expect after.search(values) == with_more_unused(before.search(values), added)
   expect after.search_pairs(pairs) == with_more_unused(before.search_pairs(pairs), added)
 }
+
+// The tables above are too small for many columns to be dropped, or for a pair to be given up on
+// partway. These are cut from a few long runs of codes, so that many of them tie.
+fn warehouse(edit rng: Rng, count: Size, width: Size) -> List<Table> {
+  header = List.filled_by(width, at => "c{at}")
+  List.filled_by(count, number => {
+    periods = header.map(_ => [12, 30, 31, 200][rng.below(4)])
+    rows = List.filled_by(
+      [12, 30, 33, 70, 140][rng.below(5)],
+      row => periods.map(period => "v{row % period}"),
+    )
+    Table { name: "t{number}", header, rows }
+  })
+}
+
+test "the choices agree with running every join, where many columns tie" (seed: u32) {
+  var rng = random.new(seed)
+  tables = warehouse(edit rng, count: 50, width: 2)
+  values = List.filled_by(60, _ => random_value(edit rng, 36))
+  index = index_of(tables)
+  all = model.compare_columns(tables, blanks, values, 5)
+  for _ in 0..20 {
+    options = Options { ..random_options(edit rng), examples: 5 }
+    choices = random_choices(edit rng)
+    expect index.search(values, options, choices) == model.top(all, options, choices)
+  }
+}
+
+test "the choices agree with running every join, where many pairs tie" (seed: u32) {
+  var rng = random.new(seed)
+  tables = warehouse(edit rng, count: 8, width: 3)
+  values: List<Pair> =
+    List.filled_by(30, _ => random_value(edit rng, 36)).map(value => (value, value))
+  index = index_of(tables)
+  all = model.compare_pairs(tables, blanks, values, 5)
+  for _ in 0..20 {
+    options = Options { ..random_options(edit rng), examples: 5 }
+    choices = random_choices(edit rng)
+    expect index.search_pairs(values, options, choices) == model.top(all, options, choices)
+  }
+}
