@@ -152,36 +152,39 @@ fn Race.review_cost(self) -> i128 {
     * search_cost
 }
 
-// The entry that a running column would have if it held each value that's left, just once.
+// The entry that a running column would have, if `rest` were its tally of the values that are left.
+fn Race.entry_with(self, column: Size, rest: Tally) -> Entry? {
+  require column < @counts.size
+
+  so_far = if @terms.counts_rows() { @tallies[column] } else { Tally { matched: @counts[column] } }
+  @terms.entry(so_far.plus(rest), column, column)
+}
+
+// The best that a running column can do is to hold each value that's left, just once.
 fn Race.hope(self, column: Size) -> Entry? {
   require column < @counts.size
 
-  var tally = if @terms.counts_rows() {
-    @tallies[column]
-  } else {
-    Tally { matched: @counts[column] }
-  }
-
-  tally.matched += @values.size - @read
-  tally.kept += @unread_rows
-  @terms.entry(tally, column, column)
+  @entry_with(column, Tally { matched: @values.size - @read, kept: @unread_rows })
 }
 
-// Counts a running column to the end.
-fn Race.final_entry(self, column: Size) -> Entry? {
-  require column < @counts.size
-
-  if not @terms.counts_rows() {
-    rest = @values[@read..].count(value => rows_in(value.holders, column) > 0)
-    return @terms.entry(Tally { matched: @counts[column] + rest }, column, column)
+// Returns each column's tally of these values.
+fn tally_columns(values: [Value], columns: [Size], terms: Terms) -> List<Tally> {
+  if terms.counts_rows() {
+    return columns.map(column => tally_column(values, column, terms.cap))
   }
 
-  var tally = @tallies[column]
-  for value in @values[@read..] {
-    tally.add(value.repeats, 0, rows_in(value.holders, column), @terms.cap)
+  // The counts have a list of their own, so that several columns are searched for in vector lanes.
+  counts = columns.map(column => values.count(value => rows_in(value.holders, column) > 0))
+  counts.map(matched => Tally { matched })
+}
+
+fn tally_column(values: [Value], column: Size, cap: Size?) -> Tally {
+  var tally = Tally {}
+  for value in values {
+    tally.add(value.repeats, 0, rows_in(value.holders, column), cap)
   }
 
-  @terms.entry(tally, column, column)
+  tally
 }
 
 // Returns the hopes that would win if they all came true.
@@ -208,8 +211,9 @@ fn Race.review(edit self) {
 
   claim every column in @running { @hope(column) is some(hope) and not @places.shuts_out(hope) }
 
-  for leader in @leaders() {
-    if @final_entry(leader.first) is some(entry) { @places.offer(entry) }
+  leaders = @leaders().map(leader => leader.first)
+  for at, rest in tally_columns(@values[@read..], leaders, @terms) {
+    if @entry_with(leaders[at], rest) is some(entry) { @places.offer(entry) }
   }
 
   @running = @running.filter(column => @hope(column) is some(hope) and @places.admits(hope))

@@ -20,6 +20,17 @@ pub fn Tally.add(edit self, repeats: Int, was: Size, now: Size, cap: Size?) {
   if cap is some(most) and now > most { @is_over_cap = true }
 }
 
+// Combines the tallies of two sets of keys that have none in common.
+pub fn Tally.plus(self, other: Tally) -> Tally {
+  Tally {
+    matched: @matched + other.matched,
+    kept: @kept + other.kept,
+    duplicates: @duplicates + other.duplicates,
+    added_rows: @added_rows + other.added_rows,
+    is_over_cap: @is_over_cap or other.is_over_cap,
+  }
+}
+
 // The claims are written in these terms.
 
 // What a tally should come to.
