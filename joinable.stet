@@ -11,7 +11,7 @@ import ./core/query { Query, covered, distinct, join_too_large, safe_rows }
 import ./core/ranking { Value }
 import ./core/shortlist { is_top }
 import ./core/store { Holder, Store, column_of, listed_rows, rows_in }
-import ./core/terms { Entry, Span, Terms }
+import ./core/terms { Entry, Span, Terms, key_rows, totals_are_the_joins }
 
 const default_examples = 5
 
@@ -200,6 +200,7 @@ pub fn Index.search(
   spec winners = result.map(found => @entry_of(found, found.column, found.column, choices))
   claim is_top(winners, asked, entry => @is_true(entry, asked, values, keys))
   claim every found in result { @is_right(found, values, options.examples) }
+  claim every found in result { found.coverage.matched > 0 }
   claim terminates
   claim never panics except [join_too_large]
   claim before join_too_large { values.size > safe_rows }
@@ -207,11 +208,44 @@ pub fn Index.search(
   wanted = @query_of(values)
   holders = wanted.keys.map(value => @store.holders_of(value))
   terms = @terms_of(options, choices, wanted.keys.size)
-  entries = ranking.best(
-    List.filled_by(holders.size, at => Value { holders: holders[at], repeats: wanted.repeats[at] }),
-    terms,
-  )
-  entries.map(entry => @describe(wanted, holders, entry.first, options.examples))
+  entries = @rank_columns(wanted, holders, terms)
+  suggestions = entries.map(entry => @describe(wanted, holders, entry.first, options.examples))
+  prove every at, found in suggestions {
+    @entry_of(found, found.column, found.column, choices) == entries[at]
+      and found.coverage.matched > 0
+  } by {
+    figures_are_the_totals(
+      found.figures(),
+      terms,
+      values,
+      keys,
+      @store.columns()[entries[at].first],
+      options.examples,
+    )
+  }
+
+  prove suggestions.map(found => @entry_of(found, found.column, found.column, choices)) == entries
+  suggestions
+}
+
+// `holders` has the holders of each of the query's keys.
+fn Index.rank_columns(self, wanted: Query<Text>, holders: [[Holder]], terms: Terms) -> List<Entry> {
+  proved require terms.tables == @spans and holders.size == wanted.keys.size
+  proved require every at, value in wanted.keys { holders[at] == @store.holders_of(value) }
+  claim is_top(result, terms, entry => @is_true(entry, terms, wanted.rows, wanted.keys))
+
+  values =
+    List.filled_by(holders.size, at => Value { holders: holders[at], repeats: wanted.repeats[at] })
+  proof query.repeats_fit(wanted)
+  prove values.map(value => value.repeats) == wanted.repeats
+  prove every number, cells in @store.columns() {
+    ranking.column_totals(values, number, terms.cap)
+      == terms.totals(wanted.rows, wanted.keys, cells)
+  } by {
+    prove ranking.key_rows(values, number) == key_rows(wanted.rows, wanted.keys, cells)
+  }
+
+  ranking.best(values, terms)
 }
 
 // The terms of a search for `total` distinct keys.
@@ -274,6 +308,7 @@ pub fn Index.search_pairs(
   spec winners = result.map(found => @entry_of(found, found.column.0, found.column.1, choices))
   claim is_top(winners, asked, entry => pair_ranking.is_true(entry, @store, asked, values, keys))
   claim every found in result { @is_right_pair(found, values, options.examples) }
+  claim every found in result { found.coverage.matched > 0 }
   claim terminates
   claim never panics except [join_too_large]
   claim before join_too_large { values.size > safe_rows }
@@ -285,6 +320,20 @@ pub fn Index.search_pairs(
   suggestions = entries.map(entry => {
     @describe_pair(wanted, lookup, entry.first, entry.second, options.examples)
   })
+
+  prove every at, found in suggestions {
+    @entry_of(found, found.column.0, found.column.1, choices) == entries[at]
+      and found.coverage.matched > 0
+  } by {
+    figures_are_the_totals(
+      found.figures(),
+      terms,
+      values,
+      keys,
+      pair_cells(@store, entries[at].first, entries[at].second),
+      options.examples,
+    )
+  }
 
   prove suggestions.map(found => @entry_of(found, found.column.0, found.column.1, choices))
     == entries
@@ -527,4 +576,28 @@ proof fn matches_agree<K: Exact>(keys: [K], cells: [K], matches_of: fn(K) -> Int
   claim if every key in keys { matches_of(key) == cells.count_of(key) } {
     keys.filter(key => matches_of(key) == 0) == keys.filter(key => not cells.has(key))
   }
+}
+
+// A candidate is ranked by the same numbers that its suggestion shows.
+proof fn figures_are_the_totals<K: Exact>(
+  figures: (Coverage, [K], JoinSize, Size),
+  terms: Terms,
+  rows: [K],
+  keys: [K],
+  cells: [K],
+  examples: Int,
+) {
+  require keys.all_distinct(key => key), every key in keys { rows.has(key) }
+  require describes(figures, rows, keys, cells, examples)
+
+  spec join = figures.2
+  spec totals = terms.totals(rows, keys, cells)
+  claim totals.matched == figures.0.matched and totals.kept == join.kept
+  claim totals.added_rows == join.inner_rows - join.kept
+  claim cells.size - totals.matched - totals.duplicates == figures.3
+  claim totals.is_over_cap == (terms.cap is some(cap) and join.most_matches > cap)
+  claim join.kept + join.dropped == rows.size
+  claim if join.most_matches <= 1 { join.inner_rows == join.kept }
+
+  totals_are_the_joins(terms, rows, keys, cells)
 }

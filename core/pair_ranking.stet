@@ -4,12 +4,12 @@
 // halves. The index gives those ceilings cheaply, so the rows are read only for the promising pairs
 // of columns, whose ceiling would earn them a place.
 
-import ./pairs { Lookup, Pair, Sifted, pair_cells }
+import ./pairs { Lookup, Pair, Progress, Sifted, pair_cells }
 import ./query { Query, by_key, covered }
 import ./shortlist { Shortlist, is_top }
 import ./store { Store, credit }
-import ./tallies { Tally }
-import ./terms { Entry, Span, Terms }
+import ./tallies { Tally, max_rows, totals_of }
+import ./terms { Entry, Span, Terms, is_at_least, key_rows, totals_are_the_joins }
 
 // For each column, the most that it could give a pair of columns, as the first and as the second.
 type Ceilings { as_first: List<Int>, as_second: List<Int> }
@@ -104,7 +104,10 @@ pub fn best(store: Store, terms: Terms, wanted: Query<Pair>, lookup: Lookup) -> 
   columns = highest_first(likeliest_to_win_a_tie(terms), best_ceilings)
   var places = Shortlist.new(terms)
   for at, first in columns {
-    invariant every entry in places.items() { search.is_true(entry) }
+    invariant every entry: Entry {
+      if places.holds(entry) { search.is_true(entry) }
+    }
+
     invariant every entry: Entry {
       if search.is_true(entry) and columns[..at].has(entry.first) { places.settles(entry) }
     }
@@ -134,8 +137,10 @@ fn likeliest_to_win_a_tie(terms: Terms) -> List<Size> {
 fn Search.try_column(self, first: Size, edit places: Shortlist) {
   proved require @terms.includes(first) and identical(places.terms, @terms)
   claim identical(places.terms, @terms)
-  claim every entry in places.items() {
-    (old places).items().has(entry) or (@is_true(entry) and entry.first == first)
+  claim every entry: Entry {
+    if places.holds(entry) {
+      (old places).holds(entry) or (@is_true(entry) and entry.first == first)
+    }
   }
 
   claim every entry: Entry {
@@ -157,8 +162,10 @@ fn Search.try_column(self, first: Size, edit places: Shortlist) {
   var sifted = Sifted {}
   for at, second in seconds {
     invariant @lookup.is_sifted(sifted, @store.cells_of(first))
-    invariant every entry in places.items() {
-      (old places).items().has(entry) or (@is_true(entry) and entry.first == first)
+    invariant every entry: Entry {
+      if places.holds(entry) {
+        (old places).holds(entry) or (@is_true(entry) and entry.first == first)
+      }
     }
 
     invariant every entry: Entry {
@@ -169,9 +176,24 @@ fn Search.try_column(self, first: Size, edit places: Shortlist) {
     }
 
     if second == first { continue }
+    prove seconds.has(second) and @is_pair(first, second)
 
     // The ceilings only fall from here, so stop at one that would get no place even on a tie.
-    if not (@best_hope_from(first, second) is some(best) and places.admits(best)) { break }
+    if not (@best_hope_from(first, second) is some(best) and places.admits(best)) {
+      prove every entry: Entry {
+        if @is_true(entry) and entry.first == first and not seconds[..at].has(entry.second) {
+          places.settles(entry)
+        }
+      } by {
+        if @is_true(entry) and entry.first == first and not seconds[..at].has(entry.second) {
+          prove seconds.has(entry.second)
+          prove @scores.as_second[entry.second] <= @scores.as_second[second]
+        }
+      }
+
+      break
+    }
+
     if not (@hope(Tally {}, first, second) is some(hope) and places.admits(hope)) { continue }
 
     // Most columns begin no promising pair, and so are never read.
@@ -182,27 +204,94 @@ fn Search.try_column(self, first: Size, edit places: Shortlist) {
 
 // Reads two columns' rows. It returns none if it finds, on the way, that they can't earn a place.
 fn Search.tally(self, first: Size, second: Size, edit sifted: Sifted, places: Shortlist) -> Tally? {
+  proved require @is_pair(first, second) and identical(places.terms, @terms)
+  proved require @lookup.is_sifted(sifted, @store.cells_of(first))
+  claim @lookup.is_sifted(sifted, @store.cells_of(first))
+  claim if result is some(tally) {
+    @terms.agrees(tally, @totals(first, second))
+      and tally.duplicates <= max_rows * max_rows
+      and tally.duplicates >= 0
+  }
+
+  claim if result is none {
+    every entry: Entry {
+      if @is_entry_of(entry, first, second) { places.settles(entry) }
+    }
+  }
+
+  claim never panics
+
   firsts = @store.cells_of(first)
   seconds = @store.cells_of(second)
   proof pairs.ids_count_alike(@lookup, @store, @wanted.keys, first, second)
+  proof pair_is_bounded(self, first, second)
   if not @terms.counts_rows() {
     @lookup.sift(firsts, edit sifted, firsts.size)
     return Tally { matched: @lookup.matched(firsts, seconds, sifted.rows) }
   }
 
-  @lookup.tally(firsts, seconds, edit sifted, @wanted.repeats, @terms.cap, so_far => {
-    @hope(so_far, first, second) is some(hope) and places.admits(hope)
-  })
+  spec cells = @lookup.cells_worth_reading(firsts, seconds)
+  proof ids_total_alike(self, first, second)
+  proof pairs.nothing_is_tallied(@lookup, cells, @wanted.repeats, @terms.cap)
+  var progress = Progress {}
+  while progress.read < sifted.rows.size or sifted.end < firsts.size {
+    invariant @lookup.is_sifted(sifted, firsts) and progress.read <= sifted.rows.size
+    invariant @lookup.has_tallied(progress, cells, @wanted.repeats, @terms.cap)
+    decreases 2 * firsts.size - sifted.end - progress.read
+
+    proof pairs.progress_is_part(
+      @lookup, firsts, seconds, @wanted.repeats, @terms.cap, sifted, progress,
+    )
+    hope = try @hope(progress.tally, first, second)
+    if not places.admits(hope) { return none }
+    @lookup.tally_batch(firsts, seconds, @wanted.repeats, @terms.cap, edit sifted, edit progress)
+  }
+
+  proof pairs.progress_is_part(
+    @lookup, firsts, seconds, @wanted.repeats, @terms.cap, sifted, progress,
+  )
+  progress.tally
 }
 
 // The best entry that two columns could have, given the tally of some of their rows.
 fn Search.hope(self, so_far: Tally, first: Size, second: Size) -> Entry? {
+  proved require @is_pair(first, second) and so_far.totals().is_within(max_rows)
+  claim if result is some(hope) {
+    hope.first == first
+      and hope.second == second
+      and hope.score == top_score(@store, @terms, @wanted, first, second)
+      and ceiling_of(@store, @wanted.keys, first, second) >= @terms.needed
+  }
+
+  claim if so_far == Tally {} or so_far.totals().is_part_of(@totals(first, second)) {
+    every entry: Entry {
+      if @is_entry_of(entry, first, second) { is_at_least(result, entry) }
+    }
+  }
+
+  claim never panics
+
+  proof pair_is_bounded(self, first, second)
   matched = @matched.of(first, second)
   @terms.entry(Tally { ..so_far, matched, kept: @scores.of(first, second) }, first, second)
 }
 
 // The best entry that `first` could have with this second column, or with any that's tried later.
 fn Search.best_hope_from(self, first: Size, second: Size) -> Entry? {
+  proved require @is_pair(first, second)
+  claim if result is some(hope) { hope.first == first }
+  claim every entry: Entry {
+    if @is_true(entry)
+        and entry.first == first
+        and @scores.as_second[entry.second] <= @scores.as_second[second] {
+      is_at_least(result, entry)
+    }
+  } by {
+    if @is_true(entry) { pair_is_bounded(self, entry.first, entry.second) }
+  }
+
+  claim never panics
+
   // A later one may keep no more rows and yet match more keys, though never more keys than rows.
   score = @scores.of(first, second)
   @terms.entry(Tally { matched: min(@matched.as_first[first], score), kept: score }, first, 0)
@@ -260,13 +349,23 @@ fn order_each_table(tables: [Span], scores: [Int]) -> Map<Span, List<Size>> {
   }
 
   var orders = Map<Span, List<Size>>()
-  for table in tables {
-    if orders.has(table) { continue }
-    columns = List<Size>.filled_by(table.end - table.first, at => table.first + at)
-    orders[table] = highest_first(columns, scores)
+  for at, table in tables {
+    invariant every each, columns in orders { is_order_of(columns, each, scores) }
+    invariant every each in tables[..at] { orders.has(each) }
+
+    if not orders.has(table) { orders[table] = order_of(table, scores) }
   }
 
   orders
+}
+
+fn order_of(table: Span, scores: [Int]) -> List<Size> {
+  proved require table.first <= table.end <= scores.size
+  claim is_order_of(result, table, scores)
+
+  columns = List<Size>.filled_by(table.end - table.first, at => table.first + at)
+  prove every column in table.first..table.end { columns[column - table.first] == column }
+  highest_first(columns, scores)
 }
 
 // Returns the columns from the highest score down. `scores` has an item for each column.
@@ -368,4 +467,51 @@ pub spec fn are_spans(tables: [Span], store: Store) -> Bool {
       store.row_count(other) == store.row_count(column)
     }
   }
+}
+
+spec fn Search.is_entry_of(self, entry: Entry, first: Int, second: Int) -> Bool {
+  @is_true(entry) and entry.first == first and entry.second == second
+}
+
+spec fn Search.is_pair(self, first: Int, second: Int) -> Bool {
+  @terms.tables.get(first) is some(table) and table.first <= second < table.end
+}
+
+spec fn Search.totals(self, first: Int, second: Int) -> tallies.Totals {
+  @terms.totals(@wanted.rows, @wanted.keys, pair_cells(@store, first, second))
+}
+
+proof fn pair_is_bounded(search: Search, first: Size, second: Size) {
+  require search.is_pair(first, second)
+
+  spec totals = search.totals(first, second)
+  claim totals.matched == covered(search.wanted.keys, pair_cells(search.store, first, second))
+  claim totals.matched <= min(totals.kept, search.matched.of(first, second))
+  claim 0 <= totals.duplicates <= totals.added_rows
+  claim if search.terms.cap is none { not totals.is_over_cap }
+  claim if search.terms.by_rows_kept and totals.matched >= search.terms.needed {
+    totals.kept <= search.scores.of(first, second)
+  }
+
+  rows = search.wanted.rows
+  keys = search.wanted.keys
+  cells = pair_cells(search.store, first, second)
+  totals_are_the_joins(search.terms, rows, keys, cells)
+  prove totals.kept == covered(rows.filter(row => keys.has(row)), cells)
+  ceiling_holds(search.store, keys, first, second)
+  ceiling_holds(search.store, rows.filter(row => keys.has(row)), first, second)
+}
+
+proof fn ids_total_alike(search: Search, first: Size, second: Size) {
+  require search.is_pair(first, second)
+
+  spec ids = pairs.zip(search.store.cells_of(first), search.store.cells_of(second))
+  spec by_id = search.lookup.key_rows(search.wanted.repeats, ids)
+  claim search.lookup.are_repeats(search.wanted.repeats)
+  claim totals_of(by_id, search.terms.cap) == search.totals(first, second)
+
+  query.repeats_fit(search.wanted)
+  pairs.ids_count_alike(search.lookup, search.store, search.wanted.keys, first, second)
+  prove by_id
+    == key_rows(search.wanted.rows, search.wanted.keys, pair_cells(search.store, first, second))
 }

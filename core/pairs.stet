@@ -2,9 +2,9 @@
 
 import ./query { covered }
 import ./store { Store }
-import ./tallies { Tally, Totals, totals_of }
+import ./tallies { KeyRows, Tally, max_rows, totals_of }
 
-// How many rows a tally reads before it asks again whether to go on. It affects only the speed.
+// How many rows are tallied before a search can give up on them. It affects only the speed.
 const batch_rows = 64
 
 pub type Pair = (Text, Text)
@@ -69,6 +69,7 @@ pub fn Lookup.sift(self, firsts: [u32], edit sifted: Sifted, end: Size) {
   proved require @is_sifted(sifted, firsts) and sifted.end <= end <= firsts.size
   claim @is_sifted(sifted, firsts) and sifted.end == end
   claim (old sifted).rows.is_prefix_of(sifted.rows)
+  claim if end == firsts.size { @has_all_candidates(sifted.rows, firsts) }
 
   for row in sifted.end..end {
     if @first_halves.has(firsts[row]) { sifted.rows.push(row) }
@@ -77,43 +78,75 @@ pub fn Lookup.sift(self, firsts: [u32], edit sifted: Sifted, end: Size) {
   sifted.end = end
 }
 
-// Tallies the rows of two columns, and sifts only as many as it reads. It gives up, and returns
-// none, once `can_win` rejects the tally so far.
-pub fn Lookup.tally(
+// A tally of the first `read` of the sifted rows. `found` has the rows that have matched each of
+// the query's pairs, by its position.
+pub data Progress { tally: Tally = Tally {}, read: Size = 0, found: Map<Size, Size> = Map() }
+
+// Tallies a few more rows of two columns, and sifts more only when it has read all that it had.
+pub fn Lookup.tally_batch(
   self,
   firsts: [u32],
   seconds: [u32],
-  edit sifted: Sifted,
   repeats: [Int],
   cap: Size?,
-  can_win: fn(Tally) -> Bool,
-) -> Tally? {
-  proved require firsts.size == seconds.size and @is_sifted(sifted, firsts) and @is_distinct()
-  spec totals = @totals(repeats, zip(firsts, seconds), cap)
-  claim @is_sifted(sifted, firsts)
-  claim if result is some(whole) { whole.totals() == totals }
+  edit sifted: Sifted,
+  edit progress: Progress,
+) {
+  spec cells = @cells_worth_reading(firsts, seconds)
+  proved require firsts.size == seconds.size and @is_distinct() and @are_repeats(repeats)
+  proved require @is_sifted(sifted, firsts) and progress.read <= sifted.rows.size
+  proved require @has_tallied(progress, cells, repeats, cap)
+  proved require progress.read < sifted.rows.size or sifted.end < firsts.size
+  claim @is_sifted(sifted, firsts) and progress.read <= sifted.rows.size
+  claim @has_tallied(progress, cells, repeats, cap)
+  claim (old sifted).end + (old progress).read < sifted.end + progress.read <= 2 * firsts.size
+  claim never panics
 
-  var tally = Tally {}, found = Map<Size, Size>(), at = 0
-  while at < sifted.rows.size or sifted.end < firsts.size {
-    decreases (firsts.size - sifted.end, sifted.rows.size - at)
-
-    if at == sifted.rows.size {
-      @sift(firsts, edit sifted, min(sifted.end + batch_rows, firsts.size))
-      continue
-    }
-
-    row = sifted.rows[at]
-    if @known.get((firsts[row], seconds[row])) is some(key) {
-      edit rows = found.get_or_insert(key, 0)
-      tally.add(repeats[key], rows, rows + 1, cap)
-      rows += 1
-    }
-
-    at += 1
-    if (tally.is_over_cap or at % batch_rows == 0) and not can_win(tally) { return none }
+  if progress.read == sifted.rows.size {
+    @sift(firsts, edit sifted, min(sifted.end + batch_rows, firsts.size))
   }
 
-  tally
+  proof sifted_cells(self, sifted, firsts, seconds)
+  start = progress.read
+  for at in start..min(start + batch_rows, sifted.rows.size) {
+    invariant progress.read == at and @has_tallied(progress, cells, repeats, cap)
+
+    row = sifted.rows[at]
+    @tally_pair((firsts[row], seconds[row]), repeats, cap, edit progress, proof_only(cells))
+  }
+}
+
+fn Lookup.tally_pair(
+  self,
+  pair: IdPair,
+  repeats: [Int],
+  cap: Size?,
+  edit progress: Progress,
+  cells: ProofOnly<List<IdPair>>,
+) {
+  proved require @is_distinct() and @are_repeats(repeats) and cells.size <= max_rows
+  proved require @has_tallied(progress, cells, repeats, cap) and cells.get(progress.read) == pair
+  claim @has_tallied(progress, cells, repeats, cap) and progress.read == (old progress).read + 1
+  claim never panics
+
+  spec before = @key_rows(repeats, cells[..progress.read])
+  spec after = @key_rows(repeats, cells[..progress.read + 1])
+  prove every ids in @ids {
+    rows_with(ids, cells[..progress.read + 1])
+      == rows_with(ids, cells[..progress.read]) + Int(ids == pair)
+  }
+
+  proof totals_fit(self, repeats, cells[..progress.read], cap)
+  progress.read += 1
+  if @known.get(pair) is some(key) {
+    prove every at, ids in @ids { (ids == pair) == (at == key) }
+    proof tallies.one_more_match(before, after, key, cap)
+    edit rows = progress.found.get_or_insert(key, 0)
+    progress.tally.add(repeats[key], rows, rows + 1, cap)
+    rows += 1
+  } else {
+    prove after == before
+  }
 }
 
 // Returns how many of the query's pairs are in these rows of two columns.
@@ -154,7 +187,7 @@ pub spec fn pair_cells(store: Store, first: Int, second: Int) -> [Pair] {
   zip(store.columns().get(first) else [], store.columns().get(second) else [])
 }
 
-spec fn zip<T: Exact>(firsts: [T], seconds: [T]) -> [(T, T)] {
+pub spec fn zip<T: Exact>(firsts: [T], seconds: [T]) -> [(T, T)] {
   range_list(0, min(firsts.size, seconds.size)).map(row => (firsts[row], seconds[row]))
 }
 
@@ -170,16 +203,40 @@ pub spec fn Lookup.is_distinct(self) -> Bool {
   }
 }
 
-pub spec fn Lookup.totals(self, repeats: [Int], cells: [IdPair], cap: Size?) -> Totals {
-  totals_of(
-    range_list(0, @ids.size),
-    key => repeats.get(key) else 0,
-    key => if @ids.get(key) is some(ids) { rows_with(ids, cells) } else { 0 },
-    cap,
-  )
+pub spec fn Lookup.are_repeats(self, repeats: [Int]) -> Bool {
+  repeats.size == @ids.size and repeats.sum() <= max_rows and every count in repeats { count > 0 }
+}
+
+pub spec fn Lookup.key_rows(self, repeats: [Int], cells: [IdPair]) -> [KeyRows] {
+  range_list(0, min(@ids.size, repeats.size))
+    .map(key => KeyRows { repeats: repeats[key], matches: rows_with(@ids[key], cells) })
+}
+
+pub spec fn Lookup.cells_worth_reading(self, firsts: [u32], seconds: [u32]) -> [IdPair] {
+  opaque
+  zip(firsts, seconds).filter(pair => @begins_a_pair(pair.0))
+}
+
+pub spec fn Lookup.has_tallied(
+  self,
+  progress: Progress,
+  cells: [IdPair],
+  repeats: [Int],
+  cap: Size?,
+) -> Bool {
+  opaque
+  progress.read <= cells.size
+    and progress.tally.totals() == totals_of(@key_rows(repeats, cells[..progress.read]), cap)
+    and every key, ids in @ids {
+      (progress.found.get(key) else 0) == rows_with(ids, cells[..progress.read])
+    }
 }
 
 pub spec fn Lookup.is_sifted(self, sifted: Sifted, firsts: [u32]) -> Bool {
+  opaque
+
+  claim if result { sifted.rows.size <= sifted.end <= firsts.size }
+
   sifted.end <= firsts.size
     and sifted.rows == range_list(0, sifted.end).filter(row => @begins_a_pair(firsts[row]))
 }
@@ -244,4 +301,97 @@ proof fn one_more_found(lookup: Lookup, before: Set<IdPair>, after: Set<IdPair>,
   claim lookup.ids.count(ids => ids is some(each) and after.has(each))
     == lookup.ids.count(ids => ids is some(each) and before.has(each))
       + Int(lookup.known.has(pair) and not before.has(pair))
+}
+
+proof fn totals_fit(lookup: Lookup, repeats: [Int], cells: [IdPair], cap: Size?) {
+  require lookup.are_repeats(repeats), cells.size <= max_rows
+  claim totals_of(lookup.key_rows(repeats, cells), cap).is_within(max_rows)
+  claim every count in repeats { count <= max_rows }
+
+  prove lookup.key_rows(repeats, cells).map(key => key.repeats) == repeats
+
+  tallies.totals_are_bounded(lookup.key_rows(repeats, cells), cap)
+}
+
+proof fn sifted_cells(lookup: Lookup, sifted: Sifted, firsts: [u32], seconds: [u32]) {
+  require firsts.size == seconds.size, lookup.is_sifted(sifted, firsts)
+
+  spec cells = lookup.cells_worth_reading(firsts, seconds)
+  claim sifted.rows.size <= cells.size <= firsts.size
+  claim every at, row in sifted.rows {
+    row < firsts.size and cells[at] == (firsts[row], seconds[row])
+  }
+
+  claim if sifted.end == firsts.size { sifted.rows.size == cells.size }
+
+  all = zip(firsts, seconds)
+  sifts_alike(lookup, firsts, all, sifted.end)
+  prove cells
+    == all[..sifted.end].filter(pair => lookup.begins_a_pair(pair.0))
+      + all[sifted.end..].filter(pair => lookup.begins_a_pair(pair.0))
+}
+
+proof fn sifts_alike(lookup: Lookup, firsts: [u32], cells: [IdPair], end: Int) {
+  require 0 <= end <= cells.size,
+    cells.size == firsts.size,
+    every row, pair in cells { pair.0 == firsts[row] }
+  claim range_list(0, end).filter(row => lookup.begins_a_pair(firsts[row])).map(row => cells[row])
+    == cells[..end].filter(pair => lookup.begins_a_pair(pair.0))
+
+  if end > 0 { sifts_alike(lookup, firsts, cells, end - 1) }
+}
+
+pub proof fn nothing_is_tallied(lookup: Lookup, cells: [IdPair], repeats: [Int], cap: Size?) {
+  claim lookup.has_tallied(Progress {}, cells, repeats, cap)
+}
+
+// The rows that are sifted out match nothing, so a tally grows toward the totals of all the rows.
+pub proof fn progress_is_part(
+  lookup: Lookup,
+  firsts: [u32],
+  seconds: [u32],
+  repeats: [Int],
+  cap: Size?,
+  sifted: Sifted,
+  progress: Progress,
+) {
+  require firsts.size == seconds.size,
+    firsts.size <= max_rows,
+    lookup.are_repeats(repeats),
+    lookup.is_sifted(sifted, firsts)
+  require lookup.has_tallied(progress, lookup.cells_worth_reading(firsts, seconds), repeats, cap)
+
+  spec whole = lookup.key_rows(repeats, zip(firsts, seconds))
+  spec so_far = progress.tally.totals()
+  claim so_far.is_within(max_rows) and so_far.is_part_of(totals_of(whole, cap))
+  claim if sifted.end == firsts.size and progress.read == sifted.rows.size {
+    so_far == totals_of(whole, cap)
+  }
+
+  cells = lookup.cells_worth_reading(firsts, seconds)
+  sifted_cells(lookup, sifted, firsts, seconds)
+  prove every ids in lookup.ids {
+    rows_with(ids, cells) == rows_with(ids, zip(firsts, seconds))
+  } by {
+    if ids is some(pair) {
+      prove lookup.known.has(pair) and lookup.begins_a_pair(pair.0)
+      sifting_keeps(lookup, zip(firsts, seconds), pair)
+    }
+  }
+
+  prove lookup.key_rows(repeats, cells) == whole
+  totals_fit(lookup, repeats, cells[..progress.read], cap)
+  prove every ids in lookup.ids {
+    rows_with(ids, cells[..progress.read]) <= rows_with(ids, cells)
+  }
+
+  tallies.fewer_matches_are_part(lookup.key_rows(repeats, cells[..progress.read]), whole, cap)
+}
+
+proof fn sifting_keeps(lookup: Lookup, cells: [IdPair], wanted: IdPair) {
+  require lookup.begins_a_pair(wanted.0)
+  claim cells.filter(pair => lookup.begins_a_pair(pair.0)).count_of(wanted)
+    == cells.count_of(wanted)
+
+  if cells.size > 0 { sifting_keeps(lookup, cells[..cells.size - 1], wanted) }
 }

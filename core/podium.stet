@@ -10,7 +10,9 @@ pub type Podium { held: Set<Entry>, heap: Heap<Entry>, pub readonly limit: Size 
   claim @heap.size == 0 or @held.has(@heap.items()[0])
 
 pub fn Podium.new(limit: Size) -> Podium {
-  claim result.limit == limit and result.items().size == 0
+  claim result.limit == limit
+    and result.items().size == 0
+    and every entry: Entry { not result.holds(entry) }
 
   Podium { held: Set(), heap: Heap(), limit }
 }
@@ -32,13 +34,18 @@ pub fn Podium.offer(edit self, entry: Entry) -> ignorable Entry? {
 
   claim if result is some(loser) { (old self).holds(loser) and is_ahead(entry, loser) }
   claim if (old self).holds(entry) { result is none }
+  claim @items().size == min(@limit, (old self).items().size + Int(not (old self).holds(entry)))
   claim every other: Entry {
     if other == entry or (old self).settles(other) { @settles(other) }
   }
 
   if not @admits(entry) or @held.has(entry) { return none }
   loser: Entry? = if @held.size == @limit { @heap.peek() } else { none }
-  if loser is some(worst) { @withdraw(worst) }
+  if loser is some(worst) {
+    prove every kept in @held { kept == worst or is_ahead(kept, worst) }
+    @withdraw(worst)
+  }
+
   @held.add(entry)
   @heap.push(entry, is_worse)
   loser
@@ -71,13 +78,20 @@ pub fn Podium.best_first(self) -> List<Entry> {
 
 // The claims are written in these terms.
 
-pub spec fn Podium.items(self) -> [Entry] { @held.keys() }
+pub spec fn Podium.items(self) -> [Entry] {
+  claim result.all_distinct(entry => entry) and result.size <= @limit
+  claim every entry: Entry { result.has(entry) == @holds(entry) }
+
+  @held.keys()
+}
 
 pub spec fn Podium.holds(self, entry: Entry) -> Bool { @held.has(entry) }
 
 // Whether every place is taken by an entry that's ahead of this one.
 pub spec fn Podium.shuts_out(self, entry: Entry) -> Bool {
-  @items().size == @limit and every kept in @items() { is_ahead(kept, entry) }
+  @items().size == @limit and every kept: Entry {
+    if @holds(kept) { is_ahead(kept, entry) }
+  }
 }
 
 // Whether an entry either has a place or doesn't deserve one.

@@ -171,7 +171,7 @@ pub spec fn by_key<K: Exact>(rows: [K], keys: [K], weight: fn(K) -> Int) -> Int 
 }
 
 // Weighing each distinct key by its repeats is the same as going through the rows one by one.
-pub proof fn by_key_is_by_row<K: Key>(rows: [K], keys: [K], weight: fn(K) -> Int) {
+pub proof fn by_key_is_by_row<K: Exact>(rows: [K], keys: [K], weight: fn(K) -> Int) {
   require keys.all_distinct(key => key)
   claim by_key(rows, keys, weight) == rows.sum(row => if keys.has(row) { weight(row) } else { 0 })
 
@@ -187,6 +187,14 @@ pub proof fn by_key_is_by_row<K: Key>(rows: [K], keys: [K], weight: fn(K) -> Int
       )
     }
   }
+}
+
+pub proof fn repeats_fit<K: Key + Copy>(wanted: Query<K>) {
+  claim wanted.repeats.sum() <= wanted.rows.size and every count in wanted.repeats { count > 0 }
+
+  prove wanted.repeats == wanted.keys.map(key => wanted.rows.count_of(key))
+
+  by_key_is_by_row(wanted.rows, wanted.keys, _ => 1)
 }
 
 proof fn filter_then_map<T: Exact, K: Exact>(items: [T], key: fn(T) -> K, keep: fn(K) -> Bool) {

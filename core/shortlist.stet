@@ -7,20 +7,25 @@ import ./terms { Entry, Span, Terms, is_ahead }
 // If there's a limit per table, an entry needs a place on its table's podium to have one overall.
 pub type Shortlist { pub readonly terms: read Terms, overall: Podium, by_table: Map<Span, Podium> }
   claim @overall.limit == @terms.limit
+  claim every _, podium in @by_table { @terms.per_table == podium.limit }
   claim every table, podium in @by_table {
-    @terms.per_table == podium.limit and every entry in podium.items() {
-      @terms.tables.get(entry.first) == table and @overall.settles(entry)
+    every entry: Entry {
+      if podium.holds(entry) {
+        @terms.tables.get(entry.first) == table and @overall.settles(entry)
+      }
     }
   }
 
-  claim @terms.per_table is none or every entry in @overall.items() {
-    @terms.tables.get(entry.first) is some(table)
-      and @by_table.get(table) is some(podium)
-      and podium.holds(entry)
+  claim every entry: Entry {
+    if @terms.per_table is not none and @overall.holds(entry) {
+      @terms.tables.get(entry.first) is some(table)
+        and @by_table.get(table) is some(podium)
+        and podium.holds(entry)
+    }
   }
 
 pub fn Shortlist.new(terms: Terms) -> Shortlist {
-  claim identical(result.terms, terms) and result.items().size == 0
+  claim identical(result.terms, terms) and every entry: Entry { not result.holds(entry) }
 
   Shortlist { terms, overall: Podium.new(terms.limit), by_table: Map() }
 }
@@ -28,6 +33,13 @@ pub fn Shortlist.new(terms: Terms) -> Shortlist {
 pub fn Shortlist.admits(self, entry: Entry) -> Bool {
   require entry.first < @terms.tables.size
   claim result == not @shuts_out(entry)
+
+  // If an entry isn't admitted, one that's no better and begins with the same column isn't either.
+  claim if not result {
+    every lesser: Entry {
+      if lesser.first == entry.first and not is_ahead(lesser, entry) { @settles(lesser) }
+    }
+  }
 
   if not @overall.admits(entry) { return false }
   per_table = @terms.per_table else return true
@@ -39,36 +51,79 @@ pub fn Shortlist.admits(self, entry: Entry) -> Bool {
 pub fn Shortlist.offer(edit self, entry: Entry) {
   require entry.first < @terms.tables.size
   claim identical(@terms, old @terms)
-  claim every kept in @items() { kept == entry or (old self).items().has(kept) }
+  claim every kept: Entry {
+    if @holds(kept) { kept == entry or (old self).holds(kept) }
+  }
+
   claim every other: Entry {
     if other == entry or (old self).settles(other) { @settles(other) }
   }
 
   if not @admits(entry) { return }
-  if @terms.per_table is some(per_table) {
-    edit podium = @by_table.get_or_insert(@terms.tables[entry.first], Podium.new(per_table))
-    if podium.offer(entry) is some(loser) { @overall.withdraw(loser) }
+  per_table = @terms.per_table else {
+    @overall.offer(entry)
+    return
   }
 
-  @overall.offer(entry)
+  edit podium = @by_table.get_or_insert(@terms.tables[entry.first], Podium.new(per_table))
+  offer_to_both(edit @overall, edit podium, entry)
+}
+
+// An entry that loses its place in its table loses any that it had overall.
+fn offer_to_both(edit overall: Podium, edit in_table: Podium, entry: Entry) {
+  proved require not overall.shuts_out(entry) and not in_table.shuts_out(entry)
+  proved require if overall.holds(entry) { in_table.holds(entry) }
+  claim overall.limit == (old overall).limit and in_table.limit == (old in_table).limit
+  claim overall.holds(entry) and in_table.holds(entry)
+  claim every other: Entry {
+    if in_table.holds(other) { other == entry or (old in_table).holds(other) }
+  }
+
+  claim every other: Entry {
+    if overall.holds(other) and other != entry {
+      (old overall).holds(other) and in_table.holds(other) == (old in_table).holds(other)
+    }
+  }
+
+  claim every other: Entry {
+    if (old in_table).shuts_out(other) { in_table.shuts_out(other) }
+  }
+
+  claim every other: Entry {
+    if (old overall).settles(other) {
+      overall.settles(other) or ((old in_table).holds(other) and in_table.shuts_out(other))
+    }
+  }
+
+  if in_table.offer(entry) is some(loser) { overall.withdraw(loser) }
+  overall.offer(entry)
 }
 
 pub fn Shortlist.best_first(self) -> List<Entry> {
   claim is_within_limits(result, @terms) and is_descending(result)
-  claim every entry in result { @items().has(entry) }
+  claim every entry in result { @holds(entry) }
   claim every entry: Entry {
     if @settles(entry) { is_settled(entry, result, @terms) }
   }
 
-  @overall.best_first()
+  winners = @overall.best_first()
+  prove every entry: Entry { is_fair_to(entry, winners, self) } by {
+    shares_are_fair(self, winners, entry)
+  }
+
+  winners
 }
 
 // The claims are written in these terms.
 
-pub spec fn Shortlist.items(self) -> [Entry] { @overall.items() }
+pub spec fn Shortlist.holds(self, entry: Entry) -> Bool {
+  opaque
+  @overall.holds(entry)
+}
 
 // Whether better entries have taken every place, either overall or in this entry's table.
 pub spec fn Shortlist.shuts_out(self, entry: Entry) -> Bool {
+  opaque
   @overall.shuts_out(entry)
     or @terms.per_table == 0
     or (@terms.tables.get(entry.first) is some(table)
@@ -78,12 +133,14 @@ pub spec fn Shortlist.shuts_out(self, entry: Entry) -> Bool {
 
 // Whether an entry either has a place or doesn't deserve one.
 pub spec fn Shortlist.settles(self, entry: Entry) -> Bool {
+  opaque
   @overall.holds(entry) or @shuts_out(entry)
 }
 
 // Whether `winners` is what you get by ranking every candidate's entry, and then applying the limit
 // per table and the overall limit.
 pub spec fn is_top(winners: [Entry], terms: Terms, is_candidate: fn(Entry) -> Bool) -> Bool {
+  opaque
   is_within_limits(winners, terms)
     and is_descending(winners)
     and (every entry in winners { is_candidate(entry) })
@@ -113,4 +170,34 @@ pub spec fn fill_the_places(rivals: [Entry], places: Int, entry: Entry) -> Bool 
 
 pub spec fn from_table_of(entry: Entry, winners: [Entry], terms: Terms) -> [Entry] {
   winners.filter(winner => terms.tables.get(winner.first) == terms.tables.get(entry.first))
+}
+
+spec fn is_fair_to(entry: Entry, winners: [Entry], places: Shortlist) -> Bool {
+  (if places.terms.per_table is some(per_table) {
+    from_table_of(entry, winners, places.terms).size <= per_table
+  }) and if places.settles(entry) { is_settled(entry, winners, places.terms) }
+}
+
+// A table's winners are on its podium, and are all of it unless one was shut out overall.
+proof fn shares_are_fair(places: Shortlist, winners: [Entry], entry: Entry) {
+  require winners.size == places.overall.items().size, is_descending(winners)
+  require every each: Entry { winners.has(each) == places.overall.holds(each) }
+  claim is_fair_to(entry, winners, places)
+
+  share = from_table_of(entry, winners, places.terms)
+  prove winners.all_distinct(each => each)
+  prove share.all_distinct(each => each)
+  if places.terms.tables.get(entry.first) is some(table)
+      and places.by_table.get(table) is some(podium) {
+    prove every each in share { podium.holds(each) }
+    pigeonhole(share, each => each, podium.items())
+    if podium.shuts_out(entry) and not places.overall.shuts_out(entry) {
+      prove every each in podium.items() { podium.holds(each) and places.overall.holds(each) }
+      prove every each in podium.items() { winners.has(each) and share.has(each) }
+      pigeonhole(podium.items(), each => each, share)
+    }
+  } else if places.terms.per_table is not none {
+    prove every each in share { places.overall.holds(each) }
+    prove share.size == 0
+  }
 }

@@ -1,7 +1,8 @@
 // The terms of one search: which candidates it may suggest, and what it ranks them by. A candidate
 // is a column, or an ordered pair of columns.
 
-import ./tallies { Tally, Totals, totals_of }
+import ./query { covered }
+import ./tallies { KeyRows, Tally, Totals, totals_of }
 
 // The columns of one table, from `first` up to but not `end`, and how many rows they have.
 pub data Span { first: Size, end: Size, rows: Size }
@@ -74,7 +75,12 @@ pub spec fn Terms.includes(self, column: Int) -> Bool {
 
 // `rows` is the query as it was given, and `cells` is the candidate's key in each of its rows.
 pub spec fn Terms.totals<K: Exact>(self, rows: [K], keys: [K], cells: [K]) -> Totals {
-  totals_of(keys, key => rows.count_of(key), key => cells.count_of(key), @cap)
+  opaque
+  totals_of(key_rows(rows, keys, cells), @cap)
+}
+
+pub spec fn key_rows<K: Exact>(rows: [K], keys: [K], cells: [K]) -> [KeyRows] {
+  keys.map(key => KeyRows { repeats: rows.count_of(key), matches: cells.count_of(key) })
 }
 
 // Whether a candidate with these totals may be suggested, and this is its entry.
@@ -89,4 +95,65 @@ pub spec fn Terms.is_entry(self, entry: Entry, totals: Totals) -> Bool {
     } else {
       entry.added_rows == 0 and entry.unused_rows == 0
     }
+}
+
+// Whether a tally is right in all that these terms look at.
+pub spec fn Terms.agrees(self, tally: Tally, totals: Totals) -> Bool {
+  if @counts_rows() { return tally.totals() == totals }
+  tally.matched == totals.matched and not tally.is_over_cap and not totals.is_over_cap
+}
+
+// Whether a tally errs only in the candidate's favor.
+pub spec fn Terms.is_hope(self, tally: Tally, totals: Totals) -> Bool {
+  tally.totals().is_part_of(totals)
+    and tally.matched >= totals.matched
+    and (tally.kept >= totals.kept or not @by_rows_kept)
+}
+
+pub spec fn is_at_least(hope: Entry?, entry: Entry) -> Bool {
+  hope is some(best) and not is_ahead(entry, best)
+}
+
+// The totals, which go key by key, are those of joining row by row.
+pub proof fn totals_are_the_joins<K: Exact>(terms: Terms, rows: [K], keys: [K], cells: [K]) {
+  require keys.all_distinct(key => key), every key in keys { rows.has(key) }
+
+  spec totals = terms.totals(rows, keys, cells)
+  claim totals.matched == covered(keys, cells)
+  claim totals.kept == rows.count(row => keys.has(row) and cells.has(row)) by {
+    query.by_key_is_by_row(rows, keys, key => Int(cells.has(key)))
+  }
+
+  claim totals.matched + totals.duplicates == cells.count(cell => keys.has(cell)) by {
+    query.by_key_is_by_row(cells, keys, _ => 1)
+  }
+
+  claim totals.kept + totals.added_rows
+      == rows.sum(row => if keys.has(row) { cells.count_of(row) } else { 0 }) by {
+    query.by_key_is_by_row(rows, keys, key => cells.count_of(key))
+  }
+
+  claim totals.is_over_cap
+    == (terms.cap is some(cap) and any key in keys { cells.count_of(key) > cap })
+  claim totals.matched <= totals.kept and 0 <= totals.duplicates <= totals.added_rows
+
+  totals_by_key(terms, rows, keys, cells)
+}
+
+proof fn totals_by_key<K: Exact>(terms: Terms, rows: [K], keys: [K], cells: [K]) {
+  require every key in keys { rows.has(key) }
+
+  spec totals = terms.totals(rows, keys, cells)
+  claim totals.matched == covered(keys, cells)
+  claim totals.kept == query.by_key(rows, keys, key => Int(cells.has(key)))
+  claim totals.matched + totals.duplicates == query.by_key(cells, keys, _ => 1)
+  claim totals.kept + totals.added_rows == query.by_key(rows, keys, key => cells.count_of(key))
+  claim totals.matched <= totals.kept and 0 <= totals.duplicates <= totals.added_rows
+
+  if keys.size > 0 {
+    before = keys[..keys.size - 1]
+    totals_by_key(terms, rows, before, cells)
+    prove key_rows(rows, keys, cells)[..keys.size - 1] == key_rows(rows, before, cells)
+    tallies.one_more_key(key_rows(rows, keys, cells), terms.cap)
+  }
 }

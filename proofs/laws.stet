@@ -57,6 +57,11 @@ pub proof fn blanks_never_match(index: Index, values: [Text], options: Options, 
 
   claim if values.all(value => index.blanks.has(value)) {
     index.search(values, options, choices).size == 0
+  } by {
+    prove index.keys_of(values).size == 0
+    if index.search(values, options, choices).first() is some(found) {
+      prove found.coverage.matched > 0 and index.is_right(found, values, options.examples)
+    }
   }
 }
 
