@@ -3,7 +3,7 @@
 
 pub module
 
-part proofs/laws
+part steps, proofs/laws, proofs/ranked
 
 import ./core/pair_ranking
 import ./core/pairs { Lookup, pair_cells }
@@ -11,7 +11,8 @@ import ./core/query { Query, covered, distinct, join_too_large, safe_rows }
 import ./core/ranking { Value }
 import ./core/shortlist { is_top }
 import ./core/store { Holder, Store, column_of, listed_rows, rows_in }
-import ./core/terms { Entry, Span, Terms, key_rows, totals_are_the_joins }
+import ./core/tallies { max_rows }
+import ./core/terms { Entry, Span, Terms, is_ahead, key_rows, totals_are_the_joins }
 
 const default_examples = 5
 
@@ -195,12 +196,9 @@ pub fn Index.search(
   options: Options = Options {},
   choices: Choices = Choices {},
 ) -> List<Suggestion<Text>> {
-  spec keys = @keys_of(values)
-  spec asked = @terms_of(options, choices, keys.size)
-  spec winners = result.map(found => @entry_of(found, found.column, found.column, choices))
-  claim is_top(winners, asked, entry => @is_true(entry, asked, values, keys))
+  spec winners = result.map(found => @candidate_of(found.table, found.column, found.column))
+  claim follows_the_steps(winners, options, choices, each => @column_outcome(each, values))
   claim every found in result { @is_right(found, values, options.examples) }
-  claim every found in result { found.coverage.matched > 0 }
   claim terminates
   claim never panics except [join_too_large]
   claim before join_too_large { values.size > safe_rows }
@@ -210,21 +208,9 @@ pub fn Index.search(
   terms = @terms_of(options, choices, wanted.keys.size)
   entries = @rank_columns(wanted, holders, terms)
   suggestions = entries.map(entry => @describe(wanted, holders, entry.first, options.examples))
-  prove every at, found in suggestions {
-    @entry_of(found, found.column, found.column, choices) == entries[at]
-      and found.coverage.matched > 0
-  } by {
-    figures_are_the_totals(
-      found.figures(),
-      terms,
-      values,
-      keys,
-      @store.columns()[entries[at].first],
-      options.examples,
-    )
-  }
-
-  prove suggestions.map(found => @entry_of(found, found.column, found.column, choices)) == entries
+  prove suggestions.map(found => @candidate_of(found.table, found.column, found.column))
+    == candidates_of(entries)
+  proof columns_follow_the_steps(self, values, options, choices, terms, entries)
   suggestions
 }
 
@@ -250,19 +236,8 @@ fn Index.rank_columns(self, wanted: Query<Text>, holders: [[Holder]], terms: Ter
 
 // The terms of a search for `total` distinct keys.
 fn Index.terms_of(self, options: Options, choices: Choices, total: Size) -> Terms {
-  claim result.limit == options.limit and result.needed == options.needed(total)
-  claim result.per_table == choices.per_table and result.cap == choices.max_matches
-  claim result.by_rows_kept == choices.by_rows_kept and result.closest_fit == choices.closest_fit
-  claim pair_ranking.are_spans(result.tables, @store)
-  claim every number, span in result.tables {
-    every other, label in @labels {
-      (span.first <= other < span.end) == (label.table == @labels[number].table)
-    }
-  }
-
-  claim every number, span in result.tables {
-    result.left_out.has(span) == choices.leave_out.has(@labels[number].table)
-  }
+  claim @are_terms(result, options, choices, total)
+    and pair_ranking.are_spans(result.tables, @store)
 
   Terms {
     tables: @spans,
@@ -303,12 +278,9 @@ pub fn Index.search_pairs(
   options: Options = Options {},
   choices: Choices = Choices {},
 ) -> List<Suggestion<Pair>> {
-  spec keys = @pair_keys_of(values)
-  spec asked = @terms_of(options, choices, keys.size)
-  spec winners = result.map(found => @entry_of(found, found.column.0, found.column.1, choices))
-  claim is_top(winners, asked, entry => pair_ranking.is_true(entry, @store, asked, values, keys))
+  spec winners = result.map(found => @candidate_of(found.table, found.column.0, found.column.1))
+  claim follows_the_steps(winners, options, choices, each => @pair_outcome(each, values))
   claim every found in result { @is_right_pair(found, values, options.examples) }
-  claim every found in result { found.coverage.matched > 0 }
   claim terminates
   claim never panics except [join_too_large]
   claim before join_too_large { values.size > safe_rows }
@@ -321,22 +293,9 @@ pub fn Index.search_pairs(
     @describe_pair(wanted, lookup, entry.first, entry.second, options.examples)
   })
 
-  prove every at, found in suggestions {
-    @entry_of(found, found.column.0, found.column.1, choices) == entries[at]
-      and found.coverage.matched > 0
-  } by {
-    figures_are_the_totals(
-      found.figures(),
-      terms,
-      values,
-      keys,
-      pair_cells(@store, entries[at].first, entries[at].second),
-      options.examples,
-    )
-  }
-
-  prove suggestions.map(found => @entry_of(found, found.column.0, found.column.1, choices))
-    == entries
+  prove suggestions.map(found => @candidate_of(found.table, found.column.0, found.column.1))
+    == candidates_of(entries)
+  proof pairs_follow_the_steps(self, values, options, choices, terms, entries)
   suggestions
 }
 
@@ -530,22 +489,6 @@ spec fn Index.is_true(self, entry: Entry, terms: Terms, values: [Text], keys: [T
     and terms.is_entry(entry, terms.totals(values, keys, cells))
 }
 
-spec fn Index.entry_of<K>(
-  self,
-  found: Suggestion<K>,
-  first: Str,
-  second: Str,
-  choices: Choices,
-) -> Entry {
-  Entry {
-    score: if choices.by_rows_kept { found.join.kept } else { found.coverage.matched },
-    added_rows: if choices.closest_fit { found.join.inner_rows - found.join.kept } else { 0 },
-    unused_rows: if choices.closest_fit { found.unused_rows } else { 0 },
-    first: @number_of(found.table, first),
-    second: @number_of(found.table, second),
-  }
-}
-
 // Whether a table really has the fault that a refusal names.
 spec fn Index.is_true_reason(
   self,
@@ -576,28 +519,4 @@ proof fn matches_agree<K: Exact>(keys: [K], cells: [K], matches_of: fn(K) -> Int
   claim if every key in keys { matches_of(key) == cells.count_of(key) } {
     keys.filter(key => matches_of(key) == 0) == keys.filter(key => not cells.has(key))
   }
-}
-
-// A candidate is ranked by the same numbers that its suggestion shows.
-proof fn figures_are_the_totals<K: Exact>(
-  figures: (Coverage, [K], JoinSize, Size),
-  terms: Terms,
-  rows: [K],
-  keys: [K],
-  cells: [K],
-  examples: Int,
-) {
-  require keys.all_distinct(key => key), every key in keys { rows.has(key) }
-  require describes(figures, rows, keys, cells, examples)
-
-  spec join = figures.2
-  spec totals = terms.totals(rows, keys, cells)
-  claim totals.matched == figures.0.matched and totals.kept == join.kept
-  claim totals.added_rows == join.inner_rows - join.kept
-  claim cells.size - totals.matched - totals.duplicates == figures.3
-  claim totals.is_over_cap == (terms.cap is some(cap) and join.most_matches > cap)
-  claim join.kept + join.dropped == rows.size
-  claim if join.most_matches <= 1 { join.inner_rows == join.kept }
-
-  totals_are_the_joins(terms, rows, keys, cells)
 }

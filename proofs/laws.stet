@@ -59,9 +59,7 @@ pub proof fn blanks_never_match(index: Index, values: [Text], options: Options, 
     index.search(values, options, choices).size == 0
   } by {
     prove index.keys_of(values).size == 0
-    if index.search(values, options, choices).first() is some(found) {
-      prove found.coverage.matched > 0 and index.is_right(found, values, options.examples)
-    }
+    columns_are_allowed(index, values, options, choices, index.search(values, options, choices))
   }
 }
 
@@ -77,6 +75,9 @@ pub proof fn half_blank_pairs_never_match(
 
   claim if values.all(pair => index.blanks.has(pair.0) or index.blanks.has(pair.1)) {
     index.search_pairs(values, options, choices).size == 0
+  } by {
+    prove index.pair_keys_of(values).size == 0
+    pairs_are_allowed(index, values, options, choices, index.search_pairs(values, options, choices))
   }
 }
 
