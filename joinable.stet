@@ -289,8 +289,10 @@ pub fn Index.search_pairs(
   lookup = Lookup.new(@store, wanted.keys)
   terms = @terms_of(options, choices, wanted.keys.size)
   entries = pair_ranking.best(@store, terms, wanted, lookup)
-  suggestions = entries.map(entry => {
-    @describe_pair(wanted, lookup, entry.first, entry.second, options.examples)
+
+  // With `entries.map`, the proof that this never panics fails in some programs.
+  suggestions = List.filled_by(entries.size, at => {
+    @describe_pair(wanted, lookup, entries[at].first, entries[at].second, options.examples)
   })
 
   prove suggestions.map(found => @candidate_of(found.table, found.column.0, found.column.1))
