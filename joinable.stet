@@ -223,7 +223,6 @@ fn Index.rank_columns(self, wanted: Query<Text>, holders: [[Holder]], terms: Ter
   values =
     List.filled_by(holders.size, at => Value { holders: holders[at], repeats: wanted.repeats[at] })
   proof query.repeats_fit(wanted)
-  prove values.map(value => value.repeats) == wanted.repeats
   prove every number, cells in @store.columns() {
     ranking.column_totals(values, number, terms.cap)
       == terms.totals(wanted.rows, wanted.keys, cells)

@@ -498,7 +498,6 @@ proof fn pair_is_bounded(search: Search, first: Size, second: Size) {
   cells = pair_cells(search.store, first, second)
   totals_are_the_joins(search.terms, rows, keys, cells)
   prove totals.kept == covered(rows.filter(row => keys.has(row)), cells)
-  ceiling_holds(search.store, keys, first, second)
   ceiling_holds(search.store, rows.filter(row => keys.has(row)), first, second)
 }
 

@@ -109,8 +109,6 @@ pub fn Lookup.tally_batch(
   proof sifted_cells(self, sifted, firsts, seconds)
   start = progress.read
   for at in start..min(start + batch_rows, sifted.rows.size) {
-    invariant progress.read == at and @has_tallied(progress, cells, repeats, cap)
-
     row = sifted.rows[at]
     @tally_pair((firsts[row], seconds[row]), repeats, cap, edit progress, proof_only(cells))
   }
@@ -308,8 +306,6 @@ proof fn totals_fit(lookup: Lookup, repeats: [Int], cells: [IdPair], cap: Size?)
   claim totals_of(lookup.key_rows(repeats, cells), cap).is_within(max_rows)
   claim every count in repeats { count <= max_rows }
 
-  prove lookup.key_rows(repeats, cells).map(key => key.repeats) == repeats
-
   tallies.totals_are_bounded(lookup.key_rows(repeats, cells), cap)
 }
 
@@ -370,28 +366,9 @@ pub proof fn progress_is_part(
 
   cells = lookup.cells_worth_reading(firsts, seconds)
   sifted_cells(lookup, sifted, firsts, seconds)
-  prove every ids in lookup.ids {
-    rows_with(ids, cells) == rows_with(ids, zip(firsts, seconds))
-  } by {
-    if ids is some(pair) {
-      prove lookup.known.has(pair) and lookup.begins_a_pair(pair.0)
-      sifting_keeps(lookup, zip(firsts, seconds), pair)
-    }
-  }
 
   prove lookup.key_rows(repeats, cells) == whole
   totals_fit(lookup, repeats, cells[..progress.read], cap)
-  prove every ids in lookup.ids {
-    rows_with(ids, cells[..progress.read]) <= rows_with(ids, cells)
-  }
 
   tallies.fewer_matches_are_part(lookup.key_rows(repeats, cells[..progress.read]), whole, cap)
-}
-
-proof fn sifting_keeps(lookup: Lookup, cells: [IdPair], wanted: IdPair) {
-  require lookup.begins_a_pair(wanted.0)
-  claim cells.filter(pair => lookup.begins_a_pair(pair.0)).count_of(wanted)
-    == cells.count_of(wanted)
-
-  if cells.size > 0 { sifting_keeps(lookup, cells[..cells.size - 1], wanted) }
 }

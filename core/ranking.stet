@@ -175,7 +175,6 @@ fn tally_all(edit tallies: List<Tally>, value: Value, cap: Size?) {
         .grown(value.repeats, 0, listed_rows(value.holders[..at], column), cap)
     }
 
-    prove listed_rows(value.holders[..at], holder.column) == 0
     tallies[holder.column].add(value.repeats, 0, holder.rows, cap)
   }
 }
@@ -198,7 +197,6 @@ fn tally_some(edit tallies: List<Tally>, value: Value, cap: Size?, columns: [Siz
         == if columns[..at].has(each) { with_value(before, value, each, cap) } else { before }
     }
 
-    prove not columns[..at].has(column)
     tallies[column].add(value.repeats, 0, rows_in(value.holders, column), cap)
   }
 }
@@ -272,6 +270,7 @@ fn tally_column(values: [Value], column: Size, terms: Terms) -> Tally {
 
   var tally = Tally {}
   for at, value in values {
+    // The tally is exact for the values so far, which keeps it far from overflowing.
     invariant tally.totals() == column_totals(values[..at], column, terms.cap)
     invariant tally.totals().is_within(rows_of(values[..at]))
 
@@ -290,7 +289,6 @@ fn Race.leaders(self) -> List<Entry> {
 
   var leaders = Shortlist.new(@terms)
   for at, column in @running {
-    invariant identical(leaders.terms, @terms)
     invariant every hope: Entry {
       if leaders.holds(hope) { @is_hope(hope) }
     }
@@ -344,13 +342,6 @@ fn Race.contenders(self) -> List<Size> {
 
   columns = @running.filter(column => @can_win(column))
   prove every column in @running { columns.has(column) or not @can_win(column) }
-  prove every entry: Entry {
-    if is_true(entry, @values, @terms)
-        and @running.has(entry.first)
-        and not columns.has(entry.first) {
-      not @can_win(entry.first) and @places.settles(entry)
-    }
-  }
 
   columns
 }
@@ -443,7 +434,6 @@ proof fn one_more_value(values: [Value], at: Size, column_count: Int, cap: Size?
       == with_value(column_totals(values[..at], column, cap), values[at], column, cap)
   } by {
     prove key_rows(values[..at + 1], column)[..at] == key_rows(values[..at], column)
-    tallies.one_more_key(key_rows(values[..at + 1], column), cap)
   }
 
   claim every column: Int {

@@ -186,18 +186,11 @@ proof fn shares_are_fair(places: Shortlist, winners: [Entry], entry: Entry) {
 
   share = from_table_of(entry, winners, places.terms)
   prove winners.all_distinct(each => each)
-  prove share.all_distinct(each => each)
   if places.terms.tables.get(entry.first) is some(table)
       and places.by_table.get(table) is some(podium) {
-    prove every each in share { podium.holds(each) }
     pigeonhole(share, each => each, podium.items())
     if podium.shuts_out(entry) and not places.overall.shuts_out(entry) {
-      prove every each in podium.items() { podium.holds(each) and places.overall.holds(each) }
-      prove every each in podium.items() { winners.has(each) and share.has(each) }
       pigeonhole(podium.items(), each => each, share)
     }
-  } else if places.terms.per_table is not none {
-    prove every each in share { places.overall.holds(each) }
-    prove share.size == 0
   }
 }

@@ -146,6 +146,5 @@ pub proof fn fewer_matches_are_part(part: [KeyRows], whole: [KeyRows], cap: Size
   if part.size > 0 {
     fewer_matches_are_part(part[..part.size - 1], whole[..whole.size - 1], cap)
     one_more_key(part, cap)
-    one_more_key(whole, cap)
   }
 }

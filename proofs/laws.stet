@@ -134,12 +134,6 @@ pub proof fn choices_change_no_figures(
   claim every found in index.search(values, options, choices) {
     checked = index.check(values, found.table, found.column, options.examples)
     index.has_column(found.table, found.column) and if checked is some(same) { same == found }
-  } by {
-    if index.check(values, found.table, found.column, options.examples) is some(same) {
-      keys = index.keys_of(values)
-      cells = index.cells(found.table, found.column)
-      figures_are_unique(found.figures(), same.figures(), values, keys, cells, options.examples)
-    }
   }
 }
 
@@ -154,12 +148,6 @@ pub proof fn choices_change_no_figures_of_pairs(
     index.has_column(found.table, found.column.0)
       and index.has_column(found.table, found.column.1)
       and if checked is some(same) { same == found }
-  } by {
-    if index.check_pair(values, found.table, found.column, options.examples) is some(same) {
-      keys = index.pair_keys_of(values)
-      cells = index.pair_rows(found.table, found.column)
-      figures_are_unique(found.figures(), same.figures(), values, keys, cells, options.examples)
-    }
   }
 }
 
@@ -178,16 +166,4 @@ spec fn Index.pair_rows(self, table: Str, columns: Pair) -> [Pair] {
 proof fn more_cells_cover_more<K: Key>(keys: [K], cells: [K], more: [K]) {
   require every cell in cells { more.has(cell) }
   claim covered(keys, cells) <= covered(keys, more)
-}
-
-proof fn figures_are_unique<K: Exact>(
-  a: (Coverage, [K], JoinSize, Size),
-  b: (Coverage, [K], JoinSize, Size),
-  rows: [K],
-  keys: [K],
-  cells: [K],
-  examples: Int,
-) {
-  require describes(a, rows, keys, cells, examples), describes(b, rows, keys, cells, examples)
-  claim a.0 == b.0 and identical(a.1, b.1) and a.2 == b.2 and a.3 == b.3
 }
