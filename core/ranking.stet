@@ -1,5 +1,4 @@
-// Finds the columns that hold the most of a query's values, without counting them all for every
-// column.
+// Finds the best columns for a query's values, without counting them all for every column.
 //
 // The rarest values are read first, since they cost the least and tell columns apart the best. Now
 // and then the leaders are counted to the end, and a column is dropped if it couldn't catch up with
@@ -237,6 +236,15 @@ fn Race.hope(self, column: Size) -> Entry? {
     if entry.first == column and is_true(entry, @values, @terms) { is_at_least(result, entry) }
   }
 
+  // It's no higher than it has to be, or a review would keep columns that can't win.
+  spec so_far = column_totals(@values[..@read], column, @terms.cap)
+  spec at_best = Totals {
+    ..so_far,
+    matched: so_far.matched + @values.size - @read,
+    kept: so_far.kept + rows_of(@values[@read..]),
+  }
+
+  claim if result is some(hope) { hope.second == column and @terms.is_entry(hope, at_best) }
   claim if @read == @values.size {
     every entry: Entry {
       (result == entry) == (entry.first == column and is_true(entry, @values, @terms))
