@@ -189,7 +189,8 @@ fn Index.refusal(self, name: Str, header: [Text], rows: [List<Text>]) -> TableEr
 
 // Returns the columns that hold the most of your distinct values, best first. A tie goes to the
 // column that was added first. Pass a value for each of your rows, with its repeats and blanks, to
-// get the true size of each join.
+// get the true size of each join. `choices` can change which columns are suggested, and their
+// order.
 pub fn Index.search(
   self,
   values: [Text],

@@ -1,8 +1,9 @@
-// Finds the pairs of columns that hold the most of a query's pairs of values.
+// Finds the best pairs of columns for a query's pairs of values.
 //
 // Two columns can't match more pairs than the first has first halves, or than the second has second
 // halves. The index gives those ceilings cheaply, so the rows are read only for the promising pairs
-// of columns, whose ceiling would earn them a place.
+// of columns, whose ceiling would earn them a place. Reading stops early if the rows show too many
+// repeats for the cap, or for the closest fit.
 
 import ./pairs { Lookup, Pair, Progress, Sifted, pair_cells }
 import ./query { Query, by_key, covered }

@@ -179,3 +179,16 @@ test "a pair that keeps as many rows with more keys fits closer, even if it's tr
   choices = Choices { by_rows_kept: true, closest_fit: true }
   expect pair_names(index.search_pairs(mine, Options { limit: 1 }, choices)) == "t (key, c)"
 }
+
+test "the README's example finds a lookup table" {
+  var index = Index.new()
+  index.add_table("my orders", ["country"], [["PT"], ["PT"], ["ES"]])
+  index.add_table("trips", ["from", "to"], [["PT", "ES"], ["PT", "ES"], ["ES", "PT"]])
+  index.add_table("world", ["code"], [["PT"], ["ES"], ["BR"], ["JP"]])
+  index.add_table("iberia", ["code", "name"], [["PT", "Portugal"], ["ES", "Spain"]])
+
+  lookup = Choices { leave_out: ["my orders"], max_matches: 1, closest_fit: true, per_table: 1 }
+  found = index.search(["PT", "PT", "ES"], Options { limit: 3 }, lookup)
+  expect names(found) == "iberia, world"
+  expect found.map(one => (one.join.left_rows(), one.unused_rows)) == [(3, 0), (3, 2)]
+}
