@@ -348,8 +348,18 @@ fn Race.contenders(self) -> List<Size> {
     if is_true(entry, @values, @terms) { result.has(entry.first) or @places.settles(entry) }
   }
 
-  columns = @running.filter(column => @can_win(column))
-  prove every column in @running { columns.has(column) or not @can_win(column) }
+  var columns = List<Size>()
+  for at, column in @running {
+    invariant columns.all_distinct(each => each)
+    invariant every each in columns { @running[..at].has(each) and @can_win(each) }
+    invariant every entry: Entry {
+      if is_true(entry, @values, @terms) and @running[..at].has(entry.first) {
+        columns.has(entry.first) or @places.settles(entry)
+      }
+    }
+
+    if @can_win(column) { columns.push(column) }
+  }
 
   columns
 }
