@@ -1,9 +1,9 @@
 # Notes
 
 ## Open questions about the spec
-- **Must a program that spells out a whole `Suggestion` still build, with the same answers?** We take
-  it that it needn't, since a suggestion has to gain a field. A pattern that lists the five old fields
-  needs a `..`. A literal still builds, with 0 unused rows, so it only equals a suggestion that has 0.
+- **When case and outer spaces are ignored, is another spelling of a blank also blank?** We take it
+  that it is, so `" N/A"` is blank if `"n/a"` was declared, and a cell of spaces is if `""` was.
+  Otherwise they'd be one value that's both blank and not, and rule 4 couldn't hold.
 
 ## Rules that must always hold
 1. With any mix of choices, I get exactly the columns, or pairs of columns, that I'd get by running
@@ -16,16 +16,22 @@
 2. Extra unrelated values in a column never lower its coverage.
 3. The predicted size of a join is the size that I get when I run it, repeats included.
 4. A value that I declared blank never matches anything, not even another blank.
-5. An unmatched example is one of my values, and the column really lacks it.
+5. An unmatched example is one of my values, just as I wrote it, and the column really lacks it.
 6. A table that's refused leaves the index as it was.
 7. A search or a check gives me an answer, unless a join would have 2^63 rows or more.
 8. When I cap the matches at 1, a left join on any suggestion has as many rows as I began with.
 9. Unused rows are exact, and no choice changes a candidate's figures: they're those of its check.
+10. Values are compared exactly, unless I made the index ignore case and outer spaces. Then two match
+    if they differ only in the case of A to Z, and in spaces or tabs at either end. Every rule above
+    goes by that comparison, for each half of a pair too, so spellings of one code are one distinct
+    value, and repeats of it in a join.
+11. Names of tables and columns are always compared exactly.
 
 ## Other rules
 - "Most of" a set means the most, and not more than half. Any column with a match can be suggested.
 - Coverage is in distinct values, whatever the ranking.
 - Blanks are declared once for the whole index, and that covers every table and every query.
+- An unmatched value, or pair, that I spelled in several ways is listed once, as I first spelled it.
 - A compound key starts from pairs of values, which are matched against one row of one table.
 - A search for pairs is exact, however long it takes.
 - A query with no values, or only blank ones, gets no suggestions.
@@ -33,3 +39,4 @@
   couldn't say which it meant.
 - A row with more or fewer cells than the header is refused, and isn't padded.
 - `check_pair` may name one column twice, though a search never suggests that.
+- A program that spells out a whole `Suggestion` may have to change when suggestions gain a figure.
