@@ -10,6 +10,7 @@ import ./core/pairs { Lookup, pair_cells }
 import ./core/query { Query, covered, distinct, join_too_large, safe_rows }
 import ./core/ranking { Value }
 import ./core/shortlist { is_top }
+import ./core/spelling { Comparison, Spellings, first_spelling }
 import ./core/store { Holder, Store, column_of, listed_rows, rows_in }
 import ./core/tallies { max_rows }
 import ./core/terms { Entry, Span, Terms, is_ahead, key_rows, totals_are_the_joins }
@@ -20,14 +21,14 @@ pub type Coverage = query.Coverage
 pub type JoinSize = query.JoinSize
 
 // The two values of a compound key, or the names of its two columns.
-pub type Pair = pairs.Pair
+pub type Pair = spelling.Pair
 
 // A way to join. K is Text for a single column, and Pair for a compound key.
 pub data Suggestion<K> {
   table: Text,
   column: K,
   coverage: Coverage,
-  unmatched: List<K>,  // The first few of the query's values that the column lacks.
+  unmatched: List<K>,  // The first few of the query's values that the column lacks, as given.
   join: JoinSize,
 
   // The table's rows that match none of the query's, repeats and blanks included. The default lets
@@ -97,6 +98,7 @@ type Label { table: Text, column: Text }
 
 // Tables that can be searched.
 pub type Index {
+  comparison: Comparison,  // The blanks and the store hold values in the form that this compares.
   blanks: Set<Text>,
   tables: Map<Text, Span>,
   labels: List<Label>,  // The names of each column in the store, and of its table.
@@ -117,15 +119,29 @@ pub type Index {
   claim every number, span in @spans { @store.row_count(number) == span.rows }
 
 // Returns an index with no tables. `blanks` is every value that means "no value", and so never
-// matches anything. Values are compared exactly, so include "" in a list of your own.
-pub fn Index.new(blanks: [Text] = [""]) -> Index {
-  claim result.tables.size == 0
-    and result.labels.size == 0
-    and every value: Text { result.blanks.has(value) == blanks.has(value) }
+// matches anything. A list of your own replaces the default, so include "" in it.
+//
+// Values are compared exactly, unless you set `ignore_case_and_outer_spaces`. Then two values are
+// the same if they differ only in the case of A to Z, and in spaces or tabs at either end. That
+// goes for blanks too, but never for the names of tables and columns.
+pub fn Index.new(blanks: [Text] = [""], ignore_case_and_outer_spaces: Bool = false) -> Index {
+  claim (result.comparison is :loose) == ignore_case_and_outer_spaces
+  claim result.tables.size == 0 and result.labels.size == 0 and every value: Text {
+    result.blanks.has(value) == result.comparison.forms_of(blanks).has(value)
+  }
+
   claim terminates
   claim never panics
 
-  Index { blanks: Set.of(blanks), tables: Map(), labels: [], spans: [], store: Store.new() }
+  comparison: Comparison = if ignore_case_and_outer_spaces { :loose } else { :exact }
+  Index {
+    comparison,
+    blanks: Set.of(comparison.spellings(blanks).forms()),
+    tables: Map(),
+    labels: [],
+    spans: [],
+    store: Store.new(),
+  }
 }
 
 // Adds a table, whose rows each have a cell for every name in the header. If it fails, the index is
@@ -136,7 +152,8 @@ pub fn Index.add_table(edit self, name: Str, header: [Text], rows: [List<Text>])
   claim if fails reason { @is_true_reason(reason, name, header, rows) }
   claim if succeeds {
     @labels == old @labels + labels_of(name, header)
-      and @store.columns() == (old @store).columns() + columns_of(rows, header.size)
+      and @store.columns() == (old @store).columns() + columns_of(rows, header.size, @comparison)
+      and @comparison == old @comparison
       and identical(@blanks, old @blanks)
       and every table: Text {
         @tables.has(table) == (table == name or (old @tables).has(table))
@@ -153,11 +170,11 @@ pub fn Index.add_table(edit self, name: Str, header: [Text], rows: [List<Text>])
   @spans.grow_by(header.size, span)
   for at, column in header {
     invariant @labels == old @labels + labels_of(name, header[..at])
-    invariant @store.columns() == (old @store).columns() + columns_of(rows, at)
+    invariant @store.columns() == (old @store).columns() + columns_of(rows, at, @comparison)
     invariant @store.fits(header.size - at, rows.size)
 
     @labels.push(Label { table: name, column })
-    @store.add_column(rows, at)
+    @store.add_column(rows, at, @comparison)
   }
 }
 
@@ -198,20 +215,23 @@ pub fn Index.search(
   choices: Choices = Choices {},
 ) -> List<Suggestion<Text>> {
   spec winners = result.map(found => @candidate_of(found.table, found.column, found.column))
-  claim follows_the_steps(winners, options, choices, each => @column_outcome(each, values))
+  spec forms = @comparison.forms_of(values)
+  claim follows_the_steps(winners, options, choices, each => @column_outcome(each, forms))
   claim every found in result { @is_right(found, values, options.examples) }
   claim terminates
   claim never panics except [join_too_large]
   claim before join_too_large { values.size > safe_rows }
 
-  wanted = @query_of(values)
+  spellings = @comparison.spellings(values)
+  wanted = @query_of(spellings.forms())
   holders = wanted.keys.map(value => @store.holders_of(value))
   terms = @terms_of(options, choices, wanted.keys.size)
   entries = @rank_columns(wanted, holders, terms)
-  suggestions = entries.map(entry => @describe(wanted, holders, entry.first, options.examples))
+  suggestions =
+    entries.map(entry => @describe(wanted, spellings, holders, entry.first, options.examples))
   prove suggestions.map(found => @candidate_of(found.table, found.column, found.column))
     == candidates_of(entries)
-  proof columns_follow_the_steps(self, values, options, choices, terms, entries)
+  proof columns_follow_the_steps(self, forms, options, choices, terms, entries)
   suggestions
 }
 
@@ -255,19 +275,22 @@ fn Index.terms_of(self, options: Options, choices: Choices, total: Size) -> Term
 fn Index.describe(
   self,
   wanted: Query<Text>,
+  spellings: Spellings<Text>,
   holders: [[Holder]],
   number: Size,
   examples: Size,
 ) -> Suggestion<Text> {
+  proved require wanted.rows == spellings.forms()
   proved require number < @labels.size and holders.size == wanted.keys.size
   proved require every at, value in wanted.keys { holders[at] == @store.holders_of(value) }
+  spec cells = @store.columns()[number]
   claim @number_of(result.table, result.column) == number
-  claim describes(result.figures(), wanted.rows, wanted.keys, @store.columns()[number], examples)
+  claim describes(result.figures(), spellings.given, wanted.rows, wanted.keys, cells, examples)
 
   Label { table, column } = @labels[number]
   matches = holders.map(each => rows_in(each, number))
   rows = @store.cells_of(number).size
-  suggestion(wanted, table, column, rows, matches, examples, proof_only(@store.columns()[number]))
+  suggestion(wanted, spellings, table, column, rows, matches, examples, proof_only(cells))
 }
 
 // Like `search`, for a compound key. It ranks every two different columns of a table, in both
@@ -279,41 +302,52 @@ pub fn Index.search_pairs(
   choices: Choices = Choices {},
 ) -> List<Suggestion<Pair>> {
   spec winners = result.map(found => @candidate_of(found.table, found.column.0, found.column.1))
-  claim follows_the_steps(winners, options, choices, each => @pair_outcome(each, values))
+  spec forms = @comparison.pair_forms_of(values)
+  claim follows_the_steps(winners, options, choices, each => @pair_outcome(each, forms))
   claim every found in result { @is_right_pair(found, values, options.examples) }
   claim terminates
   claim never panics except [join_too_large]
   claim before join_too_large { values.size > safe_rows }
 
-  wanted = @pair_query_of(values)
+  spellings = @comparison.pair_spellings(values)
+  wanted = @pair_query_of(spellings.forms())
   lookup = Lookup.new(@store, wanted.keys)
   terms = @terms_of(options, choices, wanted.keys.size)
   entries = pair_ranking.best(@store, terms, wanted, lookup)
 
   // With `entries.map`, the proof that this never panics fails in some programs.
   suggestions = List.filled_by(entries.size, at => {
-    @describe_pair(wanted, lookup, entries[at].first, entries[at].second, options.examples)
+    @describe_pair(
+      wanted,
+      spellings,
+      lookup,
+      entries[at].first,
+      entries[at].second,
+      options.examples,
+    )
   })
 
   prove suggestions.map(found => @candidate_of(found.table, found.column.0, found.column.1))
     == candidates_of(entries)
-  proof pairs_follow_the_steps(self, values, options, choices, terms, entries)
+  proof pairs_follow_the_steps(self, forms, options, choices, terms, entries)
   suggestions
 }
 
 fn Index.describe_pair(
   self,
   wanted: Query<Pair>,
+  spellings: Spellings<Pair>,
   lookup: Lookup,
   first: Size,
   second: Size,
   examples: Size,
 ) -> Suggestion<Pair> {
+  proved require wanted.rows == spellings.forms()
   proved require first < @labels.size and second < @labels.size
   proved require @labels[first].table == @labels[second].table
   proved require lookup.is_for(@store, wanted.keys)
   spec cells = pair_cells(@store, first, second)
-  claim describes(result.figures(), wanted.rows, wanted.keys, cells, examples)
+  claim describes(result.figures(), spellings.given, wanted.rows, wanted.keys, cells, examples)
   claim @number_of(result.table, result.column.0) == first
   claim @number_of(result.table, result.column.1) == second
 
@@ -324,7 +358,8 @@ fn Index.describe_pair(
   }
 
   rows = @store.cells_of(first).size
-  suggestion(wanted, @labels[first].table, columns, rows, matches, examples, proof_only(cells))
+  table = @labels[first].table
+  suggestion(wanted, spellings, table, columns, rows, matches, examples, proof_only(cells))
 }
 
 // Describes the join to a column that you name, however little it matches.
@@ -346,9 +381,10 @@ pub fn Index.check(
   claim before join_too_large { values.size > safe_rows }
 
   number = try @column_number(table, column)
-  wanted = @query_of(values)
+  spellings = @comparison.spellings(values)
+  wanted = @query_of(spellings.forms())
   holders = wanted.keys.map(value => @store.holders_of(value))
-  @describe(wanted, holders, number, examples)
+  @describe(wanted, spellings, holders, number, examples)
 }
 
 // Like `check`, for a compound key. A pair matches a row that has both of its values, each in its
@@ -372,8 +408,9 @@ pub fn Index.check_pair(
 
   first = try @column_number(table, columns.0)
   second = try @column_number(table, columns.1)
-  wanted = @pair_query_of(values)
-  @describe_pair(wanted, Lookup.new(@store, wanted.keys), first, second, examples)
+  spellings = @comparison.pair_spellings(values)
+  wanted = @pair_query_of(spellings.forms())
+  @describe_pair(wanted, spellings, Lookup.new(@store, wanted.keys), first, second, examples)
 }
 
 fn Index.column_number(self, table: Str, column: Str) -> Size? {
@@ -400,6 +437,7 @@ fn Index.pair_query_of(self, values: [Pair]) -> Query<Pair> {
 // has the table's key in each of its rows.
 fn suggestion<K: Key + Copy>(
   wanted: Query<K>,
+  spellings: Spellings<K>,
   table: Str,
   take column: K,
   table_rows: Size,
@@ -408,9 +446,10 @@ fn suggestion<K: Key + Copy>(
   cells: ProofOnly<List<K>>,
 ) -> Suggestion<K> {
   require matches.size == wanted.keys.size
+  proved require wanted.rows == spellings.forms()
   proved require table_rows == cells.size and matches == wanted.keys.map(key => cells.count_of(key))
   claim result.table == table and result.column == old column
-  claim describes(result.figures(), wanted.rows, wanted.keys, cells, examples)
+  claim describes(result.figures(), spellings.given, wanted.rows, wanted.keys, cells, examples)
 
   prove every at, key in wanted.keys { wanted.matches_of(matches, key) == matches[at] }
   proof matches_agree(wanted.keys, cells, key => wanted.matches_of(matches, key))
@@ -420,14 +459,15 @@ fn suggestion<K: Key + Copy>(
     table,
     column,
     coverage: wanted.coverage(matches),
-    unmatched: wanted.unmatched(matches, examples),
+    unmatched: spellings.as_given(wanted.unmatched(matches, examples)),
     join: wanted.join_size(matches),
     unused_rows: table_rows - matches.sum(),
   }
 }
 
-// The claims are written in these terms. `rows` is the query as it was given, `keys` is its
-// distinct keys that aren't blank, and `cells` is the table's key in each of its rows.
+// The claims are written in these terms. `given` is the query as it was given, and `rows` is the
+// same in the form that's compared. So are `keys`, its distinct keys that aren't blank, and
+// `cells`, the table's key in each of its rows.
 
 spec fn Suggestion.figures(self) -> (Coverage, [K], JoinSize, Size) {
   (@coverage, @unmatched, @join, @unused_rows)
@@ -436,6 +476,7 @@ spec fn Suggestion.figures(self) -> (Coverage, [K], JoinSize, Size) {
 // Whether a suggestion's figures are what joining the rows to the cells would give.
 spec fn describes<K: Exact>(
   figures: (Coverage, [K], JoinSize, Size),
+  given: [K],
   rows: [K],
   keys: [K],
   cells: [K],
@@ -446,7 +487,7 @@ spec fn describes<K: Exact>(
   coverage.matched == covered(keys, cells)
     and coverage.total == keys.size
     and unmatched.size == min(examples, missing.size)
-    and unmatched.is_prefix_of(missing)
+    and unmatched.is_prefix_of(missing.map(key => first_spelling(key, given, rows)))
     and join.is_of(rows.map(row => if keys.has(row) { cells.count_of(row) } else { 0 }))
     and unused_rows == cells.count(cell => not keys.has(cell))
 }
@@ -462,8 +503,9 @@ spec fn Index.number_of(self, table: Str, column: Str) -> Size {
 
 // Whether a suggestion describes the column that it names.
 spec fn Index.is_right(self, found: Suggestion<Text>, values: [Text], examples: Int) -> Bool {
+  forms = @comparison.forms_of(values)
   @store.columns().get(@number_of(found.table, found.column)) is some(cells)
-    and describes(found.figures(), values, @keys_of(values), cells, examples)
+    and describes(found.figures(), values, forms, @keys_of(forms), cells, examples)
 }
 
 spec fn Index.pair_keys_of(self, values: [Pair]) -> [Pair] {
@@ -473,12 +515,14 @@ spec fn Index.pair_keys_of(self, values: [Pair]) -> [Pair] {
 spec fn Index.is_right_pair(self, found: Suggestion<Pair>, values: [Pair], examples: Int) -> Bool {
   first = @number_of(found.table, found.column.0)
   second = @number_of(found.table, found.column.1)
+  forms = @comparison.pair_forms_of(values)
   first < @labels.size
     and second < @labels.size
     and describes(
       found.figures(),
       values,
-      @pair_keys_of(values),
+      forms,
+      @pair_keys_of(forms),
       pair_cells(@store, first, second),
       examples,
     )
@@ -513,8 +557,8 @@ spec fn labels_of(table: Str, header: [Text]) -> [Label] {
   header.map(column => Label { table, column })
 }
 
-spec fn columns_of(rows: [List<Text>], count: Int) -> [[Text]] {
-  range_list(0, count).map(at => column_of(rows, at))
+spec fn columns_of(rows: [List<Text>], count: Int, comparison: Comparison) -> [[Text]] {
+  range_list(0, count).map(at => comparison.forms_of(column_of(rows, at)))
 }
 
 proof fn matches_agree<K: Exact>(keys: [K], cells: [K], matches_of: fn(K) -> Int) {

@@ -427,14 +427,15 @@ proof fn columns_are_allowed(
   found: [Suggestion<Text>],
 ) {
   spec winners = found.map(one => index.candidate_of(one.table, one.column, one.column))
+  spec forms = index.comparison.forms_of(values)
 
-  require follows_the_steps(winners, options, choices, each => index.column_outcome(each, values))
+  require follows_the_steps(winners, options, choices, each => index.column_outcome(each, forms))
   require every one in found { index.is_right(one, values, options.examples) }
 
   claim every at, one in found {
     choices.allow(one.table, one.coverage, one.join, values.size)
   } by {
-    prove index.column_outcome(winners[at], values) is some(join)
+    prove index.column_outcome(winners[at], forms) is some(join)
       and join.is_allowed(options, choices)
     cells = index.cells(one.table, one.column)
     figures_are_allowed(
@@ -443,7 +444,8 @@ proof fn columns_are_allowed(
       options,
       choices,
       values,
-      index.keys_of(values),
+      forms,
+      index.keys_of(forms),
       cells,
     )
   }
@@ -457,15 +459,15 @@ proof fn pairs_are_allowed(
   found: [Suggestion<Pair>],
 ) {
   spec winners = found.map(one => index.candidate_of(one.table, one.column.0, one.column.1))
+  spec forms = index.comparison.pair_forms_of(values)
 
-  require follows_the_steps(winners, options, choices, each => index.pair_outcome(each, values))
+  require follows_the_steps(winners, options, choices, each => index.pair_outcome(each, forms))
   require every one in found { index.is_right_pair(one, values, options.examples) }
 
   claim every at, one in found {
     choices.allow(one.table, one.coverage, one.join, values.size)
   } by {
-    prove index.pair_outcome(winners[at], values) is some(join)
-      and join.is_allowed(options, choices)
+    prove index.pair_outcome(winners[at], forms) is some(join) and join.is_allowed(options, choices)
     cells = index.pair_rows(one.table, one.column)
     figures_are_allowed(
       one.figures(),
@@ -473,7 +475,8 @@ proof fn pairs_are_allowed(
       options,
       choices,
       values,
-      index.pair_keys_of(values),
+      forms,
+      index.pair_keys_of(forms),
       cells,
     )
   }
@@ -484,11 +487,12 @@ proof fn figures_are_allowed<K: Exact>(
   table: Text,
   options: Options,
   choices: Choices,
+  given: [K],
   rows: [K],
   keys: [K],
   cells: [K],
 ) {
-  require describes(figures, rows, keys, cells, options.examples)
+  require describes(figures, given, rows, keys, cells, options.examples)
   require run_join(table, rows, keys, cells).is_allowed(options, choices)
   claim choices.allow(table, figures.0, figures.2, rows.size)
 }
