@@ -3,18 +3,46 @@ import joinable { Choices, Coverage, JoinSize, Options, Pair, Suggestion }
 
 pub data Table { name: Text, header: List<Text>, rows: List<List<Text>> }
 
+// Whether two values are the same. `is_loose` says that case and outer spaces are ignored.
+fn is_same(a: Str, b: Str, is_loose: Bool) -> Bool {
+  if not is_loose { return a == b }
+  without_outer_spaces(a).equals_no_case_ascii(without_outer_spaces(b))
+}
+
+fn without_outer_spaces(bytes: [u8]) -> [u8] {
+  var start = 0, end = bytes.size
+  while start < end and bytes[start] is ' ' | '\t' { start += 1 }
+  while start < end and bytes[end - 1] is ' ' | '\t' { end -= 1 }
+  bytes[start..end]
+}
+
+fn is_among(value: Str, blanks: [Text], is_loose: Bool) -> Bool {
+  blanks.any(blank => is_same(value, blank, is_loose))
+}
+
 // Every column's suggestion, in the order of the tables.
 pub fn compare_columns(
   tables: [Table],
   blanks: [Text],
   values: [Text],
   examples: Size,
+  is_loose: Bool = false,
 ) -> List<Suggestion<Text>> {
   var all = List<Suggestion<Text>>()
   for table in tables {
     for at, name in table.header {
       cells = table.rows.map(row => row[at])
-      all.push(run_join(values, cells, value => blanks.has(value), table.name, name, examples))
+      all.push(
+        run_join(
+          values,
+          cells,
+          (mine, theirs) => is_same(mine, theirs, is_loose),
+          value => is_among(value, blanks, is_loose),
+          table.name,
+          name,
+          examples,
+        )
+      )
     }
   }
 
@@ -27,6 +55,7 @@ pub fn compare_pairs(
   blanks: [Text],
   values: [Pair],
   examples: Size,
+  is_loose: Bool = false,
 ) -> List<Suggestion<Pair>> {
   var all = List<Suggestion<Pair>>()
   for table in tables {
@@ -36,7 +65,15 @@ pub fn compare_pairs(
         cells: List<Pair> = table.rows.map(row => (row[a], row[b]))
         names: Pair = (first, second)
         all.push(
-          run_join(values, cells, pair => has_blank(pair, blanks), table.name, names, examples)
+          run_join(
+            values,
+            cells,
+            (x, y) => is_same(x.0, y.0, is_loose) and is_same(x.1, y.1, is_loose),
+            pair => is_among(pair.0, blanks, is_loose) or is_among(pair.1, blanks, is_loose),
+            table.name,
+            names,
+            examples,
+          )
         )
       }
     }
@@ -44,8 +81,6 @@ pub fn compare_pairs(
 
   all
 }
-
-fn has_blank(pair: Pair, blanks: [Text]) -> Bool { blanks.has(pair.0) or blanks.has(pair.1) }
 
 pub fn top<K: Copy>(
   all: [Suggestion<K>],
@@ -76,9 +111,10 @@ pub fn top<K: Copy>(
   kept
 }
 
-fn run_join<K: Equal + Copy>(
+fn run_join<K: Copy>(
   left: [K],
   right: [K],
+  matches: fn(K, K) -> Bool,
   is_blank: fn(K) -> Bool,
   table: Str,
   take column: K,
@@ -86,10 +122,10 @@ fn run_join<K: Equal + Copy>(
 ) -> Suggestion<K> {
   var join = JoinSize { kept: 0, dropped: 0, multiplied: 0, most_matches: 0, inner_rows: 0 }
   var matched = List<K>(), unmatched = List<K>()
-  for mine in left {
+  for row, mine in left {
     var copies = 0
     for theirs in right {
-      if mine == theirs and not is_blank(mine) and not is_blank(theirs) {
+      if matches(mine, theirs) and not is_blank(mine) and not is_blank(theirs) {
         copies += 1
         join.inner_rows += 1
       }
@@ -98,15 +134,13 @@ fn run_join<K: Equal + Copy>(
     if copies == 0 { join.dropped += 1 } else { join.kept += 1 }
     if copies > 1 { join.multiplied += 1 }
     join.most_matches = max(join.most_matches, copies)
-    if copies > 0 {
-      matched.push_unique(mine)
-    } else if not is_blank(mine) {
-      unmatched.push_unique(mine)
-    }
+    if left[..row].any(earlier => matches(earlier, mine)) { continue }
+    if copies > 0 { matched.push(mine) } else if not is_blank(mine) { unmatched.push(mine) }
   }
 
   coverage = Coverage { matched: matched.size, total: matched.size + unmatched.size }
   unmatched.truncate(examples)
-  unused_rows = right.count(theirs => is_blank(theirs) or not left.has(theirs))
+  unused_rows =
+    right.count(theirs => is_blank(theirs) or not left.any(mine => matches(mine, theirs)))
   Suggestion { table, column, coverage, unmatched, join, unused_rows }
 }

@@ -43,8 +43,8 @@ fn random_choices(edit rng: Rng) -> Choices {
   choices
 }
 
-fn index_of(tables: [Table]) -> Index {
-  var index = Index.new(blanks)
+fn index_of(tables: [Table], is_loose: Bool = false) -> Index {
+  var index = Index.new(blanks, ignore_case_and_outer_spaces: is_loose)
   for table in tables { index.add_table(table.name, table.header, table.rows) }
   index
 }
@@ -91,10 +91,75 @@ test "a compound key agrees with running every join" (seed: u32) {
 
 test "any text can be a value or a blank" (cells: List<Text>, values: List<Text>, own: List<Text>) {
   table = Table { name: "t", header: ["c"], rows: cells.map(cell => [cell]) }
-  var index = Index.new(own)
+  is_loose = each(false, true)
+  var index = Index.new(own, ignore_case_and_outer_spaces: is_loose)
   index.add_table(table.name, table.header, table.rows)
   mine = values + cells
-  expect index.search(mine) == model.top(model.compare_columns([table], own, mine, 5), Options {})
+  all = model.compare_columns([table], own, mine, 5, is_loose)
+  expect index.search(mine) == model.top(all, Options {})
+}
+
+// A value as someone might type it. Now and then it has a slip that isn't forgiven.
+fn retyped(edit rng: Rng, value: Str) -> Text {
+  strays: List<Text> = if rng.chance(0.9) {
+    ["", "", " ", "\t", " \t "]
+  } else {
+    ["", "\n", "0", " 0", "é", "É"]
+  }
+
+  cased = if rng.chance(0.5) { value.upper_ascii() } else { value.lower_ascii() }
+  "{strays[rng.below(strays.size)]}{cased}{strays[rng.below(strays.size)]}"
+}
+
+fn retyped_tables(edit rng: Rng, variety: Int) -> List<Table> {
+  var tables = random_tables(edit rng, variety)
+  for edit table in tables {
+    table.rows = table.rows.map(row => row.map(cell => retyped(edit rng, cell)))
+  }
+
+  tables
+}
+
+test "hand-typed codes agree with running every join, with the setting or without" (seed: u32) {
+  var rng = random.new(seed)
+  is_loose = rng.chance(0.8)
+  variety = 1 + rng.below(40)
+  tables = retyped_tables(edit rng, variety)
+  codes = List.filled_by(rng.below(40), _ => random_value(edit rng, variety))
+  values = codes.map(code => retyped(edit rng, code))
+  options = random_options(edit rng)
+
+  index = index_of(tables, is_loose)
+  all = model.compare_columns(tables, blanks, values, options.examples, is_loose)
+  for _ in 0..10 {
+    choices = random_choices(edit rng)
+    expect index.search(values, options, choices) == model.top(all, options, choices)
+  }
+
+  for one in all {
+    expect index.check(values, one.table, one.column, options.examples) == one
+  }
+}
+
+test "hand-typed pairs agree with running every join, with the setting or without" (seed: u32) {
+  var rng = random.new(seed)
+  is_loose = rng.chance(0.8)
+  variety = 1 + rng.below(20)
+  tables = retyped_tables(edit rng, variety)
+  pairs = random_pairs(edit rng, variety)
+  values = pairs.map(pair => (retyped(edit rng, pair.0), retyped(edit rng, pair.1)))
+  options = random_options(edit rng)
+
+  index = index_of(tables, is_loose)
+  all = model.compare_pairs(tables, blanks, values, options.examples, is_loose)
+  for _ in 0..10 {
+    choices = random_choices(edit rng)
+    expect index.search_pairs(values, options, choices) == model.top(all, options, choices)
+  }
+
+  for one in all {
+    expect index.check_pair(values, one.table, one.column, options.examples) == one
+  }
 }
 
 fn with_more_unused<K: Copy>(
