@@ -1,5 +1,6 @@
 // Indexes a thousand tables, times some searches, and fails unless each one agrees with checking
-// every column, or pair of columns, in turn. Its optional argument is the rows in each table.
+// every column, or pair of columns, in turn. It does that again with hand-typed tables, in an
+// index that ignores case and outer spaces. Its optional argument is the rows in each table.
 import joinable { Choices, Index, Options, Pair, Suggestion }
 import random { Rng }
 
@@ -46,10 +47,15 @@ fn random_row(edit rng: Rng, table: Int, row: Int) -> List<Text> {
   ]
 }
 
-fn build(rows: Int) -> Index {
-  var rng = random.new(1), index = Index.new(), spent = 0s
+fn build(rows: Int, is_hand_typed: Bool) -> Index {
+  var index = Index.new(ignore_case_and_outer_spaces: is_hand_typed)
+  var rng = random.new(1), spent = 0s
   for table in 0..table_count {
-    cells = List.filled_by(rows, row => random_row(edit rng, table, row))
+    var cells = List.filled_by(rows, row => random_row(edit rng, table, row))
+    if is_hand_typed {
+      for row in 0..rows by 2 { cells[row] = cells[row].map(cell => "{cell.lower_ascii()} ") }
+    }
+
     start = Clock.monotonic()
     index.add_table("t{table}", header, cells)
     spent += Clock.monotonic() - start
@@ -122,14 +128,8 @@ fn compare_pairs(index: Index, name: Str, values: [Pair]) {
   )
 }
 
-fn main() {
-  rows = match Env.args() {
-    [] => 500
-    [count] if count.to_int() is some(n) and n > 0 => n
-    else => panic("the argument is a number of rows")
-  }
-
-  index = build(rows)
+fn compare_searches(rows: Int, is_hand_typed: Bool) {
+  index = build(rows, is_hand_typed)
   var rng = random.new(2)
   compare_columns(index, "2,000 products", List.filled_by(2000, _ => "P{skewed(edit rng, 8000)}"))
   compare_columns(index, "2,000 numbers", List.filled_by(2000, _ => "{skewed(edit rng, 20_000)}"))
@@ -145,4 +145,16 @@ fn main() {
     "300 pairs of numbers",
     List.filled_by(300, _ => ("{rng.below(rows)}", "{1990 + rng.below(36)}")),
   )
+}
+
+fn main() {
+  rows = match Env.args() {
+    [] => 500
+    [count] if count.to_int() is some(n) and n > 0 => n
+    else => panic("the argument is a number of rows")
+  }
+
+  compare_searches(rows, is_hand_typed: false)
+  Console.print("ignoring case and outer spaces:")
+  compare_searches(rows, is_hand_typed: true)
 }
