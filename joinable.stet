@@ -10,7 +10,7 @@ import ./core/pairs { Lookup, pair_cells }
 import ./core/query { Query, covered, distinct, join_too_large, safe_rows }
 import ./core/ranking { Value }
 import ./core/shortlist { is_top }
-import ./core/spelling { Comparison, Spellings, first_spelling }
+import ./core/spelling { Comparison, Spellings, clean, first_spelling }
 import ./core/store { Holder, Store, column_of, listed_rows, rows_in }
 import ./core/tallies { max_rows }
 import ./core/terms { Entry, Span, Terms, is_ahead, key_rows, totals_are_the_joins }
@@ -21,7 +21,7 @@ pub type Coverage = query.Coverage
 pub type JoinSize = query.JoinSize
 
 // The two values of a compound key, or the names of its two columns.
-pub type Pair = spelling.Pair
+pub type Pair = pairs.Pair
 
 // A way to join. K is Text for a single column, and Pair for a compound key.
 pub data Suggestion<K> {
@@ -165,6 +165,12 @@ pub fn Index.add_table(edit self, name: Str, header: [Text], rows: [List<Text>])
 
   if @refusal(name, header, rows) is some(reason) { fail reason }
 
+  // Cleaning each cell as it's stored would save this copy, but takes over twice as long.
+  forms: [List<Text>] = match @comparison {
+    :exact => rows
+    :loose => rows.map(row => row.map(cell => clean(cell)))
+  }
+
   span = Span { first: @labels.size, end: @labels.size + header.size, rows: rows.size }
   @tables[name] = span
   @spans.grow_by(header.size, span)
@@ -174,7 +180,7 @@ pub fn Index.add_table(edit self, name: Str, header: [Text], rows: [List<Text>])
     invariant @store.fits(header.size - at, rows.size)
 
     @labels.push(Label { table: name, column })
-    @store.add_column(rows, at, @comparison)
+    @store.add_column(forms, at)
   }
 }
 

@@ -5,10 +5,9 @@
 // of columns, whose ceiling would earn them a place. Reading stops early if the rows show too many
 // repeats for the cap, or for the closest fit.
 
-import ./pairs { Lookup, Progress, Sifted, pair_cells }
+import ./pairs { Lookup, Pair, Progress, Sifted, pair_cells }
 import ./query { Query, by_key, covered }
 import ./shortlist { Shortlist, is_top }
-import ./spelling { Pair }
 import ./store { Store, credit }
 import ./tallies { Tally, max_rows, totals_of }
 import ./terms { Entry, Span, Terms, is_at_least, key_rows, totals_are_the_joins }

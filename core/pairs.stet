@@ -1,13 +1,13 @@
 // Matches pairs of values against two columns of one table, row by row.
 
 import ./query { covered }
-import ./spelling { Pair }
 import ./store { Store }
 import ./tallies { KeyRows, Tally, max_rows, totals_of }
 
 // How many rows are tallied before a search can give up on them. It affects only the speed.
 const batch_rows = 64
 
+pub type Pair = (Text, Text)
 type IdPair = (u32, u32)
 
 // A query's pairs as the store's ids. One that has a value that's in no table is none in `ids`, and

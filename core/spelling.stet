@@ -1,10 +1,10 @@
 // Which spellings count as one value. Each value is put in a standard form on its way in, so the
 // rest of core/ only ever compares values exactly.
 
+import ./pairs { Pair }
+
 // Not `trim`'s set, which would forgive line breaks too.
 const outer_spaces = ascii_set(" \t")
-
-pub type Pair = (Text, Text)
 
 // A loose comparison ignores the case of A to Z, and spaces or tabs at either end.
 pub type Comparison = exact | loose

@@ -1,8 +1,6 @@
 // The inverted index: for each distinct value, the columns that hold it and in how many rows.
 // Columns are numbered from 0 in the order that they're added.
 
-import ./spelling { Comparison, clean }
-
 // Counts and numbers are stored in 32 bits, which is also the limit on a Map's size.
 const max_count: Int = 0xffff_ffff
 
@@ -36,15 +34,15 @@ pub fn Store.has_room(self, columns: Size, rows: Size) -> Bool {
   @cells.size + columns <= max_count and i128(columns) * i128(rows) <= max_count - @holders.size
 }
 
-// Adds the column at position `at` of these rows, with each value in the form that's compared.
-pub fn Store.add_column(edit self, rows: [List<Text>], at: Size, comparison: Comparison = :exact) {
+// Adds the column at position `at` of these rows.
+pub fn Store.add_column(edit self, rows: [List<Text>], at: Size) {
   require @has_room(1, rows.size), every row in rows { at < row.size }
-  spec values = comparison.forms_of(column_of(rows, at))
-  claim @columns() == (old self).columns() + [values]
+  claim @columns() == (old self).columns() + [column_of(rows, at)]
   claim @value_count() <= (old self).value_count() + rows.size
   claim never panics
 
   spec earlier = @columns()
+  spec values = column_of(rows, at)
   column = u32(@cells.size)
   var cells = List<u32>()
   cells.reserve_exact(rows.size)
@@ -55,12 +53,8 @@ pub fn Store.add_column(edit self, rows: [List<Text>], at: Size, comparison: Com
     invariant @holders.size <= (old @holders).size + done
 
     spec before = @holders
-    cells.push(match comparison {
-      :exact => add_cell(edit @holders, row[at], column)
-      :loose => add_cell(edit @holders, clean(row[at]), column)
-    })
-
-    proof one_more_cell(before, @holders, earlier, values[..done], values[done])
+    cells.push(add_cell(edit @holders, row[at], column))
+    proof one_more_cell(before, @holders, earlier, values[..done], row[at])
   }
 
   @cells.push(cells)
