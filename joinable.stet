@@ -233,8 +233,12 @@ pub fn Index.search(
   holders = wanted.keys.map(value => @store.holders_of(value))
   terms = @terms_of(options, choices, wanted.keys.size)
   entries = @rank_columns(wanted, holders, terms)
-  suggestions =
-    entries.map(entry => @describe(wanted, spellings, holders, entry.first, options.examples))
+
+  // With `entries.map`, the proof that this never panics fails in some programs.
+  suggestions = List.filled_by(entries.size, at => {
+    @describe(wanted, spellings, holders, entries[at].first, options.examples)
+  })
+
   prove suggestions.map(found => @candidate_of(found.table, found.column, found.column))
     == candidates_of(entries)
   proof columns_follow_the_steps(self, forms, options, choices, terms, entries)

@@ -1,5 +1,6 @@
 // What a search has to return, in the analyst's terms: run every join, and then follow the steps in
-// NOTES.md. Nothing here is shared with the code that searches.
+// NOTES.md. Nothing here is shared with the code that searches. Every value is in the form that the
+// index compares.
 
 part of joinable
 
