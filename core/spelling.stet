@@ -87,3 +87,77 @@ pub spec fn Comparison.pair_forms_of(self, values: [Pair]) -> [Pair] {
 pub spec fn first_spelling<K: Exact>(key: K, given: [K], forms: [K]) -> K {
   if forms.find(key) is some(row) and row < given.size { given[row] } else { key }
 }
+
+// Two values have one form just if they match by the rule in NOTES.md. That's stated below, byte by
+// byte, and shares nothing with the code that cleans them.
+pub proof fn only_case_and_outer_spaces_are_forgiven(a: Text, b: Text) {
+  spec is_one_value = Comparison.loose.form_of(a) == Comparison.loose.form_of(b)
+
+  claim every in_a: Size, in_b: Size, size: Size {
+    if line_up(a, b, in_a, in_b, size) { is_one_value }
+  } by {
+    if line_up(a, b, in_a, in_b, size) { lined_up_values_have_one_form(a, b, in_a, in_b, size) }
+  }
+
+  claim if is_one_value {
+    any in_a: Size, in_b: Size, size: Size { line_up(a, b, in_a, in_b, size) }
+  } by {
+    form_is_the_middle(a)
+    form_is_the_middle(b)
+    prove line_up(a, b, start_of(a), start_of(b), Comparison.loose.form_of(a).size)
+  }
+}
+
+// Whether `size` bytes from these two places differ only in case, and all the rest are spaces or
+// tabs.
+spec fn line_up(a: [u8], b: [u8], in_a: Int, in_b: Int, size: Int) -> Bool {
+  is_padded(a, in_a, size)
+    and is_padded(b, in_b, size)
+    and every at in 0..size { equal_but_for_case(a[in_a + at], b[in_b + at]) }
+}
+
+spec fn is_padded(bytes: [u8], start: Int, size: Int) -> Bool {
+  0 <= start <= start + size <= bytes.size
+    and every at, byte in bytes { start <= at < start + size or byte is ' ' | '\t' }
+}
+
+spec fn equal_but_for_case(a: u8, b: u8) -> Bool {
+  a == b or (a is 'A'..='Z' and a - 'A' == b - 'a') or (b is 'A'..='Z' and b - 'A' == a - 'a')
+}
+
+spec fn start_of(bytes: [u8]) -> Int { bytes.trim_end_chars(outer_spaces).skip(0, outer_spaces) }
+
+proof fn form_is_the_middle(value: Text) {
+  spec form = Comparison.loose.form_of(value)
+  spec start = start_of(value)
+  claim is_padded(value, start, form.size)
+  claim every at in 0..form.size { form[at] == value[start + at].lower_ascii() }
+  claim if form.size > 0 {
+    value[start] is not ' ' | '\t' and value[start + form.size - 1] is not ' ' | '\t'
+  }
+}
+
+proof fn lined_up_values_have_one_form(a: Text, b: Text, in_a: Int, in_b: Int, size: Int) {
+  require line_up(a, b, in_a, in_b, size)
+
+  spec ours = Comparison.loose.form_of(a)
+  spec theirs = Comparison.loose.form_of(b)
+  claim ours == theirs
+
+  form_is_the_middle(a)
+  form_is_the_middle(b)
+  prove every at in in_a..in_a + size { equal_but_for_case(a[at], b[at - in_a + in_b]) }
+  prove every at in in_b..in_b + size { equal_but_for_case(a[at - in_b + in_a], b[at]) }
+  prove if ours.size > 0 {
+    start_of(b) - in_b <= start_of(a) - in_a
+      and start_of(a) - in_a + ours.size <= start_of(b) - in_b + theirs.size
+  }
+
+  prove if theirs.size > 0 {
+    start_of(a) - in_a <= start_of(b) - in_b
+      and start_of(b) - in_b + theirs.size <= start_of(a) - in_a + ours.size
+  }
+
+  prove ours.size == theirs.size
+  prove every at in 0..ours.size { ours[at] == theirs[at] }
+}
