@@ -95,8 +95,6 @@ pub proof fn only_case_and_outer_spaces_are_forgiven(a: Text, b: Text) {
 
   claim every in_a: Size, in_b: Size, size: Size {
     if line_up(a, b, in_a, in_b, size) { is_one_value }
-  } by {
-    if line_up(a, b, in_a, in_b, size) { lined_up_values_have_one_form(a, b, in_a, in_b, size) }
   }
 
   claim if is_one_value {
@@ -104,6 +102,8 @@ pub proof fn only_case_and_outer_spaces_are_forgiven(a: Text, b: Text) {
   } by {
     form_is_the_middle(a)
     form_is_the_middle(b)
+
+    // The parts that line up are those that trimming leaves.
     prove line_up(a, b, start_of(a), start_of(b), Comparison.loose.form_of(a).size)
   }
 }
@@ -135,29 +135,4 @@ proof fn form_is_the_middle(value: Text) {
   claim if form.size > 0 {
     value[start] is not ' ' | '\t' and value[start + form.size - 1] is not ' ' | '\t'
   }
-}
-
-proof fn lined_up_values_have_one_form(a: Text, b: Text, in_a: Int, in_b: Int, size: Int) {
-  require line_up(a, b, in_a, in_b, size)
-
-  spec ours = Comparison.loose.form_of(a)
-  spec theirs = Comparison.loose.form_of(b)
-  claim ours == theirs
-
-  form_is_the_middle(a)
-  form_is_the_middle(b)
-  prove every at in in_a..in_a + size { equal_but_for_case(a[at], b[at - in_a + in_b]) }
-  prove every at in in_b..in_b + size { equal_but_for_case(a[at - in_b + in_a], b[at]) }
-  prove if ours.size > 0 {
-    start_of(b) - in_b <= start_of(a) - in_a
-      and start_of(a) - in_a + ours.size <= start_of(b) - in_b + theirs.size
-  }
-
-  prove if theirs.size > 0 {
-    start_of(a) - in_a <= start_of(b) - in_b
-      and start_of(b) - in_b + theirs.size <= start_of(a) - in_a + ours.size
-  }
-
-  prove ours.size == theirs.size
-  prove every at in 0..ours.size { ours[at] == theirs[at] }
 }
