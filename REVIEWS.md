@@ -71,3 +71,73 @@ README.md or NOTES.md names each of these, so I don't count them as bugs. Each c
    setting, 1,000 rows of " " then joined 1,000 empty cells, and added a million rows to the join.
 5. **Row numbers beat the real table.** For ids 1 to 500, with a cap of 1 and the closest fit, a log's
    500 row numbers came before a customers table of 600 ids.
+
+## 2027-01-08, of 6cd456a
+
+One new bug: two stray pairs can turn a quick search for pairs into one of minutes. I found no wrong
+answer and no panic. The release failure above is still there, with the same input and message.
+
+### What I tried
+I looked where the first review didn't, mostly through programs that added the package.
+- Tall tables of ordinary width, and one query with and without a few stray pairs.
+- 200,000 tables, added, refused, left out and all suggested, under nine mixes of the choices (under
+  0.4 s a search). Searches of 60,000 columns that hold my values, and a check of each (6 s in all).
+- 500,000 values of eight shapes, such as long shared beginnings or ends (under 3 s a search).
+- 30,000 comparisons of long, padded values with case and outer spaces ignored, against a plain
+  comparison of their bytes. All agreed.
+- A copied index, a refused table that's then mended, tables with no columns, empty and dotted names,
+  and 400 tasks that searched one index. All were right.
+- The ticket's "same answers and speed" without the setting. The thousand-table test of 70e2050 passes
+  on both versions, and takes 0.4% more instructions now. A caller that stores `Index.new` as a
+  function still builds.
+- The tests as optimized code, JavaScript and Wasm, `stet release` in the package's own folder, and a
+  call from Python through a small wrapper. All work.
+
+### Bugs
+**1. Two stray pairs that can match nothing make a search of 0.3 s take 2 minutes.**
+
+Input: a survey of 100 questions and a million rows, with answers from 1 to 5. My rows are the 25
+pairs of answers, and two more in which one answer was typed as "?". No table holds "?".
+
+```stet
+import random
+import local/joinable { Index, Pair }
+
+fn timed(index: Index, pairs: [Pair]) {
+  start = Clock.monotonic()
+  found = index.search_pairs(pairs)
+  Console.print(
+    "{Clock.monotonic() - start}: {found.map(one => (one.column, one.coverage.matched))}"
+  )
+}
+
+fn main() {
+  var index = Index.new(), rng = random.new(1)
+  header = List.filled_by(100, n => "q{n}")
+  rows = List.filled_by(1_000_000, _ => header.map(_ => "{1 + rng.below(5)}"))
+  index.add_table("survey", header, rows)
+
+  pairs = List<Pair>.filled_by(25, n => ("{1 + n / 5}", "{1 + n % 5}"))
+  timed(index, pairs)
+  timed(index, pairs + [("3", "?")])
+  timed(index, pairs + [("3", "?"), ("?", "3")])
+}
+```
+
+The right answer: (q0, q1) to (q0, q10), each with 25 matches, in about the same time for all three.
+A pair with a half that's in no table can't match, so it can't change the winners or their order.
+SPEC.md has searches drop what can no longer win, and expects queries with unmatched values.
+
+What happened, with `stet build`: all three gave those suggestions, in 0.28 s, 0.29 s and **124 s**.
+
+- It needs no large table. Among 1,000 such tables of 30 columns and 10,000 rows, the 25 pairs took
+  7 ms, and the 27 took **154 s**. With a declared blank in place of "?", the 27 took 7 ms.
+- README.md says that pairs are slowest when many columns share their values, and NOTES.md that they're
+  exact however long they take. I still count this, since the same tables give the same winners at
+  once without the two strays. The README's warning of minutes is for "thousands of columns" in a table.
+
+### For the owner to decide
+1. **The first review's slow search for pairs doesn't need a wide table either.** I added its sales
+   table of 2,600 pairs of stores and weeks, and a survey as above with 500,000 rows. A search for
+   those pairs took 146 s on a busy machine, and under 2 ms with `limit: 2` or `min_percent: 10`.
+   Every value in this query is in a table, so mending the bug above may not help it.
