@@ -151,7 +151,7 @@ pub fn Index.add_table(edit self, name: Str, header: [Text], rows: [List<Text>])
   claim if fails { identical(self, old self) }
   claim if fails reason { @is_true_reason(reason, name, header, rows) }
   claim if succeeds {
-    @labels == old @labels + labels_of(name, header)
+    adds_labels(old @labels, @labels, name, header)
       and @store.columns() == (old @store).columns() + columns_of(rows, header.size, @comparison)
       and @comparison == old @comparison
       and identical(@blanks, old @blanks)
@@ -175,7 +175,7 @@ pub fn Index.add_table(edit self, name: Str, header: [Text], rows: [List<Text>])
   @tables[name] = span
   @spans.grow_by(header.size, span)
   for at, column in header {
-    invariant @labels == old @labels + labels_of(name, header[..at])
+    invariant adds_labels(old @labels, @labels, name, header[..at])
     invariant @store.columns() == (old @store).columns() + columns_of(rows, at, @comparison)
     invariant @store.fits(header.size - at, rows.size)
 
@@ -563,8 +563,13 @@ spec fn Index.is_true_reason(
   }
 }
 
-spec fn labels_of(table: Str, header: [Text]) -> [Label] {
-  header.map(column => Label { table, column })
+// This builds no Label, since a caller's proofs can't see into a spec function that does.
+spec fn adds_labels(before: [Label], after: [Label], table: Str, header: [Text]) -> Bool {
+  after.size == before.size + header.size
+    and before.is_prefix_of(after)
+    and every at, column in header {
+      after[before.size + at].table == table and after[before.size + at].column == column
+    }
 }
 
 spec fn columns_of(rows: [List<Text>], count: Int, comparison: Comparison) -> [[Text]] {
