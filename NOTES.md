@@ -26,6 +26,7 @@
     goes by that comparison, for each half of a pair too, so spellings of one code are one distinct
     value, and repeats of it in a join.
 11. Names of tables and columns are always compared exactly.
+12. A program that uses the package, through any of its calls, can be released.
 
 ## Other rules
 - "Most of" a set means the most, and not more than half. Any column with a match can be suggested.

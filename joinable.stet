@@ -5,15 +5,15 @@ pub module
 
 part steps, proofs/laws, proofs/ranked
 
-import ./core/pair_ranking
-import ./core/pairs { Lookup, pair_cells }
-import ./core/query { Query, covered, distinct, join_too_large, safe_rows }
-import ./core/ranking { Value }
-import ./core/shortlist { is_top }
-import ./core/spelling { Comparison, Spellings, clean, first_spelling }
-import ./core/store { Holder, Store, column_of, listed_rows, rows_in }
-import ./core/tallies { max_rows }
-import ./core/terms { Entry, Span, Terms, is_ahead, key_rows, totals_are_the_joins }
+import ./pair_ranking
+import ./pairs { Lookup, pair_cells }
+import ./query { Query, covered, distinct, join_too_large, safe_rows }
+import ./ranking { Value }
+import ./shortlist { is_top }
+import ./spelling { Comparison, Spellings, clean, first_spelling }
+import ./store { Holder, Store, column_of, listed_rows, rows_in }
+import ./tallies { max_rows }
+import ./terms { Entry, Span, Terms, is_ahead, key_rows, totals_are_the_joins }
 
 const default_examples = 5
 

@@ -1,4 +1,4 @@
-// Shows that the entries which core/ ranks highest are the candidates that steps.stet asks for.
+// Shows that the entries which a search ranks highest are the candidates that steps.stet asks for.
 
 part of joinable
 

@@ -56,7 +56,7 @@ type Race {
   }
 
 // Returns the best columns, best first.
-pub fn best(take values: List<Value>, terms: Terms) -> List<Entry> {
+internal fn best(take values: List<Value>, terms: Terms) -> List<Entry> {
   proved require all_tidy(values, terms.tables.size)
   claim is_top(result, terms, entry => is_true(entry, old values, terms))
 

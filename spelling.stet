@@ -1,5 +1,5 @@
 // Which spellings count as one value. Each value is put in a standard form on its way in, so the
-// rest of core/ only ever compares values exactly.
+// rest of the package only ever compares values exactly.
 
 import ./pairs { Pair }
 
@@ -58,7 +58,7 @@ pub fn Spellings.forms(self) -> [K] {
 }
 
 // Turns each of these forms back into the first spelling that it was given in.
-pub fn Spellings.as_given(self, take keys: List<K>) -> List<K> {
+internal fn Spellings.as_given(self, take keys: List<K>) -> List<K> {
   proved require every key in keys { @forms().has(key) }
   claim result == (old keys).map(key => first_spelling(key, @given, @forms()))
 

@@ -81,7 +81,7 @@ fn Search.new(store: Store, terms: Terms, wanted: Query<Pair>, lookup: Lookup) -
 }
 
 // Returns the best pairs of different columns in one table, best first.
-pub fn best(store: Store, terms: Terms, wanted: Query<Pair>, lookup: Lookup) -> List<Entry> {
+internal fn best(store: Store, terms: Terms, wanted: Query<Pair>, lookup: Lookup) -> List<Entry> {
   proved require are_spans(terms.tables, store)
   proved require lookup.is_for(store, wanted.keys) and lookup.is_distinct()
   claim is_top(result, terms, entry => is_true(entry, store, terms, wanted.rows, wanted.keys))

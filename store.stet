@@ -121,7 +121,7 @@ pub fn rows_in(holders: [Holder], column: Int) -> Size {
 }
 
 // Adds `amount` to the count of each holder's column.
-pub fn credit(edit counts: List<Int>, holders: [Holder], amount: Int) {
+internal fn credit(edit counts: List<Int>, holders: [Holder], amount: Int) {
   proved require is_tidy(holders, counts.size)
   proved require amount >= 0 and every count in counts { count + amount <= Int.max_value() }
   claim never panics

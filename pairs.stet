@@ -43,7 +43,7 @@ fn ids_of(store: Store, key: Pair) -> IdPair? {
 }
 
 // Returns how many rows match each of the query's pairs, given the cells of two columns.
-pub fn Lookup.matches(self, firsts: [u32], seconds: [u32]) -> List<Size> {
+internal fn Lookup.matches(self, firsts: [u32], seconds: [u32]) -> List<Size> {
   require firsts.size == seconds.size
   proved require firsts.size == seconds.size
   claim result == @ids.map(ids => rows_with(ids, zip(firsts, seconds)))
@@ -65,7 +65,7 @@ pub fn Lookup.matches(self, firsts: [u32], seconds: [u32]) -> List<Size> {
 pub data Sifted { rows: List<Size> = [], end: Size = 0 }
 
 // Carries on sifting a column's cells, up to `end`.
-pub fn Lookup.sift(self, firsts: [u32], edit sifted: Sifted, end: Size) {
+internal fn Lookup.sift(self, firsts: [u32], edit sifted: Sifted, end: Size) {
   proved require @is_sifted(sifted, firsts) and sifted.end <= end <= firsts.size
   claim @is_sifted(sifted, firsts) and sifted.end == end
   claim (old sifted).rows.is_prefix_of(sifted.rows)
@@ -83,7 +83,7 @@ pub fn Lookup.sift(self, firsts: [u32], edit sifted: Sifted, end: Size) {
 pub data Progress { tally: Tally = Tally {}, read: Size = 0, found: Map<Size, Size> = Map() }
 
 // Tallies a few more rows of two columns, and sifts more only when it has read all that it had.
-pub fn Lookup.tally_batch(
+internal fn Lookup.tally_batch(
   self,
   firsts: [u32],
   seconds: [u32],
@@ -148,7 +148,7 @@ fn Lookup.tally_pair(
 }
 
 // Returns how many of the query's pairs are in these rows of two columns.
-pub fn Lookup.matched(self, firsts: [u32], seconds: [u32], rows: [Size]) -> Size {
+internal fn Lookup.matched(self, firsts: [u32], seconds: [u32], rows: [Size]) -> Size {
   require firsts.size == seconds.size
   proved require firsts.size == seconds.size
   proved require @has_all_candidates(rows, firsts) and @is_distinct()

@@ -13,7 +13,7 @@ pub data Tally {
 
 // Records that the rows which match one key have gone from `was` to `now`. The key is in `repeats`
 // of the query's rows.
-pub fn Tally.add(edit self, repeats: Int, was: Size, now: Size, cap: Size?) {
+internal fn Tally.add(edit self, repeats: Int, was: Size, now: Size, cap: Size?) {
   proved require @totals().is_within(max_rows) and 0 < repeats <= max_rows and was <= now
   claim @totals() == (old self).totals().grown(repeats, was, now, cap)
   claim never panics
