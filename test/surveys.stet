@@ -10,6 +10,7 @@ const runs = 5
 const most_slowdown = 5
 
 const answers: List<Pair> = List<Pair>.filled_by(25, n => ("{1 + n / 5}", "{1 + n % 5}"))
+const store_weeks: List<Pair> = List<Pair>.filled_by(2600, n => ("{1 + n / 52}", "{1 + n % 52}"))
 
 data TooSlow { search: Text, took: Duration, allowed: Duration }
 data WrongAnswer { search: Text, found: Text }
@@ -102,9 +103,38 @@ fn strays_that_match(take survey: List<List<Text>>) {
   confirm(search, "examples", found[1].unmatched == [pairs[25]])
 }
 
+// The sales come first, and the unrelated table's `runners_up` fill the other places.
+fn find_sales(unrelated: Str, header: [Text], rows: [List<Text>], runners_up: [Text]) {
+  var index = Index.new()
+  index.add_table("sales", ["store", "week"], store_weeks.map(pair => [pair.0, pair.1]))
+  index.add_table("t", header, rows)
+
+  search = "stores and weeks, beside {unrelated}"
+  leaders: List<Text> = ["sales store week 2600", "sales week store 2500"]
+  for one in find(search, index, store_weeks, leaders + runners_up) {
+    if one.column.1 == "id" { confirm(search, "unused rows", one.unused_rows == 99_948) }
+  }
+
+  keep_within(search, time(() => index.search_pairs(store_weeks)), 1s)
+}
+
+fn sales_beside_unrelated_tables(edit rng: Rng, survey: [List<Text>]) {
+  find_sales("a survey", questions(100), survey, with_q0("t", 8, 25))
+  find_sales(
+    "a survey that numbers its rows",
+    questions(100) + ["id"],
+    List<List<Text>>.filled_by(survey.size, row => survey[row] + ["{row + 1}"]),
+    List.filled_by(8, n => "t q{n} id 52"),
+  )
+
+  genotypes = draw_rows(edit rng, 2000, 200, 0, 2)
+  find_sales("a short, wide table", questions(2000), genotypes, with_q0("t", 8, 4))
+}
+
 fn main() {
   var rng = random.new(1)
   survey = draw_rows(edit rng, 100, 100_000, 1, 5)
+  sales_beside_unrelated_tables(edit rng, survey)
   strays_in_one_survey(survey)
   strays_in_many_surveys(edit rng)
   strays_that_match(survey)
