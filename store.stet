@@ -90,6 +90,8 @@ fn count_row(edit holders: List<Holder>, newest: u32) {
 }
 
 pub fn Store.holders_of(self, value: Text) -> [Holder] {
+  from self
+
   claim is_tidy(result, @columns().size)
   claim every column, cells in @columns() { listed_rows(result, column) == cells.count_of(value) }
 
