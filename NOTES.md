@@ -34,7 +34,9 @@
 - Blanks are declared once for the whole index, and that covers every table and every query.
 - An unmatched value, or pair, that I spelled in several ways is listed once, as I first spelled it.
 - A compound key starts from pairs of values, which are matched against one row of one table.
-- A search for pairs is exact, however long it takes.
+- A search for pairs is exact, however long it takes. With any mix of choices, it doesn't read two
+  columns whose values already show that they can't earn a place, unless reading them is about as
+  quick as working that out.
 - A query with no values, or only blank ones, gets no suggestions.
 - Two tables can't have the same name, and nor can two columns of one table, since a suggestion
   couldn't say which it meant.

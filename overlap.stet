@@ -1,9 +1,10 @@
 // Works out the best case of two columns from the values that they hold, without reading their
 // rows. They can match a key only if one has its first half, and the other has its second.
 
-import ./pairs { Pair }
+import ./pairs { Lookup, Pair }
 import ./query { Query }
-import ./store { Holder, Store, rows_in }
+import ./store { Holder, Store, is_tidy, listed_rows, rows_in }
+import ./tallies { max_rows }
 import ./terms { Span }
 
 // The most keys that two columns could match, and how many of the query's rows have those keys.
@@ -13,46 +14,93 @@ fn BestCase.plus(self, other: BestCase) -> BestCase {
   BestCase { matched: @matched + other.matched, kept: @kept + other.kept }
 }
 
-// Numbers the distinct values in one half of the keys. `holders` has an item for each number.
-type Halves { of_key: List<Size>, holders: List<[Holder]> }
-
-fn Halves.new(store: Store, values: [Str]) -> Halves {
-  var numbers = Map<Str, Size>(), of_key = List<Size>(), holders = List<[Holder]>()
-  for value in values {
-    number = numbers.get_or_insert(value, holders.size)
-    if number == holders.size { holders.push(store.holders_of(value)) }
-    of_key.push(number)
-  }
-
-  Halves { of_key, holders }
-}
+// A key, as the store's ids, and what it adds to the best case of two columns that hold its halves.
+data Link { first: u32, second: u32, worth: BestCase }
 
 pub type Overlap {
-  repeats: [Int],
-  firsts: Halves,
-  seconds: Halves,
-  keys_with: List<List<Size>>,  // The keys that have each first half.
-  held_by: List<List<Size>>,    // The first halves that each column holds.
+  pub readonly store: read Store,
+  links: ProofOnly<List<Link>>,
+  by_first: Map<u32, List<Link>>,
+  held_by: List<List<u32>>,  // The first halves that each column holds.
 }
-
-pub fn Overlap.new(store: Store, wanted: Query<Pair>) -> Overlap {
-  firsts = Halves.new(store, wanted.keys.map(key => key.0[..]))
-  seconds = Halves.new(store, wanted.keys.map(key => key.1[..]))
-
-  var keys_with = List.filled(firsts.holders.size, List<Size>())
-  for key, half in firsts.of_key { keys_with[half].push(key) }
-
-  var held_by = List.filled(store.column_count(), List<Size>())
-  for half, holders in firsts.holders {
-    for holder in holders { held_by[holder.column].push(half) }
+  claim are_links(@links, @store) and is_held_by(@held_by, @by_first.keys(), @store)
+  claim every link in @links { @by_first.has(link.first) }
+  claim every half, group in @by_first {
+    half < @store.value_count() and group == @links.filter(link => link.first == half)
   }
 
-  Overlap { repeats: wanted.repeats, firsts, seconds, keys_with, held_by }
+internal fn Overlap.new(store: Store, wanted: Query<Pair>, lookup: Lookup) -> Overlap {
+  proved require lookup.is_for(store, wanted.keys)
+  claim identical(result.store, store) and result.is_for(wanted)
+  claim never panics
+
+  links = links_of(store, wanted, lookup)
+  by_first = links.group_by(link => link.first)
+  held_by = halves_by_column(store, by_first.keys())
+  Overlap { store, links: proof_only(links), by_first, held_by }
 }
 
-// Returns how many of a column's rows hold the first half of a key.
-pub fn Overlap.rows_that_begin_a_key(self, column: Size) -> Int {
-  @held_by[column].sum(half => rows_in(@firsts.holders[half], column))
+fn links_of(store: Store, wanted: Query<Pair>, lookup: Lookup) -> List<Link> {
+  proved require lookup.is_for(store, wanted.keys)
+  claim are_links(result, store)
+  claim every first: Int, second: Int, by_rows: Bool {
+    linked(result, store, first, second, by_rows)
+      == allowed(store, wanted.rows, wanted.keys, first, second, by_rows)
+  }
+
+  claim never panics
+
+  proof query.repeats_fit(wanted)
+  var links = List<Link>()
+  for at, ids in lookup.ids {
+    invariant every link in links { link.is_in(store) }
+    invariant links.sum(link => link.worth.kept) <= wanted.repeats[..at].sum()
+    invariant every a: Int, b: Int, by_rows: Bool {
+      linked(links, store, a, b, by_rows)
+        == allowed(store, wanted.rows, wanted.keys[..at], a, b, by_rows)
+    }
+
+    (first, second) = ids else continue
+    links.push(Link { first, second, worth: BestCase { matched: 1, kept: wanted.repeats[at] } })
+  }
+
+  links
+}
+
+fn halves_by_column(store: Store, halves: [u32]) -> List<List<u32>> {
+  proved require every half in halves { half < store.value_count() }
+  claim is_held_by(result, halves, store)
+  claim never panics
+
+  var held_by = List.filled(store.column_count(), List<u32>())
+  for at, half in halves {
+    invariant is_held_by(held_by, halves[..at], store)
+
+    add_half(edit held_by, store.holders_at(half), half)
+  }
+
+  held_by
+}
+
+fn add_half(edit held_by: List<List<u32>>, holders: [Holder], half: u32) {
+  proved require is_tidy(holders, held_by.size)
+  claim held_by.size == (old held_by).size and every column, halves in old held_by {
+    held_by[column] == if listed_rows(holders, column) > 0 { halves + [half] } else { halves }
+  }
+
+  claim never panics
+
+  for holder in holders { held_by[holder.column].push(half) }
+}
+
+// Returns roughly how many of a column's rows hold the first half of a key.
+pub fn Overlap.rows_that_begin_a_key(self, column: Size) -> F64 {
+  require column < @store.column_count()
+  claim never panics
+
+  var rows = 0.0
+  for half in @held_by[column] { rows += F64(rows_in(@store.holders_at(half), column)) }
+  rows
 }
 
 // A second half that goes with some of one column's first halves. `holders` has its holders in that
@@ -60,50 +108,243 @@ pub fn Overlap.rows_that_begin_a_key(self, column: Size) -> Int {
 data Partner { holders: [Holder], worth: BestCase }
 
 // The second halves that could complete one column's keys.
-pub type Partners { table: Span, all: List<Partner> }
+pub type Partners { pub readonly table: Span, all: List<Partner> }
+  claim @table.first <= @table.end and @all.sum(partner => partner.worth.kept) <= max_rows
+  claim every partner in @all {
+    partner.worth.is_within(max_rows) and are_in(partner.holders, @table)
+  }
 
 pub fn Overlap.partners_of(self, first: Size, table: Span) -> Partners {
-  var worths = Map<Size, BestCase>()
-  for half in @held_by[first] {
-    for key in @keys_with[half] {
-      edit worth = worths.get_or_insert(@seconds.of_key[key], BestCase {})
-      worth = worth.plus(BestCase { matched: 1, kept: @repeats[key] })
+  require first < @store.column_count(), table.first <= table.end
+  claim result.table == table
+  claim every second in table.first..table.end {
+    every by_rows: Bool {
+      result.worth_to(second, by_rows) == @allows(first, second, by_rows)
     }
   }
 
+  claim never panics
+
+  spec begun = @links.filter(link => @store.holds(first, link.first))
+  worths = @worths_for(first)
   var all = List<Partner>()
-  for half, worth in worths {
-    holders = in_table(@seconds.holders[half], table)
-    if not holders.is_empty() { all.push(Partner { holders, worth }) }
+  for at in 0..worths.size {
+    spec done = worths.keys()[..at]
+
+    invariant every partner in all {
+      partner.worth.is_within(max_rows) and are_in(partner.holders, table)
+    }
+
+    invariant all.sum(partner => partner.worth.kept)
+      <= worth_of(begun, true, link => done.has(link.second))
+    invariant every second in table.first..table.end {
+      every by_rows: Bool {
+        worth_to(all, second, by_rows) == worth_of(
+          begun,
+          by_rows,
+          link => done.has(link.second) and @store.holds(second, link.second),
+        )
+      }
+    }
+
+    holders = in_table(@store.holders_at(worths.key_at(at)), table)
+    if not holders.is_empty() { all.push(Partner { holders, worth: worths.value_at(at) }) }
   }
 
   Partners { table, all }
 }
 
+// Adds up, for each second half, the keys that it makes with a column's first halves.
+fn Overlap.worths_for(self, first: Size) -> Map<u32, BestCase> {
+  proved require first < @store.columns().size
+  spec begun = @links.filter(link => @store.holds(first, link.first))
+  claim are_worths(result, begun)
+  claim never panics
+
+  var worths = Map<u32, BestCase>()
+  for half in @held_by[first] {
+    for link in @by_first[half] {
+      edit worth = worths.get_or_insert(link.second, BestCase {})
+      worth = worth.plus(link.worth)
+    }
+  }
+
+  worths
+}
+
 fn in_table(holders: [Holder], table: Span) -> [Holder] {
+  proved require store.is_in_order(holders) and every holder in holders { holder.rows > 0 }
+  claim are_in(result, table)
+  claim every column in table.first..table.end {
+    (listed_rows(result, column) > 0) == (listed_rows(holders, column) > 0)
+  }
+
+  claim never panics
+
   rest = holders[holders.partition_point(holder => holder.column < table.first)..]
   rest[..rest.partition_point(holder => holder.column < table.end)]
 }
 
 // The best case of a second column that held every value in the table.
 pub fn Partners.together(self) -> BestCase {
+  claim result.is_within(max_rows)
+  claim every second: Int, by_rows: Bool { result.size(by_rows) >= @worth_to(second, by_rows) }
+  claim never panics
+
   var sum = BestCase {}
-  for partner in @all { sum = sum.plus(partner.worth) }
+  for at, partner in @all {
+    invariant every by_rows: Bool {
+      sum.size(by_rows) == @all[..at].sum(each => each.worth.size(by_rows))
+    }
+
+    invariant sum.is_within(max_rows)
+
+    sum = sum.plus(partner.worth)
+  }
+
   sum
 }
 
 // Returns the best case with each of the table's columns as the second.
 pub fn Partners.best_cases(self) -> List<BestCase> {
+  claim result.size == @table.end - @table.first and every at, case in result {
+    case.is_within(max_rows)
+      and every by_rows: Bool { case.size(by_rows) == @worth_to(@table.first + at, by_rows) }
+  }
+
+  claim never panics
+
   var cases = List.filled(@table.end - @table.first, BestCase {})
-  for partner in @all {
-    for holder in partner.holders {
-      edit case = cases[holder.column - @table.first]
-      case = case.plus(partner.worth)
+  for done, partner in @all {
+    invariant cases.size == @table.end - @table.first and every at, case in cases {
+      case.is_within(@all[..done].sum(each => each.worth.kept)) and every by_rows: Bool {
+        case.size(by_rows) == worth_to(@all[..done], @table.first + at, by_rows)
+      }
     }
+
+    credit(edit cases, partner, @table)
   }
 
   cases
 }
 
-// Returns how many holders `best_cases` has to go through.
-pub fn Partners.holder_count(self) -> Int { @all.sum(partner => partner.holders.size) }
+fn credit(edit cases: List<BestCase>, partner: Partner, table: Span) {
+  proved require cases.size == table.end - table.first and are_in(partner.holders, table)
+  proved require partner.worth.is_within(max_rows)
+    and every case in cases { case.is_within(max_rows) }
+  claim cases.size == (old cases).size and every at, was in old cases {
+    cases[at]
+      == if listed_rows(partner.holders, table.first + at) > 0 {
+        was.plus(partner.worth)
+      } else {
+        was
+      }
+  }
+
+  claim never panics
+
+  for holder in partner.holders {
+    edit case = cases[holder.column - table.first]
+    case = case.plus(partner.worth)
+  }
+}
+
+// Returns roughly how many holders `best_cases` has to go through.
+pub fn Partners.holder_count(self) -> F64 {
+  var count = 0.0
+  for partner in @all { count += F64(partner.holders.size) }
+  count
+}
+
+// The claims are written in these terms. `by_rows` picks the rows kept, in place of the keys
+// matched.
+
+// How many of the keys have their first half in one column, and their second half in the other.
+pub spec fn allowed(
+  store: Store,
+  rows: [Pair],
+  keys: [Pair],
+  first: Int,
+  second: Int,
+  by_rows: Bool,
+) -> Int {
+  firsts = store.columns().get(first) else []
+  seconds = store.columns().get(second) else []
+  keys.sum(key => {
+    if not (firsts.has(key.0) and seconds.has(key.1)) {
+      0
+    } else if by_rows {
+      rows.count_of(key)
+    } else {
+      1
+    }
+  })
+}
+
+pub spec fn Overlap.allows(self, first: Int, second: Int, by_rows: Bool) -> Int {
+  opaque
+  linked(@links, @store, first, second, by_rows)
+}
+
+pub spec fn Overlap.is_for(self, wanted: Query<Pair>) -> Bool {
+  every first: Int, second: Int, by_rows: Bool {
+    @allows(first, second, by_rows)
+      == allowed(@store, wanted.rows, wanted.keys, first, second, by_rows)
+  }
+}
+
+pub spec fn Partners.worth_to(self, second: Int, by_rows: Bool) -> Int {
+  worth_to(@all, second, by_rows)
+}
+
+pub spec fn BestCase.size(self, by_rows: Bool) -> Int {
+  if by_rows { @kept } else { @matched }
+}
+
+pub spec fn BestCase.is_within(self, rows: Int) -> Bool { 0 <= @matched <= @kept <= rows }
+
+spec fn Link.is_in(self, store: Store) -> Bool {
+  @first < store.value_count() and @second < store.value_count() and @worth.is_within(max_rows)
+}
+
+spec fn are_links(links: [Link], store: Store) -> Bool {
+  links.sum(link => link.worth.kept) <= max_rows and every link in links { link.is_in(store) }
+}
+
+spec fn is_held_by(held_by: [List<u32>], halves: [u32], store: Store) -> Bool {
+  held_by.size == store.columns().size
+    and every column, held in held_by { held == halves.filter(half => store.holds(column, half)) }
+}
+
+spec fn worth_of(links: [Link], by_rows: Bool, counts: fn(Link) -> Bool) -> Int {
+  links.sum(link => if counts(link) { link.worth.size(by_rows) } else { 0 })
+}
+
+spec fn linked(links: [Link], store: Store, first: Int, second: Int, by_rows: Bool) -> Int {
+  worth_of(
+    links,
+    by_rows,
+    link => store.holds(first, link.first) and store.holds(second, link.second),
+  )
+}
+
+spec fn are_worths(worths: Map<u32, BestCase>, links: [Link]) -> Bool {
+  every half: u32 {
+    worths.has(half) == links.any(link => link.second == half) and every by_rows: Bool {
+      (worths.get(half) else BestCase {}).size(by_rows)
+        == worth_of(links, by_rows, link => link.second == half)
+    }
+  }
+}
+
+spec fn worth_to(partners: [Partner], column: Int, by_rows: Bool) -> Int {
+  partners.sum(partner => if listed_rows(partner.holders, column) > 0 {
+    partner.worth.size(by_rows)
+  } else {
+    0
+  })
+}
+
+spec fn are_in(holders: [Holder], table: Span) -> Bool {
+  is_tidy(holders, table.end) and every holder in holders { holder.column >= table.first }
+}

@@ -1,16 +1,22 @@
 // Finds the best pairs of columns for a query's pairs of values.
 //
 // Two columns can't match more pairs than the first has first halves, or than the second has second
-// halves. The index gives those ceilings cheaply, so the rows are read only for the promising pairs
-// of columns, whose ceiling would earn them a place. Reading stops early if the rows show too many
-// repeats for the cap, or for the closest fit.
+// halves. The index gives those ceilings cheaply, and turns.stet lowers them where that pays. So
+// the rows are read only for the promising pairs of columns, whose best case would earn them a
+// place. Reading stops early if the rows show too many repeats for the cap, or for the closest fit.
 
+part turns
+
+import ./budget { Budget, cost_to_gather, cost_to_rank, cost_to_read, may_pause }
+import ./overlap { BestCase, Overlap, Partners, allowed }
 import ./pairs { Lookup, Pair, Progress, Sifted, pair_cells }
 import ./query { Query, by_key, covered }
 import ./shortlist { Shortlist, is_top }
 import ./store { Store, credit }
 import ./tallies { Tally, max_rows, totals_of }
-import ./terms { Entry, Span, Terms, is_at_least, key_rows, totals_are_the_joins }
+import ./terms {
+  Entry, Span, Terms, is_ahead, is_at_least, is_worse, key_rows, totals_are_the_joins,
+}
 
 // For each column, the most that it could give a pair of columns, as the first and as the second.
 type Ceilings { as_first: List<Int>, as_second: List<Int> }
@@ -85,14 +91,14 @@ internal fn best(store: Store, terms: Terms, wanted: Query<Pair>, lookup: Lookup
   proved require are_spans(terms.tables, store)
   proved require lookup.is_for(store, wanted.keys) and lookup.is_distinct()
   claim is_top(result, terms, entry => is_true(entry, store, terms, wanted.rows, wanted.keys))
-  claim never uses Store.cells_of except [Search.try_column]
-  claim before Search.try_column(asked, _, places) {
+  claim never uses Store.cells_of except [Search.try_column, Search.try_hopes]
+  claim before Search.take_turn(asked, _, _, _, _, places) {
     identical(asked.terms, terms) and identical(places.terms, terms)
   }
 
-  // No column is tried after one that begins only less promising pairs.
-  claim before Search.try_column(_, later) {
-    every Search.try_column(_, earlier) returned _ {
+  // No column enters after one that begins only less promising pairs.
+  claim before Search.enter(_, later) {
+    every Search.enter(_, earlier) returned _ {
       best_ceiling_of(store, terms, wanted, earlier) >= best_ceiling_of(store, terms, wanted, later)
     }
   }
@@ -103,21 +109,21 @@ internal fn best(store: Store, terms: Terms, wanted: Query<Pair>, lookup: Lookup
   // beat.
   best_ceilings = List.filled_by(terms.tables.size, first => search.best_ceiling(first))
   columns = highest_first(likeliest_to_win_a_tie(terms), best_ceilings)
-  var places = Shortlist.new(terms)
+  var places = Shortlist.new(terms), queue = search.queue()
   for at, first in columns {
+    invariant search.is_queue(queue) and search.is_shortlist(places)
     invariant every entry: Entry {
-      if places.holds(entry) { search.is_true(entry) }
+      if search.is_true(entry) and columns[..at].has(entry.first) {
+        search.is_in_hand(entry, queue.leads.items(), places)
+      }
     }
 
-    invariant every entry: Entry {
-      if search.is_true(entry) and columns[..at].has(entry.first) { places.settles(entry) }
-    }
+    invariant every Search.enter(_, earlier) returned _ { columns[..at].has(earlier) }
 
-    invariant every Search.try_column(_, earlier) returned _ { columns[..at].has(earlier) }
-
-    search.try_column(first, edit places)
+    search.enter(first, edit queue, edit places)
   }
 
+  search.catch_up(none, edit queue, edit places)
   prove every entry: Entry {
     if search.is_true(entry) { columns.has(entry.first) and places.settles(entry) }
   }
@@ -134,8 +140,8 @@ fn likeliest_to_win_a_tie(terms: Terms) -> List<Size> {
   columns
 }
 
-// Offers the shortlist each promising pair that begins with this column.
-fn Search.try_column(self, first: Size, edit places: Shortlist) {
+// Offers the shortlist each promising pair that begins with this column, going by the ceilings.
+fn Search.try_column(self, first: Size, edit budget: Budget, edit places: Shortlist) {
   proved require @terms.includes(first) and identical(places.terms, @terms)
   claim identical(places.terms, @terms)
   claim every entry: Entry {
@@ -195,33 +201,66 @@ fn Search.try_column(self, first: Size, edit places: Shortlist) {
       break
     }
 
-    if not (@hope(Tally {}, first, second) is some(hope) and places.admits(hope)) { continue }
-
     // Most columns begin no promising pair, and so are never read.
-    tally = @tally(first, second, edit sifted, places) else continue
-    if @terms.entry(tally, first, second) is some(entry) { places.offer(entry) }
+    hope = @hope(first, second) else continue
+    if places.admits(hope) { @try_pair(hope, edit sifted, edit budget, edit places) }
+  }
+}
+
+// Reads the two columns of a hope, and offers the shortlist their true entry.
+fn Search.try_pair(
+  self,
+  hope: Entry,
+  edit sifted: Sifted,
+  edit budget: Budget,
+  edit places: Shortlist,
+) {
+  proved require @is_hope(hope) and @terms.includes(hope.first) and hope.second != hope.first
+  proved require identical(places.terms, @terms)
+    and @lookup.is_sifted(sifted, @store.cells_of(hope.first))
+  claim identical(places.terms, @terms) and @lookup.is_sifted(sifted, @store.cells_of(hope.first))
+  claim every entry: Entry {
+    if places.holds(entry) {
+      (old places).holds(entry) or @is_entry_of(entry, hope.first, hope.second)
+    }
+  }
+
+  claim every entry: Entry {
+    if (old places).settles(entry) or @is_entry_of(entry, hope.first, hope.second) {
+      places.settles(entry)
+    }
+  }
+
+  claim never panics
+
+  start = sifted.end
+  tally = @tally(hope, edit sifted, places)
+  budget.note_reading(F64(sifted.end - start) + cost_to_read(1, F64(sifted.rows.size)))
+  if tally is some(found) and @terms.entry(found, hope.first, hope.second) is some(entry) {
+    places.offer(entry)
   }
 }
 
 // Reads two columns' rows. It returns none if it finds, on the way, that they can't earn a place.
-fn Search.tally(self, first: Size, second: Size, edit sifted: Sifted, places: Shortlist) -> Tally? {
-  proved require @is_pair(first, second) and identical(places.terms, @terms)
-  proved require @lookup.is_sifted(sifted, @store.cells_of(first))
-  claim @lookup.is_sifted(sifted, @store.cells_of(first))
+fn Search.tally(self, hope: Entry, edit sifted: Sifted, places: Shortlist) -> Tally? {
+  proved require @is_hope(hope) and identical(places.terms, @terms)
+  proved require @lookup.is_sifted(sifted, @store.cells_of(hope.first))
+  claim @lookup.is_sifted(sifted, @store.cells_of(hope.first))
   claim if result is some(tally) {
-    @terms.agrees(tally, @totals(first, second))
+    @terms.agrees(tally, @totals(hope.first, hope.second))
       and tally.duplicates <= max_rows * max_rows
       and tally.duplicates >= 0
   }
 
   claim if result is none {
     every entry: Entry {
-      if @is_entry_of(entry, first, second) { places.settles(entry) }
+      if @is_entry_of(entry, hope.first, hope.second) { places.settles(entry) }
     }
   }
 
   claim never panics
 
+  Entry { first, second, .. } = hope
   firsts = @store.cells_of(first)
   seconds = @store.cells_of(second)
   proof pairs.ids_count_alike(@lookup, @store, @wanted.keys, first, second)
@@ -243,8 +282,7 @@ fn Search.tally(self, first: Size, second: Size, edit sifted: Sifted, places: Sh
     proof pairs.progress_is_part(
       @lookup, firsts, seconds, @wanted.repeats, @terms.cap, sifted, progress,
     )
-    hope = try @hope(progress.tally, first, second)
-    if not places.admits(hope) { return none }
+    if not places.admits(try @hope_after(hope, progress.tally)) { return none }
     @lookup.tally_batch(firsts, seconds, @wanted.repeats, @terms.cap, edit sifted, edit progress)
   }
 
@@ -254,27 +292,45 @@ fn Search.tally(self, first: Size, second: Size, edit sifted: Sifted, places: Sh
   progress.tally
 }
 
-// The best entry that two columns could have, given the tally of some of their rows.
-fn Search.hope(self, so_far: Tally, first: Size, second: Size) -> Entry? {
-  proved require @is_pair(first, second) and so_far.totals().is_within(max_rows)
+// The best entry that two columns could have, going by the ceilings.
+fn Search.hope(self, first: Size, second: Size) -> Entry? {
+  proved require @is_pair(first, second)
   claim if result is some(hope) {
-    hope.first == first
+    @is_hope(hope)
+      and hope.first == first
       and hope.second == second
       and hope.score == top_score(@store, @terms, @wanted, first, second)
       and ceiling_of(@store, @wanted.keys, first, second) >= @terms.needed
   }
 
-  claim if so_far == Tally {} or so_far.totals().is_part_of(@totals(first, second)) {
-    every entry: Entry {
-      if @is_entry_of(entry, first, second) { is_at_least(result, entry) }
-    }
+  claim every entry: Entry {
+    if @is_entry_of(entry, first, second) { is_at_least(result, entry) }
   }
 
   claim never panics
 
   proof pair_is_bounded(self, first, second)
-  matched = @matched.of(first, second)
-  @terms.entry(Tally { ..so_far, matched, kept: @scores.of(first, second) }, first, second)
+  @terms.entry(
+    Tally { matched: @matched.of(first, second), kept: @scores.of(first, second) },
+    first,
+    second,
+  )
+}
+
+// What's left of a hope, given the tally of some of its rows.
+fn Search.hope_after(self, hope: Entry, so_far: Tally) -> Entry? {
+  proved require @is_hope(hope) and so_far.totals().is_within(max_rows)
+  proved require so_far.totals().is_part_of(@totals(hope.first, hope.second))
+  claim if result is some(left) { left.first == hope.first }
+  claim every entry: Entry {
+    if @is_entry_of(entry, hope.first, hope.second) { is_at_least(result, entry) }
+  }
+
+  claim never panics
+
+  if so_far.is_over_cap { return none }
+  if not @terms.closest_fit { return hope }
+  Entry { ..hope, added_rows: so_far.added_rows, unused_rows: hope.unused_rows - so_far.duplicates }
 }
 
 // The best entry that `first` could have with this second column, or with any that's tried later.
@@ -303,10 +359,27 @@ fn Search.best_ceiling(self, first: Size) -> Int {
   require first < @terms.tables.size
   claim result == best_ceiling_of(@store, @terms, @wanted, first)
 
+  @scores.of(first, @best_second(first) else return 0)
+}
+
+// The second column that gives it that score, or none if the table has no other.
+fn Search.best_second(self, first: Size) -> Size? {
+  require first < @terms.tables.size
+  claim if result is some(second) {
+    @is_pair(first, second)
+      and @scores.of(first, second) == best_ceiling_of(@store, @terms, @wanted, first)
+  }
+
+  claim every other: Size {
+    if @is_pair(first, other) and other != first {
+      result is some(second) and @scores.as_second[other] <= @scores.as_second[second]
+    }
+  }
+
   table = @terms.tables[first]
   seconds = @seconds[table]
   prove every other in table.first..table.end { seconds.has(other) }
-  second = seconds.first_where(column => column != first) else return 0
+  second = try seconds.first_where(column => column != first)
   prove seconds.has(second)
 
   prove every other in table.first..table.end {
@@ -315,7 +388,7 @@ fn Search.best_ceiling(self, first: Size) -> Int {
         <= top_score(@store, @terms, @wanted, first, second)
   }
 
-  @scores.of(first, second)
+  second
 }
 
 // Returns how many of `halves` each column holds, repeats included.
@@ -472,6 +545,21 @@ pub spec fn are_spans(tables: [Span], store: Store) -> Bool {
 
 spec fn Search.is_entry_of(self, entry: Entry, first: Int, second: Int) -> Bool {
   @is_true(entry) and entry.first == first and entry.second == second
+}
+
+// Whether this is the entry that two columns would have with no repeats, and with at least the keys
+// and rows that they really match.
+spec fn Search.is_hope(self, hope: Entry) -> Bool {
+  totals = @totals(hope.first, hope.second)
+  @is_pair(hope.first, hope.second)
+    and hope.added_rows == 0
+    and (totals.matched < @terms.needed
+      or hope.score >= if @terms.by_rows_kept { totals.kept } else { totals.matched })
+    and if @terms.closest_fit {
+      -max_rows * max_rows <= hope.unused_rows <= @terms.tables[hope.first].rows - totals.matched
+    } else {
+      hope.unused_rows == 0
+    }
 }
 
 spec fn Search.is_pair(self, first: Int, second: Int) -> Bool {

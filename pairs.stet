@@ -13,7 +13,11 @@ type IdPair = (u32, u32)
 // A query's pairs as the store's ids. One that has a value that's in no table is none in `ids`, and
 // isn't in `known`, which has the positions of the others. `first_halves` has the first id of each
 // known pair.
-pub type Lookup { ids: List<IdPair?>, known: Map<IdPair, Size>, first_halves: Set<u32> }
+pub type Lookup {
+  pub readonly ids: List<IdPair?>,
+  known: Map<IdPair, Size>,
+  pub readonly first_halves: Set<u32>,
+}
   claim every pair: IdPair { @known.has(pair) == @ids.has(pair) }
   claim every pair, at in @known {
     at < @ids.size and @ids[at] == pair and @first_halves.has(pair.0)

@@ -90,8 +90,6 @@ fn count_row(edit holders: List<Holder>, newest: u32) {
 }
 
 pub fn Store.holders_of(self, value: Text) -> [Holder] {
-  from self
-
   claim is_tidy(result, @columns().size)
   claim every column, cells in @columns() { listed_rows(result, column) == cells.count_of(value) }
 
@@ -104,6 +102,16 @@ pub fn Store.id_of(self, value: Text) -> u32? {
   claim every id: u32 { @stands_for(id, value) == (result == id) }
 
   u32(try @holders.position(value))
+}
+
+// Like `holders_of`, for the value that an id stands for.
+internal fn Store.holders_at(self, id: u32) -> [Holder] {
+  proved require id < @value_count()
+  claim is_tidy(result, @columns().size)
+  claim every column: Int { (listed_rows(result, column) > 0) == @holds(column, id) }
+  claim never panics
+
+  @holders.value_at(id)
 }
 
 pub fn Store.cells_of(self, column: Size) -> [u32] {
@@ -152,6 +160,16 @@ pub spec fn Store.fits(self, columns: Int, rows: Int) -> Bool {
 
 pub spec fn Store.stands_for(self, id: u32, value: Text) -> Bool {
   id < @holders.size and @holders.keys()[id] == value
+}
+
+pub spec fn Store.holds(self, column: Int, id: u32) -> Bool {
+  opaque
+
+  claim every value: Text {
+    if @stands_for(id, value) { result == (@columns().get(column) else []).has(value) }
+  }
+
+  id < @holders.size and (@columns().get(column) else []).has(@holders.keys()[id])
 }
 
 spec fn texts_of(holders: Map<Text, List<Holder>>, cells: [List<u32>]) -> [[Text]] {

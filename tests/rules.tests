@@ -230,3 +230,33 @@ test "the choices agree with running every join, where many pairs tie" (seed: u3
     expect index.search_pairs(values, options, choices) == model.top(all, options, choices)
   }
 }
+
+// Tables that are large enough for their columns to be weighed, and to take turns. A column has a
+// few neighboring codes, which may follow those of the others. Now and then one numbers the rows.
+fn surveys(edit rng: Rng) -> List<Table> {
+  header = List.filled_by(14, at => "c{at}")
+  List.filled_by(1 + rng.below(2), number => {
+    ranges = header.map(_ => (rng.below(4), [1, 2, 3, 200][rng.below(4)], rng.chance(0.5)))
+    rows = List.filled_by([30, 90, 150][rng.below(3)], row => {
+      ranges.map(((least, count, in_step)) => {
+        "v{least + if in_step { row % count } else { rng.below(count) }}"
+      })
+    })
+
+    Table { name: "t{number}", header, rows }
+  })
+}
+
+test "the choices agree with running every join, where halves don't make whole pairs" (seed: u32) {
+  var rng = random.new(seed)
+  tables = surveys(edit rng)
+  values = List<Pair>.filled_by(8, _ => (random_value(edit rng, 8), random_value(edit rng, 8)))
+  index = index_of(tables)
+  all = model.compare_pairs(tables, blanks, values, 5)
+  for _ in 0..10 {
+    options = Options { limit: rng.below(100), min_percent: rng.below(40) }
+    var choices = random_choices(edit rng)
+    choices.max_matches = choices.max_matches.map(cap => cap * 20)
+    expect index.search_pairs(values, options, choices) == model.top(all, options, choices)
+  }
+}
