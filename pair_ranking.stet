@@ -9,7 +9,7 @@ part turns
 
 import ./budget { Budget, cost_to_gather, cost_to_rank, cost_to_read, may_pause }
 import ./overlap { BestCase, Overlap, Partners, allowed }
-import ./pairs { Lookup, Pair, Progress, Sifted, pair_cells }
+import ./pairs { Lookup, Pair, Progress, Sifted, findable, pair_cells }
 import ./query { Query, by_key, covered }
 import ./shortlist { Shortlist, is_top }
 import ./store { Store, credit }
@@ -36,12 +36,13 @@ fn Ceilings.of(self, first: Size, second: Size) -> Int { min(@as_first[first], @
 // A column that can't match the `needed` keys gets 0, so that it comes after all those that can.
 fn ceilings_on_rows_kept(
   store: Store,
-  wanted: Query<Pair>,
+  rows: [Pair],
+  keys: [Pair],
   matched: Ceilings,
   needed: Int,
 ) -> Ceilings {
-  keys = Set.of(wanted.keys)
-  var kept = Ceilings.new(store, wanted.rows.filter(row => keys.has(row)))
+  wanted = Set.of(keys)
+  var kept = Ceilings.new(store, rows.filter(row => wanted.has(row)))
   for column in 0..store.column_count() {
     if matched.as_first[column] < needed { kept.as_first[column] = 0 }
     if matched.as_second[column] < needed { kept.as_second[column] = 0 }
@@ -63,7 +64,7 @@ type Search {
   claim are_spans(@terms.tables, @store)
     and @lookup.is_for(@store, @wanted.keys)
     and @lookup.is_distinct()
-  claim @matched.are(@store, (first, second) => ceiling_of(@store, @wanted.keys, first, second))
+  claim @matched.are(@store, (first, second) => most_keys(@store, @wanted, first, second))
   claim @scores.are(@store, (first, second) => top_score(@store, @terms, @wanted, first, second))
   claim every table in @terms.tables {
     @seconds.get(table) is some(columns) and is_order_of(columns, table, @scores.as_second)
@@ -75,9 +76,10 @@ fn Search.new(store: Store, terms: Terms, wanted: Query<Pair>, lookup: Lookup) -
   claim identical(result.store, store) and identical(result.terms, terms)
   claim identical(result.wanted, wanted)
 
-  matched = Ceilings.new(store, wanted.keys)
+  keys = lookup.findable(store, wanted.keys)
+  matched = Ceilings.new(store, keys)
   scores = if terms.by_rows_kept {
-    ceilings_on_rows_kept(store, wanted, matched, terms.needed)
+    ceilings_on_rows_kept(store, wanted.rows, keys, matched, terms.needed)
   } else {
     matched
   }
@@ -162,7 +164,7 @@ fn Search.try_column(self, first: Size, edit budget: Budget, edit places: Shortl
       and (column == hope.first or column == hope.second)
       and @terms.includes(hope.first)
       and hope.score == top_score(@store, @terms, @wanted, hope.first, hope.second)
-      and ceiling_of(@store, @wanted.keys, hope.first, hope.second) >= @terms.needed
+      and most_keys(@store, @wanted, hope.first, hope.second) >= @terms.needed
   }
 
   seconds = @seconds[@terms.tables[first]]
@@ -300,7 +302,7 @@ fn Search.hope(self, first: Size, second: Size) -> Entry? {
       and hope.first == first
       and hope.second == second
       and hope.score == top_score(@store, @terms, @wanted, first, second)
-      and ceiling_of(@store, @wanted.keys, first, second) >= @terms.needed
+      and most_keys(@store, @wanted, first, second) >= @terms.needed
   }
 
   claim every entry: Entry {
@@ -485,12 +487,16 @@ spec fn ceiling_of(store: Store, keys: [Pair], first: Int, second: Int) -> Int {
   )
 }
 
+spec fn most_keys(store: Store, wanted: Query<Pair>, first: Int, second: Int) -> Int {
+  ceiling_of(store, findable(store, wanted.keys), first, second)
+}
+
 // The ceiling on two columns' score. It's 0 rows kept if they can't match enough keys.
 spec fn top_score(store: Store, terms: Terms, wanted: Query<Pair>, first: Int, second: Int) -> Int {
-  matched = ceiling_of(store, wanted.keys, first, second)
+  matched = most_keys(store, wanted, first, second)
   if not terms.by_rows_kept { return matched }
   if matched < terms.needed { return 0 }
-  ceiling_of(store, wanted.rows.filter(row => wanted.keys.has(row)), first, second)
+  ceiling_of(store, wanted.rows.filter(row => findable(store, wanted.keys).has(row)), first, second)
 }
 
 spec fn Ceilings.are(self, store: Store, ceiling: fn(Int, Int) -> Int) -> Bool {

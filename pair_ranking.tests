@@ -18,3 +18,15 @@ test "a pair's ceiling is the lower of its two columns' ceilings" {
   search = Search.new(columns, top_one, wanted, lookup)
   expect search.matched.of(0, 1) == 1 and search.matched.of(1, 0) == 0
 }
+
+test "a pair with a half that's in no table raises no ceiling" {
+  var columns = Store.new()
+  for at in 0..2 { columns.add_column([["3", "3"]], at) }
+  keys: List<Pair> = [("3", "3"), ("3", "?"), ("?", "3"), ("3", "3")]
+  tables = List.filled(2, Span { first: 0, end: 2, rows: 1 })
+  by_rows = Terms { tables, limit: 1, needed: 1, by_rows_kept: true }
+  wanted = Query<Pair>.of(keys, _ => false)
+  lookup = Lookup.new(columns, wanted.keys)
+  search = Search.new(columns, by_rows, wanted, lookup)
+  expect search.matched.of(0, 1) == 1 and search.scores.of(0, 1) == 2
+}

@@ -46,6 +46,22 @@ fn ids_of(store: Store, key: Pair) -> IdPair? {
   (try store.id_of(key.0), try store.id_of(key.1))
 }
 
+// Returns the keys whose halves are both in some table. No others can match.
+internal fn Lookup.findable(self, store: Store, keys: [Pair]) -> List<Pair> {
+  proved require @is_for(store, keys)
+  claim result == findable(store, keys)
+  claim never panics
+
+  var found = List<Pair>()
+  for at, key in keys {
+    invariant found == findable(store, keys[..at])
+
+    if @ids[at] is not none { found.push(key) }
+  }
+
+  found
+}
+
 // Returns how many rows match each of the query's pairs, given the cells of two columns.
 internal fn Lookup.matches(self, firsts: [u32], seconds: [u32]) -> List<Size> {
   require firsts.size == seconds.size
@@ -187,6 +203,10 @@ internal fn Lookup.matched(self, firsts: [u32], seconds: [u32], rows: [Size]) ->
 // The pair of values in each row of two columns.
 pub spec fn pair_cells(store: Store, first: Int, second: Int) -> [Pair] {
   zip(store.columns().get(first) else [], store.columns().get(second) else [])
+}
+
+pub spec fn findable(store: Store, keys: [Pair]) -> [Pair] {
+  keys.filter(key => store.has(key.0) and store.has(key.1))
 }
 
 pub spec fn zip<T: Exact>(firsts: [T], seconds: [T]) -> [(T, T)] {

@@ -158,6 +158,8 @@ pub spec fn Store.fits(self, columns: Int, rows: Int) -> Bool {
   @columns().size + columns < 1 << 32 and @value_count() + columns * rows < 1 << 32
 }
 
+pub spec fn Store.has(self, value: Text) -> Bool { @holders.has(value) }
+
 pub spec fn Store.stands_for(self, id: u32, value: Text) -> Bool {
   id < @holders.size and @holders.keys()[id] == value
 }

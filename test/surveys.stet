@@ -88,6 +88,13 @@ fn strays_in_many_surveys(edit rng: Rng) {
   }
 
   ignore_strays("strays among 100 surveys", index, "s0", 10_000, "?")
+
+  // These are only ruled out column by column, which takes a few milliseconds.
+  index.add_table("other", ["c"], [["9"]])
+  search = "strays that another table holds, among 100 surveys"
+  _ = find(search, index, with_strays("9"), with_q0("s0", 10, 25))
+  allowed = time(() => index.search_pairs(answers)) * most_slowdown * 4
+  keep_within(search, time(() => index.search_pairs(with_strays("9"))), allowed)
 }
 
 fn strays_that_match(take survey: List<List<Text>>) {
