@@ -53,13 +53,17 @@ fn links_of(store: Store, wanted: Query<Pair>, lookup: Lookup) -> List<Link> {
   proof query.repeats_fit(wanted)
   var links = List<Link>()
   for at, ids in lookup.ids {
-    invariant every link in links { link.is_in(store) }
+    invariant every link in links {
+      link.worth.is_within(max_rows) and max(link.first, link.second) < store.value_count()
+    }
+
     invariant links.sum(link => link.worth.kept) <= wanted.repeats[..at].sum()
     invariant every a: Int, b: Int, by_rows: Bool {
       linked(links, store, a, b, by_rows)
         == allowed(store, wanted.rows, wanted.keys[..at], a, b, by_rows)
     }
 
+    proof ids_allow_alike(store, ids, wanted.keys[at])
     (first, second) = ids else continue
     links.push(Link { first, second, worth: BestCase { matched: 1, kept: wanted.repeats[at] } })
   }
@@ -109,10 +113,7 @@ data Partner { holders: [Holder], worth: BestCase }
 
 // The second halves that could complete one column's keys.
 pub type Partners { pub readonly table: Span, all: List<Partner> }
-  claim @table.first <= @table.end and @all.sum(partner => partner.worth.kept) <= max_rows
-  claim every partner in @all {
-    partner.worth.is_within(max_rows) and are_in(partner.holders, @table)
-  }
+  claim @table.first <= @table.end and are_partners(@all, @table)
 
 pub fn Overlap.partners_of(self, first: Size, table: Span) -> Partners {
   require first < @store.column_count(), table.first <= table.end
@@ -127,28 +128,11 @@ pub fn Overlap.partners_of(self, first: Size, table: Span) -> Partners {
 
   spec begun = @links.filter(link => @store.holds(first, link.first))
   worths = @worths_for(first)
-  var all = List<Partner>()
-  for at in 0..worths.size {
-    spec done = worths.keys()[..at]
-
-    invariant every partner in all {
-      partner.worth.is_within(max_rows) and are_in(partner.holders, table)
-    }
-
-    invariant all.sum(partner => partner.worth.kept)
-      <= worth_of(begun, true, link => done.has(link.second))
-    invariant every second in table.first..table.end {
-      every by_rows: Bool {
-        worth_to(all, second, by_rows) == worth_of(
-          begun,
-          by_rows,
-          link => done.has(link.second) and @store.holds(second, link.second),
-        )
-      }
-    }
-
-    holders = in_table(@store.holders_at(worths.key_at(at)), table)
-    if not holders.is_empty() { all.push(Partner { holders, worth: worths.value_at(at) }) }
+  prove are_links(begun, @store)
+  all = partners_in(@store, table, worths, proof_only(begun))
+  prove every second: Int, by_rows: Bool {
+    worth_of(begun, by_rows, link => @store.holds(second, link.second))
+      == @allows(first, second, by_rows)
   }
 
   Partners { table, all }
@@ -157,19 +141,111 @@ pub fn Overlap.partners_of(self, first: Size, table: Span) -> Partners {
 // Adds up, for each second half, the keys that it makes with a column's first halves.
 fn Overlap.worths_for(self, first: Size) -> Map<u32, BestCase> {
   proved require first < @store.columns().size
-  spec begun = @links.filter(link => @store.holds(first, link.first))
-  claim are_worths(result, begun)
+  claim are_worths(result, @links.filter(link => @store.holds(first, link.first)))
   claim never panics
 
+  halves = @held_by[first]
+  prove halves.all_distinct(half => half) and every half in halves { @by_first.has(half) }
   var worths = Map<u32, BestCase>()
-  for half in @held_by[first] {
-    for link in @by_first[half] {
-      edit worth = worths.get_or_insert(link.second, BestCase {})
-      worth = worth.plus(link.worth)
+  for at, half in halves {
+    invariant are_worths(worths, @links.filter(link => halves[..at].has(link.first)))
+
+    spec done = @links.filter(link => halves[..at].has(link.first))
+    spec next = @links.filter(link => halves[..at + 1].has(link.first))
+    prove not halves[..at].has(half)
+    proof one_more_group(@links, halves[..at], half)
+    prove halves[..at + 1] == halves[..at] + [half]
+    prove is_permutation(done + @by_first[half], next)
+    add_links(edit worths, @by_first[half], proof_only(done))
+    proof order_is_ignored(worths, done + @by_first[half], next)
+  }
+
+  prove every link in @links { halves.has(link.first) == @store.holds(first, link.first) }
+  proof filter_same(@links, link => halves.has(link.first), link => @store.holds(first, link.first))
+  worths
+}
+
+fn add_links(edit worths: Map<u32, BestCase>, links: [Link], done: ProofOnly<List<Link>>) {
+  proved require are_worths(worths, done) and are_bounded(done + links)
+  claim are_worths(worths, done + links)
+  claim never panics
+
+  for at, link in links {
+    invariant are_worths(worths, done + links[..at])
+
+    prove are_bounded(done + links[..at])
+    proof worths_are_bounded(worths, done + links[..at], link.second)
+    prove link.worth.is_within(max_rows)
+    spec before = worths
+    edit worth = worths.get_or_insert(link.second, BestCase {})
+    worth = worth.plus(link.worth)
+    proof one_more_link(before, worths, done + links[..at], link)
+  }
+}
+
+// Returns the second halves that some column of the table holds.
+fn partners_in(
+  store: Store,
+  table: Span,
+  worths: Map<u32, BestCase>,
+  links: ProofOnly<List<Link>>,
+) -> List<Partner> {
+  from store
+
+  proved require are_links(links, store) and are_worths(worths, links)
+  claim are_partners(result, table)
+  claim every second in table.first..table.end {
+    every by_rows: Bool {
+      worth_to(result, second, by_rows)
+        == worth_of(links, by_rows, link => store.holds(second, link.second))
     }
   }
 
-  worths
+  claim never panics
+
+  var all = List<Partner>()
+  for at in 0..worths.size {
+    spec done = worths.keys()[..at]
+
+    invariant every partner in all { partner.is_in(table) }
+    invariant all.sum(partner => partner.worth.kept)
+      <= worth_of(links, true, link => done.has(link.second))
+    invariant every second in table.first..table.end {
+      every by_rows: Bool {
+        worth_to(all, second, by_rows) == worth_among(done, links, store, second, by_rows)
+      }
+    }
+
+    half = worths.key_at(at)
+    prove worths.get(half) == worths.value_at(at) and not worths.keys()[..at].has(half)
+    proof worths_are_bounded(worths, links, half)
+    proof one_more_half(store, links, worths.keys()[..at], half)
+    prove worths.keys()[..at + 1] == worths.keys()[..at] + [half]
+    holders = in_table(store.holders_at(half), table)
+    spec before = all
+    worth = worths.value_at(at)
+    if not holders.is_empty() { all.push(Partner { holders, worth }) }
+    prove every second in table.first..table.end {
+      every by_rows: Bool {
+        worth_to(all, second, by_rows)
+          == worth_to(before, second, by_rows)
+            + if store.holds(second, half) { worth.size(by_rows) } else { 0 }
+      }
+    }
+  }
+
+  prove every link in links { worths.keys().has(link.second) } by {
+    worths_are_bounded(worths, links, link.second)
+  }
+
+  prove worths.keys()[..worths.size] == worths.keys()
+  prove every second: Int, by_rows: Bool {
+    worth_among(worths.keys(), links, store, second, by_rows)
+      == worth_of(links, by_rows, link => store.holds(second, link.second))
+  }
+
+  prove worth_of(links, true, link => worths.keys().has(link.second)) <= max_rows
+  all
 }
 
 fn in_table(holders: [Holder], table: Span) -> [Holder] {
@@ -268,17 +344,18 @@ pub spec fn allowed(
   second: Int,
   by_rows: Bool,
 ) -> Int {
-  firsts = store.columns().get(first) else []
-  seconds = store.columns().get(second) else []
-  keys.sum(key => {
-    if not (firsts.has(key.0) and seconds.has(key.1)) {
-      0
-    } else if by_rows {
-      rows.count_of(key)
-    } else {
-      1
-    }
+  keys.sum(key => if not may_hold(store, first, second, key) {
+    0
+  } else if by_rows {
+    rows.count_of(key)
+  } else {
+    1
   })
+}
+
+pub spec fn may_hold(store: Store, first: Int, second: Int, key: Pair) -> Bool {
+  (store.columns().get(first) else []).has(key.0)
+    and (store.columns().get(second) else []).has(key.1)
 }
 
 pub spec fn Overlap.allows(self, first: Int, second: Int, by_rows: Bool) -> Int {
@@ -303,12 +380,22 @@ pub spec fn BestCase.size(self, by_rows: Bool) -> Int {
 
 pub spec fn BestCase.is_within(self, rows: Int) -> Bool { 0 <= @matched <= @kept <= rows }
 
-spec fn Link.is_in(self, store: Store) -> Bool {
-  @first < store.value_count() and @second < store.value_count() and @worth.is_within(max_rows)
+spec fn are_bounded(links: [Link]) -> Bool {
+  links.sum(link => link.worth.kept) <= max_rows
+    and every link in links { link.worth.is_within(max_rows) }
 }
 
 spec fn are_links(links: [Link], store: Store) -> Bool {
-  links.sum(link => link.worth.kept) <= max_rows and every link in links { link.is_in(store) }
+  are_bounded(links) and every link in links { max(link.first, link.second) < store.value_count() }
+}
+
+spec fn Partner.is_in(self, table: Span) -> Bool {
+  @worth.is_within(max_rows) and are_in(@holders, table)
+}
+
+spec fn are_partners(partners: [Partner], table: Span) -> Bool {
+  partners.sum(partner => partner.worth.kept) <= max_rows
+    and every partner in partners { partner.is_in(table) }
 }
 
 spec fn is_held_by(held_by: [List<u32>], halves: [u32], store: Store) -> Bool {
@@ -328,7 +415,14 @@ spec fn linked(links: [Link], store: Store, first: Int, second: Int, by_rows: Bo
   )
 }
 
+// What the links with one of these second halves are worth to a second column.
+spec fn worth_among(halves: [u32], links: [Link], store: Store, second: Int, by_rows: Bool) -> Int {
+  opaque
+  worth_of(links, by_rows, link => halves.has(link.second) and store.holds(second, link.second))
+}
+
 spec fn are_worths(worths: Map<u32, BestCase>, links: [Link]) -> Bool {
+  opaque
   every half: u32 {
     worths.has(half) == links.any(link => link.second == half) and every by_rows: Bool {
       (worths.get(half) else BestCase {}).size(by_rows)
@@ -347,4 +441,88 @@ spec fn worth_to(partners: [Partner], column: Int, by_rows: Bool) -> Int {
 
 spec fn are_in(holders: [Holder], table: Span) -> Bool {
   is_tidy(holders, table.end) and every holder in holders { holder.column >= table.first }
+}
+
+proof fn ids_allow_alike(store: Store, ids: (u32, u32)?, key: Pair) {
+  require every pair: (u32, u32) {
+    (ids == pair) == (store.stands_for(pair.0, key.0) and store.stands_for(pair.1, key.1))
+  }
+
+  claim every first: Int, second: Int {
+    may_hold(store, first, second, key)
+      == (ids is some(pair) and store.holds(first, pair.0) and store.holds(second, pair.1))
+  }
+
+  pairs.known_has_ids(store, ids, key)
+}
+
+proof fn worths_are_bounded(worths: Map<u32, BestCase>, links: [Link], half: u32) {
+  require are_worths(worths, links), are_bounded(links)
+
+  spec worth = worths.get(half) else BestCase {}
+  claim worth.is_within(max_rows)
+  claim every by_rows: Bool {
+    worth.size(by_rows) == worth_of(links, by_rows, link => link.second == half)
+  }
+
+  claim worths.has(half) == links.any(link => link.second == half)
+
+  prove worth.size(true) == worth_of(links, true, link => link.second == half)
+  prove worth.size(false) == worth_of(links, false, link => link.second == half)
+}
+
+proof fn one_more_link(
+  before: Map<u32, BestCase>,
+  after: Map<u32, BestCase>,
+  links: [Link],
+  link: Link,
+) {
+  require are_worths(before, links), after.has(link.second)
+  require every half: u32 { half == link.second or after.get(half) == before.get(half) }
+  require every by_rows: Bool {
+    after[link.second].size(by_rows)
+      == (before.get(link.second) else BestCase {}).size(by_rows) + link.worth.size(by_rows)
+  }
+
+  claim are_worths(after, links + [link])
+}
+
+proof fn order_is_ignored(worths: Map<u32, BestCase>, links: [Link], reordered: [Link]) {
+  require are_worths(worths, links), is_permutation(links, reordered)
+  claim are_worths(worths, reordered)
+}
+
+proof fn one_more_group(links: [Link], done: [u32], half: u32) {
+  require not done.has(half), are_bounded(links)
+  claim are_bounded(
+    links.filter(link => done.has(link.first)) + links.filter(link => link.first == half)
+  )
+  claim is_permutation(
+    links.filter(link => done.has(link.first)) + links.filter(link => link.first == half),
+    links.filter(link => (done + [half]).has(link.first)),
+  )
+
+  prove links.filter(link => done.has(link.first)).sum(link => link.worth.kept)
+    == worth_of(links, true, link => done.has(link.first))
+  prove links.filter(link => link.first == half).sum(link => link.worth.kept)
+    == worth_of(links, true, link => link.first == half)
+  prove worth_of(links, true, link => done.has(link.first))
+      + worth_of(links, true, link => link.first == half)
+    <= links.sum(link => link.worth.kept)
+}
+
+proof fn one_more_half(store: Store, links: [Link], done: [u32], half: u32) {
+  require not done.has(half)
+  claim worth_of(links, true, link => (done + [half]).has(link.second))
+    == worth_of(links, true, link => done.has(link.second))
+      + worth_of(links, true, link => link.second == half)
+  claim every second: Int, by_rows: Bool {
+    worth_among(done + [half], links, store, second, by_rows)
+      == worth_among(done, links, store, second, by_rows)
+        + if store.holds(second, half) {
+          worth_of(links, by_rows, link => link.second == half)
+        } else {
+          0
+        }
+  }
 }

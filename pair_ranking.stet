@@ -8,7 +8,7 @@
 part turns
 
 import ./budget { Budget, cost_to_gather, cost_to_rank, cost_to_read, may_pause }
-import ./overlap { BestCase, Overlap, Partners, allowed }
+import ./overlap { BestCase, Overlap, Partners, allowed, may_hold }
 import ./pairs { Lookup, Pair, Progress, Sifted, findable, pair_cells }
 import ./query { Query, by_key, covered }
 import ./shortlist { Shortlist, is_top }
@@ -358,7 +358,7 @@ fn Search.best_hope_from(self, first: Size, second: Size) -> Entry? {
 
 // The highest score that any pair which begins with this column could have.
 fn Search.best_ceiling(self, first: Size) -> Int {
-  require first < @terms.tables.size
+  proved require first < @terms.tables.size
   claim result == best_ceiling_of(@store, @terms, @wanted, first)
 
   @scores.of(first, @best_second(first) else return 0)
@@ -366,7 +366,7 @@ fn Search.best_ceiling(self, first: Size) -> Int {
 
 // The second column that gives it that score, or none if the table has no other.
 fn Search.best_second(self, first: Size) -> Size? {
-  require first < @terms.tables.size
+  proved require first < @terms.tables.size
   claim if result is some(second) {
     @is_pair(first, second)
       and @scores.of(first, second) == best_ceiling_of(@store, @terms, @wanted, first)
@@ -527,13 +527,13 @@ spec fn highest(start: Int, end: Int, score: fn(Int) -> Int) -> Int {
 
 proof fn ceiling_holds(store: Store, keys: [Pair], first: Size, second: Size) {
   require first < store.columns().size, second < store.columns().size
-  claim covered(keys, pair_cells(store, first, second)) <= ceiling_of(store, keys, first, second)
+  claim covered(keys, pair_cells(store, first, second))
+    <= keys.count(key => may_hold(store, first, second, key))
+    <= ceiling_of(store, keys, first, second)
 
   // A pair that's in one row has a half in each column.
   prove every key in keys {
-    if pair_cells(store, first, second).has(key) {
-      store.columns()[first].has(key.0) and store.columns()[second].has(key.1)
-    }
+    if pair_cells(store, first, second).has(key) { may_hold(store, first, second, key) }
   }
 }
 
@@ -576,24 +576,60 @@ spec fn Search.totals(self, first: Int, second: Int) -> tallies.Totals {
   @terms.totals(@wanted.rows, @wanted.keys, pair_cells(@store, first, second))
 }
 
+// What weighing gives is between the truth and the ceilings.
 proof fn pair_is_bounded(search: Search, first: Size, second: Size) {
   require search.is_pair(first, second)
 
   spec totals = search.totals(first, second)
+  spec matched = search.allows(first, second, false)
+  spec kept = search.allows(first, second, true)
   claim totals.matched == covered(search.wanted.keys, pair_cells(search.store, first, second))
-  claim totals.matched <= min(totals.kept, search.matched.of(first, second))
+  claim 0 <= totals.matched <= matched <= search.matched.of(first, second)
+  claim totals.matched <= totals.kept <= kept and matched <= kept <= max_rows
   claim 0 <= totals.duplicates <= totals.added_rows
   claim if search.terms.cap is none { not totals.is_over_cap }
-  claim if search.terms.by_rows_kept and totals.matched >= search.terms.needed {
-    totals.kept <= search.scores.of(first, second)
+  claim if search.terms.by_rows_kept and matched >= search.terms.needed {
+    kept <= search.scores.of(first, second)
   }
 
   rows = search.wanted.rows
   keys = search.wanted.keys
   cells = pair_cells(search.store, first, second)
   totals_are_the_joins(search.terms, rows, keys, cells)
-  prove totals.kept == covered(rows.filter(row => keys.has(row)), cells)
-  ceiling_holds(search.store, rows.filter(row => keys.has(row)), first, second)
+  allowed_is_bounded(search.store, rows, keys, first, second)
+}
+
+proof fn allowed_is_bounded(store: Store, rows: [Pair], keys: [Pair], first: Size, second: Size) {
+  require first < store.columns().size, second < store.columns().size
+  require keys.all_distinct(key => key), every key in keys { rows.has(key) }
+
+  spec cells = pair_cells(store, first, second)
+  spec found = findable(store, keys)
+  spec matched = allowed(store, rows, keys, first, second, false)
+  spec kept = allowed(store, rows, keys, first, second, true)
+  claim covered(keys, cells) <= matched <= ceiling_of(store, found, first, second)
+  claim rows.count(row => keys.has(row) and cells.has(row)) <= kept
+  claim kept <= ceiling_of(store, rows.filter(row => found.has(row)), first, second)
+  claim matched <= kept <= rows.size
+
+  prove every key in keys {
+    if may_hold(store, first, second, key) { store.has(key.0) and store.has(key.1) }
+  }
+
+  prove matched == keys.count(key => may_hold(store, first, second, key))
+  prove matched == found.count(key => may_hold(store, first, second, key))
+  ceiling_holds(store, keys, first, second)
+  ceiling_holds(store, found, first, second)
+
+  query.by_key_is_by_row(rows, keys, key => Int(may_hold(store, first, second, key)))
+  prove kept == query.by_key(rows, keys, key => Int(may_hold(store, first, second, key)))
+  prove kept == rows.count(row => keys.has(row) and may_hold(store, first, second, row))
+  prove kept == rows.filter(row => keys.has(row)).count(row => may_hold(store, first, second, row))
+  prove kept == rows.filter(row => found.has(row)).count(row => may_hold(store, first, second, row))
+  ceiling_holds(store, rows.filter(row => keys.has(row)), first, second)
+  ceiling_holds(store, rows.filter(row => found.has(row)), first, second)
+  prove rows.count(row => keys.has(row) and cells.has(row))
+    == covered(rows.filter(row => keys.has(row)), cells)
 }
 
 proof fn ids_total_alike(search: Search, first: Size, second: Size) {

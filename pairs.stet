@@ -56,6 +56,7 @@ internal fn Lookup.findable(self, store: Store, keys: [Pair]) -> List<Pair> {
   for at, key in keys {
     invariant found == findable(store, keys[..at])
 
+    proof known_has_ids(store, @ids[at], key)
     if @ids[at] is not none { found.push(key) }
   }
 
@@ -395,4 +396,13 @@ pub proof fn progress_is_part(
   totals_fit(lookup, repeats, cells[..progress.read], cap)
 
   tallies.fewer_matches_are_part(lookup.key_rows(repeats, cells[..progress.read]), whole, cap)
+}
+
+pub proof fn known_has_ids(store: Store, ids: IdPair?, key: Pair) {
+  require every pair: IdPair { (ids == pair) == spells(store, pair, key) }
+  claim (ids is not none) == (store.has(key.0) and store.has(key.1))
+
+  if store.id_for(key.0) is some(first) and store.id_for(key.1) is some(second) {
+    prove spells(store, (first, second), key)
+  }
 }

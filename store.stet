@@ -158,7 +158,18 @@ pub spec fn Store.fits(self, columns: Int, rows: Int) -> Bool {
   @columns().size + columns < 1 << 32 and @value_count() + columns * rows < 1 << 32
 }
 
-pub spec fn Store.has(self, value: Text) -> Bool { @holders.has(value) }
+pub spec fn Store.has(self, value: Text) -> Bool { @id_for(value) is not none }
+
+pub spec fn Store.id_for(self, value: Text) -> u32? {
+  opaque
+
+  claim every id: u32 { @stands_for(id, value) == (result == id) }
+  claim every column: Int {
+    result is not none or not (@columns().get(column) else []).has(value)
+  }
+
+  u32.of(try @holders.keys().find(value))
+}
 
 pub spec fn Store.stands_for(self, id: u32, value: Text) -> Bool {
   id < @holders.size and @holders.keys()[id] == value

@@ -59,7 +59,15 @@ fn Search.lead_of(self, first: Size) -> Entry? {
 
   claim never panics
 
-  @best_hope_from(first, try @best_second(first))
+  second = try @best_second(first)
+  lead = @best_hope_from(first, second)
+  prove every entry: Entry {
+    if @is_true(entry) and entry.first == first { lead is some(best) and @waits_on(entry, best) }
+  } by {
+    if @is_true(entry) and entry.first == first { pair_is_bounded(self, first, entry.second) }
+  }
+
+  lead
 }
 
 // Gives turns to the waiting columns, best first, until they're all behind `upcoming`.
@@ -88,16 +96,22 @@ fn Search.catch_up(self, upcoming: Entry?, edit queue: Queue, edit places: Short
 
     decreases queue.leads.items().sum(each => height(each))
 
-    @serve_first(upcoming, edit queue, edit places)
+    @serve_first(lead, upcoming, edit queue, edit places)
   }
 }
 
-// Gives the best lead its turn.
-fn Search.serve_first(self, upcoming: Entry?, edit queue: Queue, edit places: Shortlist) {
+// Gives the lead at the front of the queue its turn.
+fn Search.serve_first(
+  self,
+  lead: Entry,
+  upcoming: Entry?,
+  edit queue: Queue,
+  edit places: Shortlist,
+) {
   from self
 
   proved require @is_queue(queue) and @is_shortlist(places)
-  proved require queue.leads.size > 0 and not is_behind(queue.leads.items()[0], upcoming)
+  proved require queue.leads.items().get(0) == lead and not is_behind(lead, upcoming)
   claim @is_queue(queue) and @is_shortlist(places)
   claim every entry: Entry {
     if @is_true(entry) and @is_in_hand(entry, (old queue).leads.items(), old places) {
@@ -113,7 +127,11 @@ fn Search.serve_first(self, upcoming: Entry?, edit queue: Queue, edit places: Sh
 
   claim never panics
 
-  lead = queue.leads.pop(is_better) else return
+  spec waiting = queue.leads.items()
+  queue.leads.pop(is_better)
+  spec others = queue.leads.items()
+  prove every each in waiting { each == lead or others.has(each) }
+  prove waiting.sum(each => height(each)) == others.sum(each => height(each)) + height(lead)
   if not places.admits(lead) { return }
   rival: Entry? = if queue.leads.peek() is some(next) and not is_behind(next, upcoming) {
     next
@@ -122,7 +140,11 @@ fn Search.serve_first(self, upcoming: Entry?, edit queue: Queue, edit places: Sh
   }
 
   rest = @take_turn(lead, rival, edit queue.overlap, edit queue.budget, edit places) else return
+  proof better_is_higher(lead, rest)
   queue.leads.push(rest, is_better)
+  prove queue.leads.items().has(rest) and every each in others { queue.leads.items().has(each) }
+  prove queue.leads.items().sum(each => height(each))
+    == others.sum(each => height(each)) + height(rest)
 }
 
 // Tries the pairs that begin with the lead's column. It may put off those that are behind the
@@ -209,7 +231,18 @@ fn Search.hope_for_all(self, first: Size, partners: Partners) -> Entry? {
   claim never panics
 
   BestCase { matched, kept } = partners.together()
-  @terms.entry(Tally { matched, kept }, first, 0)
+  most = @terms.entry(Tally { matched, kept }, first, 0)
+  prove every entry: Entry {
+    if @is_true(entry) and entry.first == first { most is some(hope) and @waits_on(entry, hope) }
+  } by {
+    if @is_true(entry) and entry.first == first {
+      pair_is_bounded(self, first, entry.second)
+      prove matched >= @allows(first, entry.second, false)
+        and kept >= @allows(first, entry.second, true)
+    }
+  }
+
+  most
 }
 
 // Returns the best cases of a column's pairs that could earn a place, best first.
@@ -228,6 +261,9 @@ fn Search.hopes_of(self, first: Size, partners: Partners, places: Shortlist) -> 
     }
 
     second = partners.table.first + at
+    prove case.size(false) == @allows(first, second, false)
+      and case.size(true) == @allows(first, second, true)
+    proof pair_is_bounded(self, first, second)
     hope =
       @terms.entry(Tally { matched: case.matched, kept: case.kept }, first, second) else continue
     if second != first and places.admits(hope) { hopes.push(hope) }
@@ -275,6 +311,20 @@ fn Search.try_hopes(
     }
 
     if is_better(hope, lead) { continue }
+    proof pair_is_bounded(self, hope.first, hope.second)
+    prove @is_hope(hope)
+    prove every entry: Entry {
+      if @is_true(entry) and @waits_on(entry, lead) {
+        places.settles(entry) or @waits_on(entry, hope)
+      }
+    } by {
+      if @is_true(entry)
+          and any later in hopes[at..] { later.second == entry.second }
+          and entry.first == lead.first {
+        later_hopes_wait(self, hopes[at..], entry)
+      }
+    }
+
     if not places.admits(hope) { break }
     if is_behind(hope, rival) and may_pause(read, sifted, weighing) { return hope }
     @try_pair(hope, edit sifted, edit budget, edit places)
@@ -414,4 +464,20 @@ spec fn height(entry: Entry) -> Int {
   fit = ((entry.score + wide) * wide + (wide - entry.added_rows)) * wide
     + (wide - entry.unused_rows)
   (fit * wide + (wide - entry.first)) * wide + (wide - entry.second)
+}
+
+proof fn better_is_higher(a: Entry, b: Entry) {
+  claim if is_ahead(a, b) { height(a) > height(b) }
+}
+
+// An entry waits on the first of some hopes, if its own columns are among them.
+proof fn later_hopes_wait(search: Search, hopes: [Entry], entry: Entry) {
+  require search.is_true(entry), any hope in hopes { hope.second == entry.second }
+  require every hope in hopes {
+    search.is_best_case(hope) and hope.first == entry.first and not is_ahead(hope, hopes[0])
+  }
+
+  claim search.waits_on(entry, hopes[0])
+
+  pair_is_bounded(search, entry.first, entry.second)
 }

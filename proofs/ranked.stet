@@ -346,6 +346,7 @@ proof fn pairs_follow_the_steps(
     each => index.pair_outcome(each, values),
   )
 
+  prove keys.all_distinct(key => key) and every key in keys { values.has(key) }
   prove every first, span in index.spans {
     span.end <= index.labels.size and every second, label in index.labels {
       (span.first <= second < span.end) == (label.table == index.labels[first].table)
@@ -364,6 +365,8 @@ proof fn pairs_follow_the_steps(
     }
   } by {
     if index.pair_outcome(candidate_in(entry), values) is not none {
+      prove index.spans[entry.second] == index.spans[entry.first]
+      prove pair_cells(index.store, entry.first, entry.second).size == index.spans[entry.first].rows
       entry_is_the_join(
         index,
         options,
