@@ -235,6 +235,52 @@ fn time_wide_table() {
   }
 }
 
+// Each short column begins thousands of a long query's pairs, so it's quicker read than weighed.
+// The winner holds every half, so the query costs as much to set up with the decoys as without.
+fn time_long_query() {
+  wanted = List<Pair>.filled_by(160_000, n => ("{n / 400}", "{n % 400}"))
+  var index = Index.new(), rng = random.new(1)
+  index.add_table("winner", ["a", "b"], List<List<Text>>.filled_by(400, n => ["{n}", "{n}"]))
+  alone = time<Pair>(() => index.search_pairs(wanted))
+
+  header = List.filled_by(6, n => "c{n}")
+  for n in 0..500 {
+    rows = List.filled_by(25, _ => header.map(_ => "{rng.below(400)}"))
+    index.add_table("decoy {n}", header, rows)
+  }
+
+  keep_within(
+    "a long query among short tables",
+    time<Pair>(() => index.search_pairs(wanted)),
+    alone * most_slowdown,
+  )
+}
+
+// The same 10,000 columns, in tables of this width, where only the last holds any second halves.
+fn tables_with_one_second(width: Size) -> Index {
+  header = List.filled_by(width, n => "gene {n}")
+  rows = List<List<Text>>.filled_by(20, row => {
+    List<Text>.filled(width - 1, "a{row}") + ["b{(row + 1) % 20}"]
+  })
+
+  var index = Index.new()
+  for n in 0..10_000 / width { index.add_table("decoy {n}", header, rows) }
+  index.add_table("winner", ["a", "b"], [["a0", "b0"]])
+  index
+}
+
+// Each column begins one promising pair, which is quicker read than its whole table is weighed.
+fn time_one_promising_second() {
+  wide = tables_with_one_second(10_000)
+  narrow = tables_with_one_second(10)
+  wanted = List<Pair>.filled_by(20, n => ("a{n}", "b{n}"))
+  keep_within(
+    "a wide table with one promising second column",
+    time<Pair>(() => wide.search_pairs(wanted)),
+    time<Pair>(() => narrow.search_pairs(wanted)) * most_slowdown,
+  )
+}
+
 fn main() {
   time_close_races()
   time_clear_winner()
@@ -248,4 +294,6 @@ fn main() {
 
   time_multiplying_pairs()
   time_wide_table()
+  time_long_query()
+  time_one_promising_second()
 }
