@@ -1,9 +1,7 @@
 # Notes
 
 ## Open questions about the spec
-- **When case and outer spaces are ignored, is another spelling of a blank also blank?** We take it
-  that it is, so `" N/A"` is blank if `"n/a"` was declared, and a cell of spaces is if `""` was.
-  Otherwise they'd be one value that's both blank and not, and rule 4 couldn't hold.
+None.
 
 ## Rules that must always hold
 1. With any mix of choices, I get exactly the columns, or pairs of columns, that I'd get by running
@@ -15,7 +13,9 @@
    - Apply the limit per table, and last the overall limit.
 2. Extra unrelated values in a column never lower its coverage.
 3. The predicted size of a join is the size that I get when I run it, repeats included.
-4. A value that I declared blank never matches anything, not even another blank.
+4. A value that I declared blank never matches anything, not even another blank. My list of blanks
+   replaces the default. If case and outer spaces are ignored, every spelling of a blank is blank,
+   even one that I meant as a real code.
 5. An unmatched example is one of my values, just as I wrote it, and the column really lacks it.
 6. A table that's refused leaves the index as it was.
 7. A search or a check gives me an answer, unless a join would have 2^63 rows or more.
@@ -31,7 +31,6 @@
 ## Other rules
 - "Most of" a set means the most, and not more than half. Any column with a match can be suggested.
 - Coverage is in distinct values, whatever the ranking.
-- Blanks are declared once for the whole index, and that covers every table and every query.
 - An unmatched value, or pair, that I spelled in several ways is listed once, as I first spelled it.
 - A compound key starts from pairs of values, which are matched against one row of one table.
 - A search for pairs is exact, however long it takes. With any mix of choices, it doesn't read two

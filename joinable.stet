@@ -123,7 +123,8 @@ pub type Index {
 //
 // Values are compared exactly, unless you set `ignore_case_and_outer_spaces`. Then two values are
 // the same if they differ only in the case of A to Z, and in spaces or tabs at either end. That
-// goes for blanks too, but never for the names of tables and columns.
+// goes for blanks too, so "NA" would make "Na" blank, but never for the names of tables and
+// columns.
 pub fn Index.new(blanks: [Text] = [""], ignore_case_and_outer_spaces: Bool = false) -> Index {
   claim (result.comparison is :loose) == ignore_case_and_outer_spaces
   claim result.tables.size == 0 and result.labels.size == 0 and every value: Text {

@@ -124,3 +124,26 @@ test "spaces alone match the empty text, if that isn't blank" {
   index.add_table("t", ["c"], column_of(["", "\t"]))
   expect index.check(["  "], "t", "c")?.join.inner_rows == 2
 }
+
+test "a declared blank swallows a real code that differs from it only in case" {
+  is_loose = each(true, false)
+  var index = Index.new(["", "NA"], ignore_case_and_outer_spaces: is_loose)
+  index.add_table("elements", ["symbol"], column_of(["Na", "K", "Cl"]))
+  found = index.check(["Na", "Na", "K"], "elements", "symbol") else panic("it's a column")
+
+  codes = if is_loose { 1 } else { 2 }
+  expect found.coverage == Coverage { matched: codes, total: codes } and found.unmatched.is_empty()
+  expect (found.join.kept, found.join.dropped) == if is_loose { (1, 2) } else { (3, 0) }
+}
+
+fn join_of_empty_cells(blanks: [Text]) -> (Coverage, Int) {
+  var index = Index.new(blanks, ignore_case_and_outer_spaces: true)
+  index.add_table("t", ["c"], column_of(["", "", "x"]))
+  found = index.check([" ", " ", "x"], "t", "c") else panic("it's a column")
+  (found.coverage, found.join.inner_rows)
+}
+
+test "empty cells match each other, unless my list of blanks has the empty text" {
+  expect join_of_empty_cells(["n/a"]) == (Coverage { matched: 2, total: 2 }, 5)
+  expect join_of_empty_cells(["", "n/a"]) == (Coverage { matched: 1, total: 1 }, 1)
+}
