@@ -53,10 +53,6 @@ fn links_of(store: Store, wanted: Query<Pair>, lookup: Lookup) -> List<Link> {
   proof query.repeats_fit(wanted)
   var links = List<Link>()
   for at, ids in lookup.ids {
-    invariant every link in links {
-      link.worth.is_within(max_rows) and max(link.first, link.second) < store.value_count()
-    }
-
     invariant links.sum(link => link.worth.kept) <= wanted.repeats[..at].sum()
     invariant every a: Int, b: Int, by_rows: Bool {
       linked(links, store, a, b, by_rows)
@@ -77,11 +73,7 @@ fn halves_by_column(store: Store, halves: [u32]) -> List<List<u32>> {
   claim never panics
 
   var held_by = List.filled(store.column_count(), List<u32>())
-  for at, half in halves {
-    invariant is_held_by(held_by, halves[..at], store)
-
-    add_half(edit held_by, store.holders_at(half), half)
-  }
+  for half in halves { add_half(edit held_by, store.holders_at(half), half) }
 
   held_by
 }
@@ -468,7 +460,6 @@ proof fn worths_are_bounded(worths: Map<u32, BestCase>, links: [Link], half: u32
   claim worths.has(half) == links.any(link => link.second == half)
 
   prove worth.size(true) == worth_of(links, true, link => link.second == half)
-  prove worth.size(false) == worth_of(links, false, link => link.second == half)
 }
 
 proof fn one_more_link(

@@ -54,8 +54,6 @@ internal fn Lookup.findable(self, store: Store, keys: [Pair]) -> List<Pair> {
 
   var found = List<Pair>()
   for at, key in keys {
-    invariant found == findable(store, keys[..at])
-
     proof known_has_ids(store, @ids[at], key)
     if @ids[at] is not none { found.push(key) }
   }

@@ -1,9 +1,8 @@
 // Lets the columns take turns, so that the most promising pairs are read first.
 //
 // The ceilings can be far too high, since a column's first halves may only go with second halves
-// that the other column lacks. Weighing a column counts just the keys that have a half in each. A
-// column whose remaining pairs then look worse than another's waits, and often never needs its
-// turn.
+// that the other column lacks. Weighing a column counts just the keys that have a half in each. If
+// its remaining pairs then look worse than another column's, it waits, and may never need a turn.
 
 part of pair_ranking
 

@@ -365,6 +365,7 @@ proof fn pairs_follow_the_steps(
     }
   } by {
     if index.pair_outcome(candidate_in(entry), values) is not none {
+      // Both columns are in one table, so they have a pair of cells for each of its rows.
       prove index.spans[entry.second] == index.spans[entry.first]
       prove pair_cells(index.store, entry.first, entry.second).size == index.spans[entry.first].rows
       entry_is_the_join(
