@@ -610,7 +610,15 @@ proof fn allowed_is_bounded(store: Store, rows: [Pair], keys: [Pair], first: Siz
   claim covered(keys, cells) <= matched <= ceiling_of(store, found, first, second)
   claim rows.count(row => keys.has(row) and cells.has(row)) <= kept
   claim kept <= ceiling_of(store, rows.filter(row => found.has(row)), first, second)
-  claim matched <= kept <= rows.size
+  claim matched <= kept <= rows.size by {
+    // Each key is in at least one row.
+    prove every key in keys { rows.count_of(key) >= 1 }
+    sum_le(
+      keys,
+      key => Int(may_hold(store, first, second, key)),
+      key => rows.count_of(key) * Int(may_hold(store, first, second, key)),
+    )
+  }
 
   prove every key in keys {
     if may_hold(store, first, second, key) { store.has(key.0) and store.has(key.1) }
