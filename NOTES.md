@@ -1,8 +1,5 @@
 # Notes
 
-## Open questions about the spec
-None.
-
 ## Rules that must always hold
 1. With any mix of choices, I get exactly the columns, or pairs of columns, that I'd get by running
    every join and then following these steps, and in that order:
@@ -11,34 +8,24 @@ None.
    - Rank them by coverage, or by rows kept. If I asked for the closest fit, break ties by the smaller
      left join and then the fewer unused rows. Break the rest by the order that columns were added.
    - Apply the limit per table, and last the overall limit.
-2. Extra unrelated values in a column never lower its coverage.
-3. The predicted size of a join is the size that I get when I run it, repeats included.
-4. A value that I declared blank never matches anything, not even another blank. My list of blanks
-   replaces the default. If case and outer spaces are ignored, every spelling of a blank is blank,
-   even one that I meant as a real code.
+2. A suggestion's figures, unused rows included, are those that I get when I run the join, repeats
+   included. No choice changes them, so they're those of its check. When I cap the matches at 1, a
+   left join on any suggestion has as many rows as I began with.
+3. Extra unrelated values in a column never lower its coverage.
+4. Values are compared exactly, unless I made the index ignore case and outer spaces. Then two match
+   if they differ only in the case of A to Z, and in spaces or tabs at either end. Every rule here
+   goes by that comparison, for each half of a pair too, so spellings of one code are one distinct
+   value, and repeats of it in a join. A blank never matches anything, not even another blank. My
+   list of blanks replaces the default, and every spelling of one is blank, even a spelling that I
+   meant as a real code. Names of tables and columns are always compared exactly.
 5. An unmatched example is one of my values, just as I wrote it, and the column really lacks it.
 6. A table that's refused leaves the index as it was.
 7. A search or a check gives me an answer, unless a join would have 2^63 rows or more.
-8. When I cap the matches at 1, a left join on any suggestion has as many rows as I began with.
-9. Unused rows are exact, and no choice changes a candidate's figures: they're those of its check.
-10. Values are compared exactly, unless I made the index ignore case and outer spaces. Then two match
-    if they differ only in the case of A to Z, and in spaces or tabs at either end. Every rule above
-    goes by that comparison, for each half of a pair too, so spellings of one code are one distinct
-    value, and repeats of it in a join.
-11. Names of tables and columns are always compared exactly.
-12. A program that uses the package, through any of its calls, can be released.
+8. A program that uses the package, through any of its calls, can be released.
 
 ## Other rules
-- "Most of" a set means the most, and not more than half. Any column with a match can be suggested.
-- Coverage is in distinct values, whatever the ranking.
-- An unmatched value, or pair, that I spelled in several ways is listed once, as I first spelled it.
-- A compound key starts from pairs of values, which are matched against one row of one table.
-- A search for pairs is exact, however long it takes. With any mix of choices, it doesn't read two
-  columns whose values already show that they can't earn a place, unless reading them is about as
-  quick as working that out.
+- With any mix of choices, a search for pairs doesn't read two columns whose values already show
+  that they can't earn a place, unless reading them is about as quick as working that out.
 - A query with no values, or only blank ones, gets no suggestions.
-- Two tables can't have the same name, and nor can two columns of one table, since a suggestion
-  couldn't say which it meant.
-- A row with more or fewer cells than the header is refused, and isn't padded.
 - `check_pair` may name one column twice, though a search never suggests that.
 - A program that spells out a whole `Suggestion` may have to change when suggestions gain a figure.
