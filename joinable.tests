@@ -209,3 +209,58 @@ test "a compound key has the same defaults" {
   expect found.size == 10 and found.all(one => one.unmatched == values[1..6])
   expect index.check_pair(values, "t", ("c0", "c1")) == found[0]
 }
+
+test "a table that's added to a copy of an index isn't in the original" {
+  var original = Index.new()
+  original.add_table("a", ["x"], [["PT"]])
+  var copied = copy original
+  copied.add_table("b", ["x"], [["PT"], ["ES"]])
+
+  found = copied.search(["PT", "ES"])
+  expect places(found) == ["b.x", "a.x"]
+  expect found.map(one => (one.coverage.matched, one.coverage.total)) == [(2, 2), (1, 2)]
+  expect places(original.search(["PT", "ES"])) == ["a.x"]
+  expect original.check(["PT", "ES"], "b", "x") is none
+}
+
+test "a refused table keeps no place in ties" {
+  var index = Index.new()
+  expect index.add_table("a", ["x", "y"], [["PT", "1"], ["ES"]]) fails :wrong_cell_count(1, 1, 2)
+  index.add_table("b", ["x"], [["PT"]])
+  index.add_table("a", ["x", "y"], [["PT", "1"], ["ES", "2"]])
+  expect places(index.search(["PT"])) == ["b.x", "a.x"]
+}
+
+test "stray pairs count against the least coverage, whether or not they're listed" {
+  answers = List<Pair>.filled_by(25, n => ("{1 + n / 5}", "{1 + n % 5}"))
+  strays: List<Pair> = [("3", "?"), ("?", "3")]
+  mine = answers + strays
+  var index = Index.new()
+  index.add_table("t", ["a", "b"], answers.map(pair => [pair.0, pair.1]))
+
+  found = index.search_pairs(mine, Options { min_percent: 92 })
+  expect found.map(one => one.column) == [("a", "b"), ("b", "a")]
+  for one in found {
+    expect one.coverage == Coverage { matched: 25, total: 27 } and one.unmatched == strays
+  }
+
+  expect index.search_pairs(mine, Options { min_percent: 93 }).is_empty()
+  expect index.search_pairs(mine, Options { min_percent: 92, examples: 0 })
+    == found.map(one => Suggestion { ..one, unmatched: [] })
+}
+
+test "two columns with no rows are never suggested, but can be checked" {
+  var index = Index.new()
+  index.add_table("t", ["a", "b"], [])
+  mine: List<Pair> = [("1", "2"), ("1", "2"), ("1", "")]
+  expect index.search_pairs(mine).is_empty()
+
+  found = index.check_pair(mine, "t", ("a", "b")) else panic("they're columns")
+  expect found.coverage == Coverage { matched: 0, total: 1 } and found.unmatched == [("1", "2")]
+  expect found.join.dropped == 3 and found.unused_rows == 0
+  expect found.join.inner_rows == 0 and found.join.left_rows() == 3
+
+  blank = index.check_pair([("1", "")], "t", ("a", "b")) else panic("they're columns")
+  expect blank.coverage == Coverage { matched: 0, total: 0 } and blank.coverage.fraction() is none
+  expect blank.unmatched.is_empty() and blank.join.dropped == 1
+}

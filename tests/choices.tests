@@ -192,3 +192,31 @@ test "the README's example finds a lookup table" {
   expect names(found) == "iberia, world"
   expect found.map(one => (one.join.left_rows(), one.unused_rows)) == [(3, 0), (3, 2)]
 }
+
+test "ranking pairs by rows kept changes their order, and not their figures" {
+  var index = Index.new()
+  index.add_table("t", ["a", "b", "c"], [["1", "x", "z"], ["2", "y", "w"]])
+  var mine: List<Pair> = [("1", "x"), ("2", "y")]
+  mine.grow_by(3, ("1", "z"))
+  mine.grow_by(5, ("2", "?"))
+
+  found = index.search_pairs(mine)
+  expect pair_names(found) == "t (a, b), t (a, c)"
+  expect found.map(one => (one.coverage.matched, one.coverage.total)) == [(2, 4), (1, 4)]
+  expect found.map(one => (one.join.kept, one.unused_rows)) == [(2, 0), (3, 1)]
+  expect index.search_pairs(mine, choices: Choices { by_rows_kept: true }) == found.reversed()
+}
+
+test "a log's row numbers can fit my ids closer than the table that they came from" {
+  ids = List.filled_by(600, n => "{n + 1}")
+  var index = Index.new()
+  add_codes(edit index, "customers", ids)
+  add_codes(edit index, "log", ids[..500])
+
+  found = index.search(ids[..500])
+  expect names(found) == "customers, log"
+  expect found.all(one => one.coverage.matched == 500 and one.coverage.total == 500)
+
+  closest = index.search(ids[..500], choices: Choices { max_matches: 1, closest_fit: true })
+  expect names(closest) == "log, customers" and closest.map(one => one.unused_rows) == [0, 100]
+}

@@ -147,3 +147,22 @@ test "empty cells match each other, unless my list of blanks has the empty text"
   expect join_of_empty_cells(["n/a"]) == (Coverage { matched: 2, total: 2 }, 5)
   expect join_of_empty_cells(["", "n/a"]) == (Coverage { matched: 1, total: 1 }, 1)
 }
+
+test "an unmatched pair is listed once, as I first spelled it, and a half-blank one isn't" {
+  var index = Index.new(ignore_case_and_outer_spaces: true)
+  index.add_table("t", ["a", "b"], [["PT", "a"]])
+  mine: List<Pair> = [("pt", "A"), ("Es ", "b"), ("ES", "B"), (" ", "b")]
+
+  [found] = index.search_pairs(mine) else panic("one pair of columns matches")
+  expect found.column == ("a", "b") and index.check_pair(mine, "t", ("a", "b")) == found
+  expect found.coverage == Coverage { matched: 1, total: 2 } and found.unmatched == [("Es ", "b")]
+  expect found.join.kept == 1 and found.join.dropped == 3
+}
+
+test "a real code survives if I turn NA into the empty text, in place of declaring it" {
+  var index = Index.new(ignore_case_and_outer_spaces: true)
+  index.add_table("elements", ["symbol"], column_of(["Na", "K", "Cl", ""]))
+  found = index.check(["Na", "na", "K", ""], "elements", "symbol") else panic("it's a column")
+  expect found.coverage == Coverage { matched: 2, total: 2 }
+  expect found.join.kept == 3 and found.join.dropped == 1 and found.unused_rows == 2
+}
