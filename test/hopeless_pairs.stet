@@ -3,6 +3,7 @@
 // them can make fewer whole pairs. Then it times every mix of choices against reading the decoys.
 import joinable { Choices, Index, Options, Pair }
 import random { Rng }
+import ./timing { keep_within, time }
 
 const draws = 8
 const runs = 3
@@ -12,19 +13,7 @@ const least_speedup = 5
 
 const winners: List<Text> = ["gold", "silver", "bronze"]
 
-data TooSlow { draw: Int, choices: Text, took: Duration, allowed: Duration }
 data WrongAnswer { draw: Int, choices: Text }
-
-fn time(work: fn()) -> Duration {
-  var fastest = 1h
-  for _ in 0..runs {
-    start = Clock.monotonic()
-    work()
-    fastest = min(fastest, Clock.monotonic() - start)
-  }
-
-  fastest
-}
 
 // About half of the pairs of numbers under 40, in any order.
 fn draw_keys(edit rng: Rng) -> List<Pair> {
@@ -78,25 +67,20 @@ fn try_draw(draw: Int) {
   // This stands for reading every pair, which would take too long to time.
   var narrow = Index.new()
   narrow.add_table("t", header[..10], draw_decoy(edit rng, 10, 20_000_000 / 90))
-  reading_all = time(() => {
+  reading_all = time(runs, () => {
     _ = narrow.search_pairs(mine, Options { limit: 90, examples: 0 })
   })
 
   options = Options { limit: winners.size, min_percent: rng.below(2) }
-  var slowest = 0s
   for choices in every_mix() {
     without = Choices { ..choices, leave_out: copy decoys }
     if index.search_pairs(mine, options, choices) != index.search_pairs(mine, options, without) {
       fail WrongAnswer { draw, choices: "{choices}" }
     }
 
-    took = time(() => { _ = index.search_pairs(mine, options, choices) })
-    allowed = reading_all / least_speedup
-    if took > allowed { fail TooSlow { draw, choices: "{choices}", took, allowed } }
-    slowest = max(slowest, took)
+    took = time(runs, () => { _ = index.search_pairs(mine, options, choices) })
+    keep_within("draw {draw}, with {choices}", took, reading_all / least_speedup)
   }
-
-  Console.print("draw {draw}: at most {slowest}, where reading a decoy takes {reading_all}")
 }
 
 fn main() {

@@ -3,14 +3,17 @@
 // which leaves the machine's own speed out of it.
 import joinable { Choices, Index, Options, Pair, Suggestion }
 import random
+import ./timing { keep_within, time }
 
 // Skipping saves far more than this, and a search that skips nothing is no faster at all.
 const least_speedup = 4
 
 // Looking for columns to drop costs something, but under half of this.
-const most_slowdown = 4
+const most_review_slowdown = 4
 
-// Each time is the fastest of a few runs, since a busy machine can stall any one of them.
+// In the searches for pairs that weighing can't help, the budget has to keep its cost under this.
+const most_weighing_slowdown = 4
+
 const runs = 10
 
 const mixes: List<(Text, Choices)> = [
@@ -31,23 +34,11 @@ const mixes: List<(Text, Choices)> = [
   ),
 ]
 
-data TooSlow { search: Text, took: Duration, allowed: Duration }
-
-fn time<K: Owned>(search: fn() -> List<Suggestion<K>>) -> Duration {
-  var fastest = 1h
-  for _ in 0..runs {
-    start = Clock.monotonic()
-    found = search()
-    fastest = min(fastest, Clock.monotonic() - start)
-    if found.first()?.table != "winner" { panic("the search missed the best table") }
-  }
-
-  fastest
-}
-
-fn keep_within(search: Str, took: Duration, allowed: Duration) {
-  Console.print("{search}: {took}, of {allowed} allowed")
-  if took > allowed { fail TooSlow { search, took, allowed } }
+// Times a search for pairs, which has to put the table called "winner" first.
+fn time_search(search: fn() -> List<Suggestion<Pair>>) -> Duration {
+  time(runs, () => {
+    if search().first()?.table != "winner" { panic("the search missed the best table") }
+  })
 }
 
 fn compare(search: Str, skipping: Duration, reading_all: Duration) {
@@ -111,7 +102,11 @@ fn time_close_races() {
     columns = Columns.new(count, values, (_, _) => rng.chance(share))
     for limit in [1, 3, 10] {
       (searching, counting) = columns.times(limit)
-      keep_within("the best {limit} of {count} close columns", searching, counting * most_slowdown)
+      keep_within(
+        "the best {limit} of {count} close columns",
+        searching,
+        counting * most_review_slowdown,
+      )
     }
   }
 }
@@ -148,23 +143,23 @@ fn time_pairs(decoys_have: Str, decoy_row: fn(Int) -> List<Text>) {
 
   wanted = List<Pair>.filled_by(10, n => ("a{n}", "b{n}"))
   every_table = Options { limit: decoys.size + 1 }
-  reading_all = time<Pair>(() => index.search_pairs(wanted, every_table))
+  reading_all = time_search(() => index.search_pairs(wanted, every_table))
   compare(
     "the best pair, where decoys have {decoys_have}",
-    time<Pair>(() => index.search_pairs(wanted, Options { limit: 1 })),
+    time_search(() => index.search_pairs(wanted, Options { limit: 1 })),
     reading_all,
   )
 
   compare(
     "pairs that cover 60%, where decoys have {decoys_have}",
-    time<Pair>(() => index.search_pairs(wanted, Options { ..every_table, min_percent: 60 })),
+    time_search(() => index.search_pairs(wanted, Options { ..every_table, min_percent: 60 })),
     reading_all,
   )
 
   for (mix, choices) in mixes {
     compare(
       "the best pair with {mix}, where decoys have {decoys_have}",
-      time<Pair>(() => index.search_pairs(wanted, Options { limit: 1 }, choices)),
+      time_search(() => index.search_pairs(wanted, Options { limit: 1 }, choices)),
       reading_all,
     )
   }
@@ -180,16 +175,16 @@ fn time_multiplying_pairs() {
 
   wanted = List<Pair>.filled_by(10, n => ("a{n}", "b{n}"))
   closest = Choices { closest_fit: true }
-  reading_all = time<Pair>(() => index.search_pairs(wanted, Options { limit: 101 }, closest))
+  reading_all = time_search(() => index.search_pairs(wanted, Options { limit: 101 }, closest))
   compare(
     "the pairs within a cap, where decoys multiply",
-    time<Pair>(() => index.search_pairs(wanted, choices: Choices { max_matches: 2 })),
+    time_search(() => index.search_pairs(wanted, choices: Choices { max_matches: 2 })),
     reading_all,
   )
 
   compare(
     "the closest pair, where decoys multiply",
-    time<Pair>(() => index.search_pairs(wanted, Options { limit: 1 }, closest)),
+    time_search(() => index.search_pairs(wanted, Options { limit: 1 }, closest)),
     reading_all,
   )
 }
@@ -220,15 +215,15 @@ fn time_wide_table() {
       wanted: List<Pair> = [("PT", "2024"), ("ES", "2025"), (first, second)]
       keep_within(
         "a wide table that has one half {first} and the other {second}",
-        time<Pair>(() => wide.search_pairs(wanted)),
-        time<Pair>(() => narrow.search_pairs(wanted)) * 20,
+        time_search(() => wide.search_pairs(wanted)),
+        time_search(() => narrow.search_pairs(wanted)) * 20,
       )
 
       for (mix, choices) in mixes {
         keep_within(
           "a wide table with {mix}, that has one half {first} and the other {second}",
-          time<Pair>(() => wide.search_pairs(wanted, choices: choices)),
-          time<Pair>(() => narrow.search_pairs(wanted, choices: choices)) * 20,
+          time_search(() => wide.search_pairs(wanted, choices: choices)),
+          time_search(() => narrow.search_pairs(wanted, choices: choices)) * 20,
         )
       }
     }
@@ -241,7 +236,7 @@ fn time_long_query() {
   wanted = List<Pair>.filled_by(160_000, n => ("{n / 400}", "{n % 400}"))
   var index = Index.new(), rng = random.new(1)
   index.add_table("winner", ["a", "b"], List<List<Text>>.filled_by(400, n => ["{n}", "{n}"]))
-  alone = time<Pair>(() => index.search_pairs(wanted))
+  alone = time_search(() => index.search_pairs(wanted))
 
   header = List.filled_by(6, n => "c{n}")
   for n in 0..500 {
@@ -251,8 +246,8 @@ fn time_long_query() {
 
   keep_within(
     "a long query among short tables",
-    time<Pair>(() => index.search_pairs(wanted)),
-    alone * most_slowdown,
+    time_search(() => index.search_pairs(wanted)),
+    alone * most_weighing_slowdown,
   )
 }
 
@@ -276,8 +271,8 @@ fn time_one_promising_second() {
   wanted = List<Pair>.filled_by(20, n => ("a{n}", "b{n}"))
   keep_within(
     "a wide table with one promising second column",
-    time<Pair>(() => wide.search_pairs(wanted)),
-    time<Pair>(() => narrow.search_pairs(wanted)) * most_slowdown,
+    time_search(() => wide.search_pairs(wanted)),
+    time_search(() => narrow.search_pairs(wanted)) * most_weighing_slowdown,
   )
 }
 

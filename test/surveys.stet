@@ -2,8 +2,8 @@
 // values, and gives the right answers there.
 import joinable { Index, Pair, Suggestion }
 import random { Rng }
+import ./timing { keep_within, time }
 
-// Each time is the fastest of a few runs, since a busy machine can stall any one of them.
 const runs = 5
 
 // Strays may make a search this many times slower, and reading for them made it hundreds.
@@ -12,7 +12,6 @@ const most_slowdown = 5
 const answers: List<Pair> = List<Pair>.filled_by(25, n => ("{1 + n / 5}", "{1 + n % 5}"))
 const store_weeks: List<Pair> = List<Pair>.filled_by(2600, n => ("{1 + n / 52}", "{1 + n % 52}"))
 
-data TooSlow { search: Text, took: Duration, allowed: Duration }
 data WrongAnswer { search: Text, found: Text }
 
 fn questions(count: Size) -> List<Text> { List.filled_by(count, n => "q{n}") }
@@ -27,20 +26,8 @@ fn with_strays(stray: Str) -> List<Pair> {
   answers + strays
 }
 
-fn time(search: fn() -> List<Suggestion<Pair>>) -> Duration {
-  var fastest = 1h
-  for _ in 0..runs {
-    start = Clock.monotonic()
-    _ = search()
-    fastest = min(fastest, Clock.monotonic() - start)
-  }
-
-  fastest
-}
-
-fn keep_within(search: Str, took: Duration, allowed: Duration) {
-  Console.print("{search}: {took}, of {allowed} allowed")
-  if took > allowed { fail TooSlow { search, took, allowed } }
+fn time_search(index: Index, pairs: [Pair]) -> Duration {
+  time(runs, () => { _ = index.search_pairs(pairs) })
 }
 
 // Each winner is its table, its two columns and its number of matches.
@@ -69,8 +56,8 @@ fn ignore_strays(search: Str, index: Index, table: Str, rows: Size, stray: Str) 
     confirm(search, "joins", (join.inner_rows, join.left_rows()) == (rows, rows + 2))
   }
 
-  allowed = time(() => index.search_pairs(answers)) * most_slowdown
-  keep_within(search, time(() => index.search_pairs(pairs)), allowed)
+  allowed = time_search(index, answers) * most_slowdown
+  keep_within(search, time_search(index, pairs), allowed)
 }
 
 fn strays_in_one_survey(survey: [List<Text>]) {
@@ -93,8 +80,8 @@ fn strays_in_many_surveys(edit rng: Rng) {
   index.add_table("other", ["c"], [["9"]])
   search = "strays that another table holds, among 100 surveys"
   _ = find(search, index, with_strays("9"), with_q0("s0", 10, 25))
-  allowed = time(() => index.search_pairs(answers)) * most_slowdown * 4
-  keep_within(search, time(() => index.search_pairs(with_strays("9"))), allowed)
+  allowed = time_search(index, answers) * most_slowdown * 4
+  keep_within(search, time_search(index, with_strays("9")), allowed)
 }
 
 fn strays_that_match(take survey: List<List<Text>>) {
@@ -110,32 +97,38 @@ fn strays_that_match(take survey: List<List<Text>>) {
   confirm(search, "examples", found[1].unmatched == [pairs[25]])
 }
 
-// The sales come first, and the unrelated table's `runners_up` fill the other places.
-fn find_sales(unrelated: Str, header: [Text], rows: [List<Text>], runners_up: [Text]) {
+// The sales come first, and the unrelated table's `runners_up` fill the other places. Returns the
+// suggestions for those.
+fn find_sales(
+  unrelated: Str,
+  header: [Text],
+  rows: [List<Text>],
+  runners_up: [Text],
+) -> List<Suggestion<Pair>> {
   var index = Index.new()
   index.add_table("sales", ["store", "week"], store_weeks.map(pair => [pair.0, pair.1]))
   index.add_table("t", header, rows)
 
   search = "stores and weeks, beside {unrelated}"
   leaders: List<Text> = ["sales store week 2600", "sales week store 2500"]
-  for one in find(search, index, store_weeks, leaders + runners_up) {
-    if one.column.1 == "id" { confirm(search, "unused rows", one.unused_rows == 99_948) }
-  }
-
-  keep_within(search, time(() => index.search_pairs(store_weeks)), 1s)
+  found = find(search, index, store_weeks, leaders + runners_up)
+  keep_within(search, time_search(index, store_weeks), 1s)
+  found[leaders.size..]
 }
 
 fn sales_beside_unrelated_tables(edit rng: Rng, survey: [List<Text>]) {
-  find_sales("a survey", questions(100), survey, with_q0("t", 8, 25))
-  find_sales(
+  _ = find_sales("a survey", questions(100), survey, with_q0("t", 8, 25))
+  with_ids = find_sales(
     "a survey that numbers its rows",
     questions(100) + ["id"],
     List<List<Text>>.filled_by(survey.size, row => survey[row] + ["{row + 1}"]),
     List.filled_by(8, n => "t q{n} id 52"),
   )
 
+  confirm("stores and row numbers", "unused rows", with_ids.all(one => one.unused_rows == 99_948))
+
   genotypes = draw_rows(edit rng, 2000, 200, 0, 2)
-  find_sales("a short, wide table", questions(2000), genotypes, with_q0("t", 8, 4))
+  _ = find_sales("a short, wide table", questions(2000), genotypes, with_q0("t", 8, 4))
 }
 
 fn main() {
