@@ -49,6 +49,24 @@ fn index_of(tables: [Table], is_loose: Bool = false) -> Index {
   index
 }
 
+// What one search asks for.
+data Request { options: Options, choices: Choices }
+
+fn with_random_choices(edit rng: Rng, options: Options) -> List<Request> {
+  List.filled_by(10, _ => Request { options, choices: random_choices(edit rng) })
+}
+
+// Expects each search to pick what the model does, from the suggestions for `all` the candidates.
+fn compare_searches<K: Equal + Copy + Owned>(
+  all: [Suggestion<K>],
+  requests: [Request],
+  search: fn(Request) -> List<Suggestion<K>>,
+) {
+  for request in requests {
+    expect search(request) == model.top(all, request.options, request.choices)
+  }
+}
+
 test "a search and a check agree with running every join" (seed: u32) {
   var rng = random.new(seed)
   variety = 1 + rng.below(80)
@@ -59,10 +77,8 @@ test "a search and a check agree with running every join" (seed: u32) {
   index = index_of(tables)
   all = model.compare_columns(tables, blanks, values, options.examples)
   expect index.search(values, options) == model.top(all, options)
-  for _ in 0..10 {
-    choices = random_choices(edit rng)
-    expect index.search(values, options, choices) == model.top(all, options, choices)
-  }
+  requests = with_random_choices(edit rng, options)
+  compare_searches(all, requests, one => index.search(values, one.options, one.choices))
 
   for one in all {
     expect index.check(values, one.table, one.column, options.examples) == one
@@ -79,10 +95,8 @@ test "a compound key agrees with running every join" (seed: u32) {
   index = index_of(tables)
   all = model.compare_pairs(tables, blanks, values, options.examples)
   expect index.search_pairs(values, options) == model.top(all, options)
-  for _ in 0..10 {
-    choices = random_choices(edit rng)
-    expect index.search_pairs(values, options, choices) == model.top(all, options, choices)
-  }
+  requests = with_random_choices(edit rng, options)
+  compare_searches(all, requests, one => index.search_pairs(values, one.options, one.choices))
 
   for one in all {
     expect index.check_pair(values, one.table, one.column, options.examples) == one
@@ -131,10 +145,8 @@ test "hand-typed codes agree with running every join, with the setting or withou
 
   index = index_of(tables, is_loose)
   all = model.compare_columns(tables, blanks, values, options.examples, is_loose)
-  for _ in 0..10 {
-    choices = random_choices(edit rng)
-    expect index.search(values, options, choices) == model.top(all, options, choices)
-  }
+  requests = with_random_choices(edit rng, options)
+  compare_searches(all, requests, one => index.search(values, one.options, one.choices))
 
   for one in all {
     expect index.check(values, one.table, one.column, options.examples) == one
@@ -152,10 +164,8 @@ test "hand-typed pairs agree with running every join, with the setting or withou
 
   index = index_of(tables, is_loose)
   all = model.compare_pairs(tables, blanks, values, options.examples, is_loose)
-  for _ in 0..10 {
-    choices = random_choices(edit rng)
-    expect index.search_pairs(values, options, choices) == model.top(all, options, choices)
-  }
+  requests = with_random_choices(edit rng, options)
+  compare_searches(all, requests, one => index.search_pairs(values, one.options, one.choices))
 
   for one in all {
     expect index.check_pair(values, one.table, one.column, options.examples) == one
@@ -204,17 +214,21 @@ fn warehouse(edit rng: Rng, count: Size, width: Size) -> List<Table> {
   })
 }
 
+fn warehouse_requests(edit rng: Rng) -> List<Request> {
+  List.filled_by(20, _ => {
+    options = Options { ..random_options(edit rng), examples: 5 }
+    Request { options, choices: random_choices(edit rng) }
+  })
+}
+
 test "the choices agree with running every join, where many columns tie" (seed: u32) {
   var rng = random.new(seed)
   tables = warehouse(edit rng, count: 50, width: 2)
   values = List.filled_by(60, _ => random_value(edit rng, 36))
   index = index_of(tables)
   all = model.compare_columns(tables, blanks, values, 5)
-  for _ in 0..20 {
-    options = Options { ..random_options(edit rng), examples: 5 }
-    choices = random_choices(edit rng)
-    expect index.search(values, options, choices) == model.top(all, options, choices)
-  }
+  requests = warehouse_requests(edit rng)
+  compare_searches(all, requests, one => index.search(values, one.options, one.choices))
 }
 
 test "the choices agree with running every join, where many pairs tie" (seed: u32) {
@@ -224,11 +238,8 @@ test "the choices agree with running every join, where many pairs tie" (seed: u3
     List.filled_by(30, _ => random_value(edit rng, 36)).map(value => (value, value))
   index = index_of(tables)
   all = model.compare_pairs(tables, blanks, values, 5)
-  for _ in 0..20 {
-    options = Options { ..random_options(edit rng), examples: 5 }
-    choices = random_choices(edit rng)
-    expect index.search_pairs(values, options, choices) == model.top(all, options, choices)
-  }
+  requests = warehouse_requests(edit rng)
+  compare_searches(all, requests, one => index.search_pairs(values, one.options, one.choices))
 }
 
 // Tables that are large enough for their columns to be weighed, and to take turns. A column has a
@@ -247,16 +258,22 @@ fn surveys(edit rng: Rng) -> List<Table> {
   })
 }
 
+// A survey has many pairs of columns and many repeats, so the limit and the cap are higher.
+fn survey_requests(edit rng: Rng) -> List<Request> {
+  List.filled_by(10, _ => {
+    options = Options { limit: rng.below(100), min_percent: rng.below(40) }
+    var choices = random_choices(edit rng)
+    choices.max_matches = choices.max_matches.map(cap => cap * 20)
+    Request { options, choices }
+  })
+}
+
 test "the choices agree with running every join, where halves don't make whole pairs" (seed: u32) {
   var rng = random.new(seed)
   tables = surveys(edit rng)
   values = List<Pair>.filled_by(8, _ => (random_value(edit rng, 8), random_value(edit rng, 8)))
   index = index_of(tables)
   all = model.compare_pairs(tables, blanks, values, 5)
-  for _ in 0..10 {
-    options = Options { limit: rng.below(100), min_percent: rng.below(40) }
-    var choices = random_choices(edit rng)
-    choices.max_matches = choices.max_matches.map(cap => cap * 20)
-    expect index.search_pairs(values, options, choices) == model.top(all, options, choices)
-  }
+  requests = survey_requests(edit rng)
+  compare_searches(all, requests, one => index.search_pairs(values, one.options, one.choices))
 }
