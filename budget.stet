@@ -18,10 +18,10 @@ const key_cost = 8.0
 const pair_cost = 8.0
 const holder_cost = 0.25
 
-// The cost of finding the partners of a column that holds the first halves of this many keys.
+// The cost of gathering the second halves for a column that holds this many keys' first halves.
 pub fn cost_to_gather(keys: Int) -> F64 { column_cost + F64(keys) * key_cost }
 
-// The cost of turning the partners, which have this many holders, into best cases.
+// The cost of turning the second halves, which have this many holders, into best cases.
 pub fn cost_to_rank(table: Span, holders: F64) -> F64 {
   F64(table.end - table.first) * pair_cost + holders * holder_cost
 }

@@ -248,7 +248,7 @@ pub fn Index.search(
 
 // `holders` has the holders of each of the query's keys.
 fn Index.rank_columns(self, wanted: Query<Text>, holders: [[Holder]], terms: Terms) -> List<Entry> {
-  proved require terms.tables == @spans and holders.size == wanted.keys.size
+  proved require terms.spans == @spans and holders.size == wanted.keys.size
   proved require every at, value in wanted.keys { holders[at] == @store.holders_of(value) }
   claim is_top(result, terms, entry => @is_true(entry, terms, wanted.rows, wanted.keys))
 
@@ -267,11 +267,10 @@ fn Index.rank_columns(self, wanted: Query<Text>, holders: [[Holder]], terms: Ter
 
 // The terms of a search for `total` distinct keys.
 fn Index.terms_of(self, options: Options, choices: Choices, total: Size) -> Terms {
-  claim @are_terms(result, options, choices, total)
-    and pair_ranking.are_spans(result.tables, @store)
+  claim @are_terms(result, options, choices, total) and pair_ranking.are_spans(result.spans, @store)
 
   Terms {
-    tables: @spans,
+    spans: @spans,
     limit: options.limit,
     needed: options.needed(total),
     left_out: Set.of(choices.leave_out.filter_map(name => @tables.get(name))),
@@ -363,7 +362,7 @@ fn Index.describe_pair(
   claim @number_of(result.table, result.column.1) == second
 
   columns: Pair = (@labels[first].column, @labels[second].column)
-  matches = lookup.matches(@store.cells_of(first), @store.cells_of(second))
+  matches = lookup.rows_per_key(@store.cells_of(first), @store.cells_of(second))
   prove matches == wanted.keys.map(key => cells.count_of(key)) by {
     pairs.ids_count_alike(lookup, @store, wanted.keys, first, second)
   }

@@ -101,13 +101,13 @@ pub fn Overlap.rows_that_begin_a_key(self, column: Size) -> F64 {
 
 // A second half that goes with some of one column's first halves. `holders` has its holders in that
 // column's table, and `worth` is what it adds to the best case of each.
-data Partner { holders: [Holder], worth: BestCase }
+data SecondHalf { holders: [Holder], worth: BestCase }
 
 // The second halves that could complete one column's keys.
-pub type Partners { pub readonly table: Span, all: List<Partner> }
-  claim @table.first <= @table.end and are_partners(@all, @table)
+pub type SecondHalves { pub readonly table: Span, all: List<SecondHalf> }
+  claim @table.first <= @table.end and are_second_halves(@all, @table)
 
-pub fn Overlap.partners_of(self, first: Size, table: Span) -> Partners {
+pub fn Overlap.second_halves_of(self, first: Size, table: Span) -> SecondHalves {
   require first < @store.column_count(), table.first <= table.end
   claim result.table == table
   claim every second in table.first..table.end {
@@ -121,13 +121,13 @@ pub fn Overlap.partners_of(self, first: Size, table: Span) -> Partners {
   spec begun = @links.filter(link => @store.holds(first, link.first))
   worths = @worths_for(first)
   prove are_links(begun, @store)
-  all = partners_in(@store, table, worths, proof_only(begun))
+  all = second_halves_in(@store, table, worths, proof_only(begun))
   prove every second: Int, by_rows: Bool {
     worth_of(begun, by_rows, link => @store.holds(second, link.second))
       == @allows(first, second, by_rows)
   }
 
-  Partners { table, all }
+  SecondHalves { table, all }
 }
 
 // Adds up, for each second half, the keys that it makes with a column's first halves.
@@ -176,16 +176,16 @@ fn add_links(edit worths: Map<u32, BestCase>, links: [Link], done: ProofOnly<Lis
 }
 
 // Returns the second halves that some column of the table holds.
-fn partners_in(
+fn second_halves_in(
   store: Store,
   table: Span,
   worths: Map<u32, BestCase>,
   links: ProofOnly<List<Link>>,
-) -> List<Partner> {
+) -> List<SecondHalf> {
   from store
 
   proved require are_links(links, store) and are_worths(worths, links)
-  claim are_partners(result, table)
+  claim are_second_halves(result, table)
   claim every second in table.first..table.end {
     every by_rows: Bool {
       worth_to(result, second, by_rows)
@@ -195,12 +195,12 @@ fn partners_in(
 
   claim never panics
 
-  var all = List<Partner>()
+  var all = List<SecondHalf>()
   for at in 0..worths.size {
     spec done = worths.keys()[..at]
 
-    invariant every partner in all { partner.is_in(table) }
-    invariant all.sum(partner => partner.worth.kept)
+    invariant every each in all { each.is_in(table) }
+    invariant all.sum(each => each.worth.kept)
       <= worth_of(links, true, link => done.has(link.second))
     invariant every second in table.first..table.end {
       every by_rows: Bool {
@@ -216,7 +216,7 @@ fn partners_in(
     holders = in_table(store.holders_at(half), table)
     spec before = all
     worth = worths.value_at(at)
-    if not holders.is_empty() { all.push(Partner { holders, worth }) }
+    if not holders.is_empty() { all.push(SecondHalf { holders, worth }) }
     prove every second in table.first..table.end {
       every by_rows: Bool {
         worth_to(all, second, by_rows)
@@ -254,27 +254,27 @@ fn in_table(holders: [Holder], table: Span) -> [Holder] {
 }
 
 // The best case of a second column that held every value in the table.
-pub fn Partners.together(self) -> BestCase {
+pub fn SecondHalves.together(self) -> BestCase {
   claim result.is_within(max_rows)
   claim every second: Int, by_rows: Bool { result.size(by_rows) >= @worth_to(second, by_rows) }
   claim never panics
 
   var sum = BestCase {}
-  for at, partner in @all {
+  for at, half in @all {
     invariant every by_rows: Bool {
       sum.size(by_rows) == @all[..at].sum(each => each.worth.size(by_rows))
     }
 
     invariant sum.is_within(max_rows)
 
-    sum = sum.plus(partner.worth)
+    sum = sum.plus(half.worth)
   }
 
   sum
 }
 
 // Returns the best case with each of the table's columns as the second.
-pub fn Partners.best_cases(self) -> List<BestCase> {
+pub fn SecondHalves.best_cases(self) -> List<BestCase> {
   claim result.size == @table.end - @table.first and every at, case in result {
     case.is_within(max_rows)
       and every by_rows: Bool { case.size(by_rows) == @worth_to(@table.first + at, by_rows) }
@@ -283,44 +283,39 @@ pub fn Partners.best_cases(self) -> List<BestCase> {
   claim never panics
 
   var cases = List.filled(@table.end - @table.first, BestCase {})
-  for done, partner in @all {
+  for done, half in @all {
     invariant cases.size == @table.end - @table.first and every at, case in cases {
       case.is_within(@all[..done].sum(each => each.worth.kept)) and every by_rows: Bool {
         case.size(by_rows) == worth_to(@all[..done], @table.first + at, by_rows)
       }
     }
 
-    credit(edit cases, partner, @table)
+    credit(edit cases, half, @table)
   }
 
   cases
 }
 
-fn credit(edit cases: List<BestCase>, partner: Partner, table: Span) {
-  proved require cases.size == table.end - table.first and are_in(partner.holders, table)
-  proved require partner.worth.is_within(max_rows)
-    and every case in cases { case.is_within(max_rows) }
+fn credit(edit cases: List<BestCase>, half: SecondHalf, table: Span) {
+  proved require cases.size == table.end - table.first and are_in(half.holders, table)
+  proved require half.worth.is_within(max_rows) and every case in cases { case.is_within(max_rows) }
   claim cases.size == (old cases).size and every at, was in old cases {
     cases[at]
-      == if listed_rows(partner.holders, table.first + at) > 0 {
-        was.plus(partner.worth)
-      } else {
-        was
-      }
+      == if listed_rows(half.holders, table.first + at) > 0 { was.plus(half.worth) } else { was }
   }
 
   claim never panics
 
-  for holder in partner.holders {
+  for holder in half.holders {
     edit case = cases[holder.column - table.first]
-    case = case.plus(partner.worth)
+    case = case.plus(half.worth)
   }
 }
 
 // Returns roughly how many holders `best_cases` has to go through.
-pub fn Partners.holder_count(self) -> F64 {
+pub fn SecondHalves.holder_count(self) -> F64 {
   var count = 0.0
-  for partner in @all { count += F64(partner.holders.size) }
+  for half in @all { count += F64(half.holders.size) }
   count
 }
 
@@ -362,7 +357,7 @@ pub spec fn Overlap.is_for(self, wanted: Query<Pair>) -> Bool {
   }
 }
 
-pub spec fn Partners.worth_to(self, second: Int, by_rows: Bool) -> Int {
+pub spec fn SecondHalves.worth_to(self, second: Int, by_rows: Bool) -> Int {
   worth_to(@all, second, by_rows)
 }
 
@@ -381,13 +376,12 @@ spec fn are_links(links: [Link], store: Store) -> Bool {
   are_bounded(links) and every link in links { max(link.first, link.second) < store.value_count() }
 }
 
-spec fn Partner.is_in(self, table: Span) -> Bool {
+spec fn SecondHalf.is_in(self, table: Span) -> Bool {
   @worth.is_within(max_rows) and are_in(@holders, table)
 }
 
-spec fn are_partners(partners: [Partner], table: Span) -> Bool {
-  partners.sum(partner => partner.worth.kept) <= max_rows
-    and every partner in partners { partner.is_in(table) }
+spec fn are_second_halves(halves: [SecondHalf], table: Span) -> Bool {
+  halves.sum(half => half.worth.kept) <= max_rows and every half in halves { half.is_in(table) }
 }
 
 spec fn is_held_by(held_by: [List<u32>], halves: [u32], store: Store) -> Bool {
@@ -423,9 +417,9 @@ spec fn are_worths(worths: Map<u32, BestCase>, links: [Link]) -> Bool {
   }
 }
 
-spec fn worth_to(partners: [Partner], column: Int, by_rows: Bool) -> Int {
-  partners.sum(partner => if listed_rows(partner.holders, column) > 0 {
-    partner.worth.size(by_rows)
+spec fn worth_to(halves: [SecondHalf], column: Int, by_rows: Bool) -> Int {
+  halves.sum(half => if listed_rows(half.holders, column) > 0 {
+    half.worth.size(by_rows)
   } else {
     0
   })

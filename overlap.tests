@@ -18,9 +18,9 @@ test "two columns' best case is the keys that have a half in each" {
 
   wanted = Query<Pair>.of(rows, _ => false)
   overlap = Overlap.new(columns, wanted, Lookup.new(columns, wanted.keys))
-  partners = overlap.partners_of(1, Span { first: 1, end: 4, rows: 3 })
-  expect partners.best_cases()
+  halves = overlap.second_halves_of(1, Span { first: 1, end: 4, rows: 3 })
+  expect halves.best_cases()
     == [BestCase {}, BestCase { matched: 1, kept: 1 }, BestCase { matched: 2, kept: 4 }]
-  expect partners.together() == BestCase { matched: 2, kept: 4 }
-  expect partners.holder_count() == 3.0 and overlap.rows_that_begin_a_key(1) == 3.0
+  expect halves.together() == BestCase { matched: 2, kept: 4 }
+  expect halves.holder_count() == 3.0 and overlap.rows_that_begin_a_key(1) == 3.0
 }

@@ -8,7 +8,7 @@
 part turns
 
 import ./budget { Budget, cost_to_gather, cost_to_rank, cost_to_read, may_pause }
-import ./overlap { BestCase, Overlap, Partners, allowed, may_hold }
+import ./overlap { BestCase, Overlap, SecondHalves, allowed, may_hold }
 import ./pairs { Lookup, Pair, Progress, Sifted, findable, pair_cells }
 import ./query { Query, by_key, covered }
 import ./shortlist { Shortlist, is_top }
@@ -61,17 +61,17 @@ type Search {
   scores: Ceilings,
   seconds: Map<Span, List<Size>>,  // Each table's columns, from the highest second score down.
 }
-  claim are_spans(@terms.tables, @store)
+  claim are_spans(@terms.spans, @store)
     and @lookup.is_for(@store, @wanted.keys)
     and @lookup.is_distinct()
   claim @matched.are(@store, (first, second) => most_keys(@store, @wanted, first, second))
   claim @scores.are(@store, (first, second) => top_score(@store, @terms, @wanted, first, second))
-  claim every table in @terms.tables {
+  claim every table in @terms.spans {
     @seconds.get(table) is some(columns) and is_order_of(columns, table, @scores.as_second)
   }
 
 fn Search.new(store: Store, terms: Terms, wanted: Query<Pair>, lookup: Lookup) -> Search {
-  proved require are_spans(terms.tables, store)
+  proved require are_spans(terms.spans, store)
   proved require lookup.is_for(store, wanted.keys) and lookup.is_distinct()
   claim identical(result.store, store) and identical(result.terms, terms)
   claim identical(result.wanted, wanted)
@@ -84,13 +84,13 @@ fn Search.new(store: Store, terms: Terms, wanted: Query<Pair>, lookup: Lookup) -
     matched
   }
 
-  seconds = order_each_table(terms.tables, scores.as_second)
+  seconds = order_each_table(terms.spans, scores.as_second)
   Search { store, terms, wanted, lookup, matched, scores, seconds }
 }
 
 // Returns the best pairs of different columns in one table, best first.
 internal fn best(store: Store, terms: Terms, wanted: Query<Pair>, lookup: Lookup) -> List<Entry> {
-  proved require are_spans(terms.tables, store)
+  proved require are_spans(terms.spans, store)
   proved require lookup.is_for(store, wanted.keys) and lookup.is_distinct()
   claim is_top(result, terms, entry => is_true(entry, store, terms, wanted.rows, wanted.keys))
   claim never uses Store.cells_of except [Search.try_column, Search.try_hopes]
@@ -109,7 +109,7 @@ internal fn best(store: Store, terms: Terms, wanted: Query<Pair>, lookup: Lookup
 
   // Starting with the highest ceilings tends to fill the shortlist with entries that are hard to
   // beat.
-  best_ceilings = List.filled_by(terms.tables.size, first => search.best_ceiling(first))
+  best_ceilings = List.filled_by(terms.spans.size, first => search.best_ceiling(first))
   columns = highest_first(likeliest_to_win_a_tie(terms), best_ceilings)
   var places = Shortlist.new(terms), queue = search.queue()
   for at, first in columns {
@@ -138,7 +138,7 @@ fn likeliest_to_win_a_tie(terms: Terms) -> List<Size> {
   claim every column: Size { result.has(column) == terms.includes(column) }
 
   var columns = terms.columns()
-  if terms.closest_fit { columns.sort_by_int(column => terms.tables[column].rows) }
+  if terms.closest_fit { columns.sort_by_int(column => terms.spans[column].rows) }
   columns
 }
 
@@ -167,7 +167,7 @@ fn Search.try_column(self, first: Size, edit budget: Budget, edit places: Shortl
       and most_keys(@store, @wanted, hope.first, hope.second) >= @terms.needed
   }
 
-  seconds = @seconds[@terms.tables[first]]
+  seconds = @seconds[@terms.spans[first]]
   var sifted = Sifted {}
   for at, second in seconds {
     invariant @lookup.is_sifted(sifted, @store.cells_of(first))
@@ -269,7 +269,7 @@ fn Search.tally(self, hope: Entry, edit sifted: Sifted, places: Shortlist) -> Ta
   proof pair_is_bounded(self, first, second)
   if not @terms.counts_rows() {
     @lookup.sift(firsts, edit sifted, firsts.size)
-    return Tally { matched: @lookup.matched(firsts, seconds, sifted.rows) }
+    return Tally { matched: @lookup.count_keys_found(firsts, seconds, sifted.rows) }
   }
 
   spec cells = @lookup.cells_worth_reading(firsts, seconds)
@@ -358,7 +358,7 @@ fn Search.best_hope_from(self, first: Size, second: Size) -> Entry? {
 
 // The highest score that any pair which begins with this column could have.
 fn Search.best_ceiling(self, first: Size) -> Int {
-  proved require first < @terms.tables.size
+  proved require first < @terms.spans.size
   claim result == best_ceiling_of(@store, @terms, @wanted, first)
 
   @scores.of(first, @best_second(first) else return 0)
@@ -366,7 +366,7 @@ fn Search.best_ceiling(self, first: Size) -> Int {
 
 // The second column that gives it that score, or none if the table has no other.
 fn Search.best_second(self, first: Size) -> Size? {
-  proved require first < @terms.tables.size
+  proved require first < @terms.spans.size
   claim if result is some(second) {
     @is_pair(first, second)
       and @scores.of(first, second) == best_ceiling_of(@store, @terms, @wanted, first)
@@ -378,7 +378,7 @@ fn Search.best_second(self, first: Size) -> Size? {
     }
   }
 
-  table = @terms.tables[first]
+  table = @terms.spans[first]
   seconds = @seconds[table]
   prove every other in table.first..table.end { seconds.has(other) }
   second = try seconds.first_where(column => column != first)
@@ -397,37 +397,37 @@ fn Search.best_second(self, first: Size) -> Size? {
 fn ceilings(store: Store, halves: [Text]) -> List<Int> {
   claim result == store.columns().map(cells => covered(halves, cells))
 
-  tally = Query<Text>.of(halves, _ => false)
+  distinct = Query<Text>.of(halves, _ => false)
   var totals = List.filled(store.column_count(), 0)
-  for at, half in tally.keys {
+  for at, half in distinct.keys {
     invariant totals.size == store.columns().size
     invariant every column, cells in store.columns() {
-      totals[column] == by_key(halves, tally.keys[..at], key => Int(cells.has(key)))
+      totals[column] == by_key(halves, distinct.keys[..at], key => Int(cells.has(key)))
     }
 
-    invariant every total in totals { total <= by_key(halves, tally.keys[..at], _ => 1) }
+    invariant every total in totals { total <= by_key(halves, distinct.keys[..at], _ => 1) }
 
-    proof query.by_key_is_by_row(halves, tally.keys[..at + 1], _ => 1)
-    credit(edit totals, store.holders_of(half), tally.repeats[at])
+    proof query.by_key_is_by_row(halves, distinct.keys[..at + 1], _ => 1)
+    credit(edit totals, store.holders_of(half), distinct.repeats[at])
   }
 
   prove every column, cells in store.columns() { totals[column] == covered(halves, cells) } by {
-    query.by_key_is_by_row(halves, tally.keys, key => Int(cells.has(key)))
+    query.by_key_is_by_row(halves, distinct.keys, key => Int(cells.has(key)))
   }
 
   totals
 }
 
-fn order_each_table(tables: [Span], scores: [Int]) -> Map<Span, List<Size>> {
-  proved require every table in tables { table.first <= table.end <= scores.size }
-  claim every table in tables {
+fn order_each_table(spans: [Span], scores: [Int]) -> Map<Span, List<Size>> {
+  proved require every table in spans { table.first <= table.end <= scores.size }
+  claim every table in spans {
     result.get(table) is some(columns) and is_order_of(columns, table, scores)
   }
 
   var orders = Map<Span, List<Size>>()
-  for at, table in tables {
+  for at, table in spans {
     invariant every each, columns in orders { is_order_of(columns, each, scores) }
-    invariant every each in tables[..at] { orders.has(each) }
+    invariant every each in spans[..at] { orders.has(each) }
 
     if not orders.has(table) { orders[table] = order_of(table, scores) }
   }
@@ -469,7 +469,7 @@ spec fn is_order_of(columns: [Size], table: Span, scores: [Int]) -> Bool {
 
 // Whether this is the entry of two different columns of one table, which may be suggested.
 pub spec fn is_true(entry: Entry, store: Store, terms: Terms, rows: [Pair], keys: [Pair]) -> Bool {
-  terms.tables.get(entry.first) is some(table)
+  terms.spans.get(entry.first) is some(table)
     and table.first <= entry.second < table.end
     and entry.second != entry.first
     and terms.is_entry(
@@ -510,7 +510,7 @@ spec fn Ceilings.are(self, store: Store, ceiling: fn(Int, Int) -> Int) -> Bool {
 
 // The highest ceiling of any pair that begins with this column.
 spec fn best_ceiling_of(store: Store, terms: Terms, wanted: Query<Pair>, first: Int) -> Int {
-  table = terms.tables.get(first) else return 0
+  table = terms.spans.get(first) else return 0
   highest(table.first, table.end, second => {
     if second == first { 0 } else { top_score(store, terms, wanted, first, second) }
   })
@@ -541,9 +541,9 @@ spec fn Search.is_true(self, entry: Entry) -> Bool {
   is_true(entry, @store, @terms, @wanted.rows, @wanted.keys)
 }
 
-pub spec fn are_spans(tables: [Span], store: Store) -> Bool {
-  tables.size == store.columns().size and every column, table in tables {
-    table.first <= table.end <= tables.size and every other in table.first..table.end {
+pub spec fn are_spans(spans: [Span], store: Store) -> Bool {
+  spans.size == store.columns().size and every column, table in spans {
+    table.first <= table.end <= spans.size and every other in table.first..table.end {
       store.row_count(other) == store.row_count(column)
     }
   }
@@ -562,14 +562,14 @@ spec fn Search.is_hope(self, hope: Entry) -> Bool {
     and (totals.matched < @terms.needed
       or hope.score >= if @terms.by_rows_kept { totals.kept } else { totals.matched })
     and if @terms.closest_fit {
-      -max_rows * max_rows <= hope.unused_rows <= @terms.tables[hope.first].rows - totals.matched
+      -max_rows * max_rows <= hope.unused_rows <= @terms.spans[hope.first].rows - totals.matched
     } else {
       hope.unused_rows == 0
     }
 }
 
 spec fn Search.is_pair(self, first: Int, second: Int) -> Bool {
-  @terms.tables.get(first) is some(table) and table.first <= second < table.end
+  @terms.spans.get(first) is some(table) and table.first <= second < table.end
 }
 
 spec fn Search.totals(self, first: Int, second: Int) -> tallies.Totals {

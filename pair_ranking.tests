@@ -11,9 +11,9 @@ test "a pair's ceiling is the lower of its two columns' ceilings" {
   rows: List<List<Text>> = [["PT", "2024"], ["ES", "1999"]]
   for at in 0..2 { columns.add_column(rows, at) }
   keys: List<Pair> = [("PT", "2025"), ("ES", "2024"), ("CH", "2025")]
-  tables = List.filled(2, Span { first: 0, end: 2, rows: 2 })
+  spans = List.filled(2, Span { first: 0, end: 2, rows: 2 })
   lookup = Lookup.new(columns, keys)
-  top_one = Terms { tables, limit: 1, needed: 1 }
+  top_one = Terms { spans, limit: 1, needed: 1 }
   wanted = Query<Pair>.of(keys, _ => false)
   search = Search.new(columns, top_one, wanted, lookup)
   expect search.matched.of(0, 1) == 1 and search.matched.of(1, 0) == 0
@@ -23,8 +23,8 @@ test "a pair with a half that's in no table raises no ceiling" {
   var columns = Store.new()
   for at in 0..2 { columns.add_column([["3", "3"]], at) }
   keys: List<Pair> = [("3", "3"), ("3", "?"), ("?", "3"), ("3", "3")]
-  tables = List.filled(2, Span { first: 0, end: 2, rows: 1 })
-  by_rows = Terms { tables, limit: 1, needed: 1, by_rows_kept: true }
+  spans = List.filled(2, Span { first: 0, end: 2, rows: 1 })
+  by_rows = Terms { spans, limit: 1, needed: 1, by_rows_kept: true }
   wanted = Query<Pair>.of(keys, _ => false)
   lookup = Lookup.new(columns, wanted.keys)
   search = Search.new(columns, by_rows, wanted, lookup)

@@ -62,7 +62,7 @@ internal fn Lookup.findable(self, store: Store, keys: [Pair]) -> List<Pair> {
 }
 
 // Returns how many rows match each of the query's pairs, given the cells of two columns.
-internal fn Lookup.matches(self, firsts: [u32], seconds: [u32]) -> List<Size> {
+internal fn Lookup.rows_per_key(self, firsts: [u32], seconds: [u32]) -> List<Size> {
   require firsts.size == seconds.size
   proved require firsts.size == seconds.size
   claim result == @ids.map(ids => rows_with(ids, zip(firsts, seconds)))
@@ -167,7 +167,7 @@ fn Lookup.tally_pair(
 }
 
 // Returns how many of the query's pairs are in these rows of two columns.
-internal fn Lookup.matched(self, firsts: [u32], seconds: [u32], rows: [Size]) -> Size {
+internal fn Lookup.count_keys_found(self, firsts: [u32], seconds: [u32], rows: [Size]) -> Size {
   require firsts.size == seconds.size
   proved require firsts.size == seconds.size
   proved require @has_all_candidates(rows, firsts) and @is_distinct()

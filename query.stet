@@ -49,7 +49,7 @@ pub type Query<K: Key + Copy> {
 pub fn Query.of<K: Key + Copy>(rows: [K], is_blank: fn(K) -> Bool) -> Query<K> {
   claim result.rows == rows and result.keys == distinct(rows).filter(key => not is_blank(key))
 
-  var repeats = tally(rows)
+  var repeats = count_repeats(rows)
   spec all = repeats.entry_list()
   repeats.retain((key, _) => not is_blank(key))
   proof filter_then_map(all, entry => entry.key, key => not is_blank(key))
@@ -57,7 +57,7 @@ pub fn Query.of<K: Key + Copy>(rows: [K], is_blank: fn(K) -> Bool) -> Query<K> {
   Query { rows, keys: repeats.keys(), repeats: repeats.values() }
 }
 
-fn tally<K: Key + Copy>(rows: [K]) -> Map<K, Int> {
+fn count_repeats<K: Key + Copy>(rows: [K]) -> Map<K, Int> {
   claim result.keys() == distinct(rows)
   claim every key, count in result { count == rows.count_of(key) }
 

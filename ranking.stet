@@ -33,7 +33,7 @@ type Race {
   claim @read <= @values.size and all_tidy(@values, @counts.size)
   claim is_rarest_first(@values)
   claim @unread_rows == rows_of(@values[@read..])
-  claim @counts.size == @terms.tables.size and are_columns(@running, @counts.size)
+  claim @counts.size == @terms.spans.size and are_columns(@running, @counts.size)
   claim every column in @running { @terms.includes(column) }
   claim every count in @counts { 0 <= count <= @read }
   claim every tally in @tallies { tally.totals().is_within(rows_of(@values[..@read])) }
@@ -57,7 +57,7 @@ type Race {
 
 // Returns the best columns, best first.
 internal fn best(take values: List<Value>, terms: Terms) -> List<Entry> {
-  proved require all_tidy(values, terms.tables.size)
+  proved require all_tidy(values, terms.spans.size)
   claim is_top(result, terms, entry => is_true(entry, old values, terms))
 
   values.sort_by_int(value => value.holders.size)
@@ -72,7 +72,7 @@ internal fn best(take values: List<Value>, terms: Terms) -> List<Entry> {
 }
 
 fn Race.new(values: [Value], terms: Terms) -> Race {
-  proved require all_tidy(values, terms.tables.size) and is_rarest_first(values)
+  proved require all_tidy(values, terms.spans.size) and is_rarest_first(values)
 
   Race {
     values,
@@ -81,8 +81,8 @@ fn Race.new(values: [Value], terms: Terms) -> Race {
     unread_rows: values.sum(value => value.repeats),
     running: terms.columns(),
     places: Shortlist.new(terms),
-    tallies: if terms.counts_rows() { List.filled(terms.tables.size, Tally {}) } else { [] },
-    counts: List.filled(terms.tables.size, 0),
+    tallies: if terms.counts_rows() { List.filled(terms.spans.size, Tally {}) } else { [] },
+    counts: List.filled(terms.spans.size, 0),
   }
 }
 
@@ -216,7 +216,7 @@ fn Race.entry_with(self, column: Size, rest: Tally) -> Entry? {
     }
   }
 
-  claim if @terms.is_hope(rest, column_totals(@values[@read..], column, @terms.cap)) {
+  claim if @terms.is_optimistic(rest, column_totals(@values[@read..], column, @terms.cap)) {
     every entry: Entry {
       if entry.first == column and is_true(entry, @values, @terms) { is_at_least(result, entry) }
     }
@@ -257,7 +257,7 @@ fn Race.hope(self, column: Size) -> Entry? {
 
 // Returns each column's tally of these values.
 fn tally_columns(values: [Value], columns: [Size], terms: Terms) -> List<Tally> {
-  proved require all_tidy(values, terms.tables.size)
+  proved require all_tidy(values, terms.spans.size)
   claim result.size == columns.size and every at, tally in result {
     is_small(tally) and terms.agrees(tally, column_totals(values, columns[at], terms.cap))
   }
@@ -272,7 +272,7 @@ fn tally_columns(values: [Value], columns: [Size], terms: Terms) -> List<Tally> 
 }
 
 fn tally_column(values: [Value], column: Size, terms: Terms) -> Tally {
-  proved require all_tidy(values, terms.tables.size)
+  proved require all_tidy(values, terms.spans.size)
   claim result.totals() == column_totals(values, column, terms.cap) and is_small(result)
   claim never panics
 
@@ -282,7 +282,7 @@ fn tally_column(values: [Value], column: Size, terms: Terms) -> Tally {
     invariant tally.totals() == column_totals(values[..at], column, terms.cap)
     invariant tally.totals().is_within(rows_of(values[..at]))
 
-    proof one_more_value(values, at, terms.tables.size, terms.cap)
+    proof one_more_value(values, at, terms.spans.size, terms.cap)
     spec before = tally.totals()
     tally.add(value.repeats, 0, rows_in(value.holders, column), terms.cap)
     prove tally.totals() == with_value(before, value, column, terms.cap)

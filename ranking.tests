@@ -6,13 +6,13 @@ fn held_by(columns: [Int]) -> List<Holder> {
 }
 
 // Each column is a table of its own.
-fn tables_of(column_count: Size) -> List<Span> {
+fn spans_of(column_count: Size) -> List<Span> {
   List.filled_by(column_count, first => Span { first, end: first + 1, rows: 2000 })
 }
 
 fn best_of(values: [List<Holder>], column_count: Size, limit: Size, needed: Int) -> List<Size> {
-  tables = tables_of(column_count)
-  best(values.map(holders => Value { holders, repeats: 1 }), Terms { tables, limit, needed })
+  spans = spans_of(column_count)
+  best(values.map(holders => Value { holders, repeats: 1 }), Terms { spans, limit, needed })
     .map(entry => entry.first)
 }
 
@@ -39,8 +39,8 @@ test "columns that can't win are dropped before most of the common values are re
   everyone = held_by(List.filled_by(100, i => i))
   values = List.filled(10, held_by([7])) + List.filled(1000, everyone)
   slices = values.map(holders => Value { holders, repeats: 1 })
-  tables = tables_of(100)
-  top_one = Terms { tables, limit: 1, needed: 1 }
+  spans = spans_of(100)
+  top_one = Terms { spans, limit: 1, needed: 1 }
   var race = Race.new(slices, top_one)
   expect race.run().map(entry => entry.first) == [7]
   expect race.running == [7] and race.counts[7] == 1010
@@ -50,8 +50,8 @@ test "columns that can't win are dropped before most of the common values are re
 test "a column that could only tie with the leaders, and would lose the tie, is dropped" {
   values = List.filled(1000, held_by(List.filled_by(500, i => i)))
   slices = values.map(holders => Value { holders, repeats: 1 })
-  tables = tables_of(500)
-  top_three = Terms { tables, limit: 3, needed: 1 }
+  spans = spans_of(500)
+  top_three = Terms { spans, limit: 3, needed: 1 }
   var race = Race.new(slices, top_three)
   expect race.run().map(entry => entry.first) == [0, 1, 2]
   expect race.counts[3] < 100 and race.running == [0, 1, 2]
@@ -86,8 +86,8 @@ test "the winners are those of a full count" (seed: u32) {
 
 test "joins of 2^63 rows or more are still ranked by their size" {
   holders = [Holder { column: 0, rows: 0xffff_ffff }, Holder { column: 1, rows: 0xffff_fffe }]
-  tables = List.filled(2, Span { first: 0, end: 2, rows: 0xffff_ffff })
-  closest = Terms { tables, limit: 2, needed: 1, closest_fit: true }
+  spans = List.filled(2, Span { first: 0, end: 2, rows: 0xffff_ffff })
+  closest = Terms { spans, limit: 2, needed: 1, closest_fit: true }
   expect best([Value { holders, repeats: 1 << 48 }], closest).map(entry => entry.first) == [1, 0]
 }
 
@@ -95,11 +95,11 @@ test "columns that multiply are dropped early, under a cap or the closest fit" {
   holders =
     List.filled_by(500, at => Holder { column: u32(at), rows: if at == 321 { 1 } else { 2 } })
   values = List.filled(1000, Value { holders, repeats: 1 })
-  tables = tables_of(500)
+  spans = spans_of(500)
   asked = if each(true, false) {
-    Terms { tables, limit: 3, needed: 1, cap: 1 }
+    Terms { spans, limit: 3, needed: 1, cap: 1 }
   } else {
-    Terms { tables, limit: 1, needed: 1, closest_fit: true }
+    Terms { spans, limit: 1, needed: 1, closest_fit: true }
   }
 
   var race = Race.new(values, asked)

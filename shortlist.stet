@@ -11,14 +11,14 @@ pub type Shortlist { pub readonly terms: read Terms, overall: Podium, by_table: 
   claim every table, podium in @by_table {
     every entry: Entry {
       if podium.holds(entry) {
-        @terms.tables.get(entry.first) == table and @overall.settles(entry)
+        @terms.spans.get(entry.first) == table and @overall.settles(entry)
       }
     }
   }
 
   claim every entry: Entry {
     if @terms.per_table is not none and @overall.holds(entry) {
-      @terms.tables.get(entry.first) is some(table)
+      @terms.spans.get(entry.first) is some(table)
         and @by_table.get(table) is some(podium)
         and podium.holds(entry)
     }
@@ -31,7 +31,7 @@ pub fn Shortlist.new(terms: Terms) -> Shortlist {
 }
 
 pub fn Shortlist.admits(self, entry: Entry) -> Bool {
-  require entry.first < @terms.tables.size
+  require entry.first < @terms.spans.size
   claim result == not @shuts_out(entry)
 
   // If an entry isn't admitted, one that's no better and begins with the same column isn't either.
@@ -43,13 +43,13 @@ pub fn Shortlist.admits(self, entry: Entry) -> Bool {
 
   if not @overall.admits(entry) { return false }
   per_table = @terms.per_table else return true
-  podium = @by_table.get(@terms.tables[entry.first]) else return per_table > 0
+  podium = @by_table.get(@terms.spans[entry.first]) else return per_table > 0
   podium.admits(entry)
 }
 
 // An entry may be offered again.
 pub fn Shortlist.offer(edit self, entry: Entry) {
-  require entry.first < @terms.tables.size
+  require entry.first < @terms.spans.size
   claim identical(@terms, old @terms)
   claim every kept: Entry {
     if @holds(kept) { kept == entry or (old self).holds(kept) }
@@ -65,7 +65,7 @@ pub fn Shortlist.offer(edit self, entry: Entry) {
     return
   }
 
-  edit podium = @by_table.get_or_insert(@terms.tables[entry.first], Podium.new(per_table))
+  edit podium = @by_table.get_or_insert(@terms.spans[entry.first], Podium.new(per_table))
   offer_to_both(edit @overall, edit podium, entry)
 }
 
@@ -126,7 +126,7 @@ pub spec fn Shortlist.shuts_out(self, entry: Entry) -> Bool {
   opaque
   @overall.shuts_out(entry)
     or @terms.per_table == 0
-    or (@terms.tables.get(entry.first) is some(table)
+    or (@terms.spans.get(entry.first) is some(table)
       and @by_table.get(table) is some(podium)
       and podium.shuts_out(entry))
 }
@@ -169,7 +169,7 @@ pub spec fn fill_the_places(rivals: [Entry], places: Int, entry: Entry) -> Bool 
 }
 
 pub spec fn from_table_of(entry: Entry, winners: [Entry], terms: Terms) -> [Entry] {
-  winners.filter(winner => terms.tables.get(winner.first) == terms.tables.get(entry.first))
+  winners.filter(winner => terms.spans.get(winner.first) == terms.spans.get(entry.first))
 }
 
 spec fn is_fair_to(entry: Entry, winners: [Entry], places: Shortlist) -> Bool {
@@ -186,7 +186,7 @@ proof fn shares_are_fair(places: Shortlist, winners: [Entry], entry: Entry) {
 
   share = from_table_of(entry, winners, places.terms)
   prove winners.all_distinct(each => each)
-  if places.terms.tables.get(entry.first) is some(table)
+  if places.terms.spans.get(entry.first) is some(table)
       and places.by_table.get(table) is some(podium) {
     pigeonhole(share, each => each, podium.items())
     if podium.shuts_out(entry) and not places.overall.shuts_out(entry) {

@@ -24,7 +24,7 @@ pub fn is_worse(a: Entry, b: Entry) -> Bool {
 }
 
 pub data Terms {
-  tables: [Span],  // The table of each column.
+  spans: [Span],  // The table of each column.
   limit: Size,
   needed: Int,  // The fewest of the query's keys that a candidate has to match.
   left_out: Set<Span> = Set(),
@@ -43,8 +43,8 @@ pub fn Terms.columns(self) -> List<Size> {
   claim result.all_distinct(column => column)
   claim every column: Size { result.has(column) == @includes(column) }
 
-  var columns = List<Size>.filled_by(@tables.size, column => column)
-  if not @left_out.is_empty() { columns.retain(column => not @left_out.has(@tables[column])) }
+  var columns = List<Size>.filled_by(@spans.size, column => column)
+  if not @left_out.is_empty() { columns.retain(column => not @left_out.has(@spans[column])) }
   columns
 }
 
@@ -53,7 +53,7 @@ pub fn Terms.entry(self, tally: Tally, first: Size, second: Size) -> Entry? {
   if tally.matched < @needed or tally.is_over_cap { return none }
   score = if @by_rows_kept { tally.kept } else { tally.matched }
   if not @closest_fit { return Entry { score, first, second } }
-  unused_rows = i128(@tables[first].rows) - tally.matched - tally.duplicates
+  unused_rows = i128(@spans[first].rows) - tally.matched - tally.duplicates
   Entry { score, added_rows: tally.added_rows, unused_rows, first, second }
 }
 
@@ -70,7 +70,7 @@ pub spec fn is_ahead(a: Entry, b: Entry) -> Bool {
 }
 
 pub spec fn Terms.includes(self, column: Int) -> Bool {
-  @tables.get(column) is some(table) and not @left_out.has(table)
+  @spans.get(column) is some(table) and not @left_out.has(table)
 }
 
 // `rows` is the query as it was given, and `cells` is the candidate's key in each of its rows.
@@ -91,7 +91,7 @@ pub spec fn Terms.is_entry(self, entry: Entry, totals: Totals) -> Bool {
     and entry.score == if @by_rows_kept { totals.kept } else { totals.matched }
     and if @closest_fit {
       entry.added_rows == totals.added_rows
-        and entry.unused_rows == @tables[entry.first].rows - totals.matched - totals.duplicates
+        and entry.unused_rows == @spans[entry.first].rows - totals.matched - totals.duplicates
     } else {
       entry.added_rows == 0 and entry.unused_rows == 0
     }
@@ -104,7 +104,7 @@ pub spec fn Terms.agrees(self, tally: Tally, totals: Totals) -> Bool {
 }
 
 // Whether a tally errs only in the candidate's favor.
-pub spec fn Terms.is_hope(self, tally: Tally, totals: Totals) -> Bool {
+pub spec fn Terms.is_optimistic(self, tally: Tally, totals: Totals) -> Bool {
   tally.totals().is_part_of(totals)
     and tally.matched >= totals.matched
     and (tally.kept >= totals.kept or not @by_rows_kept)

@@ -167,7 +167,7 @@ fn Search.take_turn(
   claim before Search.try_column { last Budget.spend returned false }
   claim never panics
 
-  if not budget.spend(@gathering_cost(lead.first), @terms.tables[lead.first]) {
+  if not budget.spend(@gathering_cost(lead.first), @terms.spans[lead.first]) {
     @try_column(lead.first, edit budget, edit places)
     return none
   }
@@ -192,11 +192,11 @@ fn Search.weigh_column(
   claim never panics
 
   first = lead.first
-  table = @terms.tables[first]
-  partners = overlap.partners_of(first, table)
+  table = @terms.spans[first]
+  halves = overlap.second_halves_of(first, table)
 
   // This is enough to rule out most columns, without a look at each second.
-  most = @hope_for_all(first, partners)
+  most = @hope_for_all(first, halves)
   if not (most is some(hope) and places.admits(hope)) {
     budget.note_saving(@reading_saved(overlap, first, 0, places))
     return none
@@ -204,13 +204,13 @@ fn Search.weigh_column(
 
   if most is some(hope) and is_behind(hope, rival) { return hope }
 
-  ranking = cost_to_rank(table, partners.holder_count())
+  ranking = cost_to_rank(table, halves.holder_count())
   if not budget.spend(ranking, table) {
     @try_column(first, edit budget, edit places)
     return none
   }
 
-  hopes = @hopes_of(first, partners, places)
+  hopes = @hopes_of(first, halves, places)
   rest = @try_hopes(hopes, lead, rival, @gathering_cost(first) + ranking, edit budget, edit places)
   if rest is none {
     budget.note_saving(@reading_saved(overlap, first, hopes.size, places))
@@ -220,8 +220,8 @@ fn Search.weigh_column(
 }
 
 // An entry that no pair which begins with this column can beat.
-fn Search.hope_for_all(self, first: Size, partners: Partners) -> Entry? {
-  proved require @terms.includes(first) and @are_partners(partners, first)
+fn Search.hope_for_all(self, first: Size, halves: SecondHalves) -> Entry? {
+  proved require @terms.includes(first) and @are_second_halves(halves, first)
   claim if result is some(hope) { hope.first == first }
   claim every entry: Entry {
     if @is_true(entry) and entry.first == first { result is some(hope) and @waits_on(entry, hope) }
@@ -229,7 +229,7 @@ fn Search.hope_for_all(self, first: Size, partners: Partners) -> Entry? {
 
   claim never panics
 
-  BestCase { matched, kept } = partners.together()
+  BestCase { matched, kept } = halves.together()
   most = @terms.entry(Tally { matched, kept }, first, 0)
   prove every entry: Entry {
     if @is_true(entry) and entry.first == first { most is some(hope) and @waits_on(entry, hope) }
@@ -245,21 +245,23 @@ fn Search.hope_for_all(self, first: Size, partners: Partners) -> Entry? {
 }
 
 // Returns the best cases of a column's pairs that could earn a place, best first.
-fn Search.hopes_of(self, first: Size, partners: Partners, places: Shortlist) -> List<Entry> {
-  proved require @terms.includes(first) and @are_partners(partners, first) and @is_shortlist(places)
+fn Search.hopes_of(self, first: Size, halves: SecondHalves, places: Shortlist) -> List<Entry> {
+  proved require @terms.includes(first)
+    and @are_second_halves(halves, first)
+    and @is_shortlist(places)
   claim @are_hopes(result, first, places)
   claim never panics
 
   var hopes = List<Entry>()
-  for at, case in partners.best_cases() {
+  for at, case in halves.best_cases() {
     invariant every hope in hopes { @is_best_case(hope) and hope.first == first }
     invariant every entry: Entry {
-      if @is_true(entry) and entry.first == first and entry.second < partners.table.first + at {
+      if @is_true(entry) and entry.first == first and entry.second < halves.table.first + at {
         places.settles(entry) or any hope in hopes { hope.second == entry.second }
       }
     }
 
-    second = partners.table.first + at
+    second = halves.table.first + at
     prove case.size(false) == @allows(first, second, false)
       and case.size(true) == @allows(first, second, true)
     proof pair_is_bounded(self, first, second)
@@ -348,7 +350,7 @@ fn Search.reading_saved(
     and identical(overlap.store, @store)
   claim never panics
 
-  seconds = @seconds[@terms.tables[first]]
+  seconds = @seconds[@terms.spans[first]]
   prove every second in seconds { @is_pair(first, second) }
   promising = seconds.partition_point(
     second => @best_hope_from(first, second) is some(best) and places.admits(best)
@@ -411,13 +413,12 @@ spec fn Search.is_queue(self, queue: Queue) -> Bool {
     and if queue.overlap is some(overlap) { @is_overlap(overlap) }
 }
 
-spec fn Search.are_partners(self, partners: Partners, first: Int) -> Bool {
-  @terms.tables.get(first) == partners.table
-    and every second in partners.table.first..partners.table.end {
-      every by_rows: Bool {
-        partners.worth_to(second, by_rows) == @allows(first, second, by_rows)
-      }
+spec fn Search.are_second_halves(self, halves: SecondHalves, first: Int) -> Bool {
+  @terms.spans.get(first) == halves.table and every second in halves.table.first..halves.table.end {
+    every by_rows: Bool {
+      halves.worth_to(second, by_rows) == @allows(first, second, by_rows)
     }
+  }
 }
 
 spec fn Search.are_hopes(self, hopes: [Entry], first: Int, places: Shortlist) -> Bool {

@@ -13,7 +13,7 @@ spec fn Index.are_terms(
   choices: Choices,
   total: Int,
 ) -> Bool {
-  terms.tables == @spans
+  terms.spans == @spans
     and terms.limit == options.limit
     and terms.cap == choices.max_matches
     and terms.by_rows_kept == choices.by_rows_kept
@@ -158,7 +158,7 @@ proof fn top_follows_the_steps(
   is_true: fn(Entry) -> Bool,
   outcome: fn(Candidate) -> Outcome?,
 ) {
-  require terms.tables == index.spans,
+  require terms.spans == index.spans,
     terms.limit == options.limit,
     terms.per_table == choices.per_table
   require is_top(entries, terms, is_true), index.stand_in(options, choices, rows, is_true, outcome)
@@ -192,7 +192,7 @@ proof fn settled_has_its_due(
   entry: Entry,
   outcome: fn(Candidate) -> Outcome?,
 ) {
-  require terms.tables == index.spans,
+  require terms.spans == index.spans,
     terms.limit == options.limit,
     terms.per_table == choices.per_table
   require shortlist.is_within_limits(entries, terms), shortlist.is_settled(entry, entries, terms)
@@ -206,13 +206,13 @@ proof fn settled_has_its_due(
   table = index.labels[entry.first].table
   share = shortlist.from_table_of(entry, entries, terms)
   prove every each in entries {
-    (terms.tables.get(each.first) == terms.tables.get(entry.first))
+    (terms.spans.get(each.first) == terms.spans.get(entry.first))
       == (index.labels[each.first].table == table)
   }
 
   filters_alike(
     entries,
-    each => terms.tables.get(each.first) == terms.tables.get(entry.first),
+    each => terms.spans.get(each.first) == terms.spans.get(entry.first),
     winner => outcome(winner) is some(other) and other.table == table,
   )
 
@@ -220,8 +220,8 @@ proof fn settled_has_its_due(
     if share.first() is some(one) {
       filter_same(
         entries,
-        each => terms.tables.get(each.first) == terms.tables.get(one.first),
-        each => terms.tables.get(each.first) == terms.tables.get(entry.first),
+        each => terms.spans.get(each.first) == terms.spans.get(one.first),
+        each => terms.spans.get(each.first) == terms.spans.get(entry.first),
       )
       prove entries.has(one) and shortlist.from_table_of(one, entries, terms) == share
     }
