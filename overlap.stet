@@ -43,9 +43,9 @@ internal fn Overlap.new(store: Store, wanted: Query<Pair>, lookup: Lookup) -> Ov
 fn links_of(store: Store, wanted: Query<Pair>, lookup: Lookup) -> List<Link> {
   proved require lookup.is_for(store, wanted.keys)
   claim are_links(result, store)
-  claim every first: Int, second: Int, by_rows: Bool {
-    linked(result, store, first, second, by_rows)
-      == allowed(store, wanted.rows, wanted.keys, first, second, by_rows)
+  claim every first: Int, second: Int, unit: Unit {
+    linked(result, store, first, second, unit)
+      == allowed(store, wanted.rows, wanted.keys, first, second, unit)
   }
 
   claim never panics
@@ -54,9 +54,8 @@ fn links_of(store: Store, wanted: Query<Pair>, lookup: Lookup) -> List<Link> {
   var links = List<Link>()
   for at, ids in lookup.ids {
     invariant links.sum(link => link.worth.kept) <= wanted.repeats[..at].sum()
-    invariant every a: Int, b: Int, by_rows: Bool {
-      linked(links, store, a, b, by_rows)
-        == allowed(store, wanted.rows, wanted.keys[..at], a, b, by_rows)
+    invariant every a: Int, b: Int, unit: Unit {
+      linked(links, store, a, b, unit) == allowed(store, wanted.rows, wanted.keys[..at], a, b, unit)
     }
 
     proof ids_allow_alike(store, ids, wanted.keys[at])
@@ -111,8 +110,8 @@ pub fn Overlap.second_halves_of(self, first: Size, table: Span) -> SecondHalves 
   require first < @store.column_count(), table.first <= table.end
   claim result.table == table
   claim every second in table.first..table.end {
-    every by_rows: Bool {
-      result.worth_to(second, by_rows) == @allows(first, second, by_rows)
+    every unit: Unit {
+      result.worth_to(second, unit) == @allows(first, second, unit)
     }
   }
 
@@ -122,9 +121,8 @@ pub fn Overlap.second_halves_of(self, first: Size, table: Span) -> SecondHalves 
   worths = @worths_for(first)
   prove are_links(begun, @store)
   all = second_halves_in(@store, table, worths, proof_only(begun))
-  prove every second: Int, by_rows: Bool {
-    worth_of(begun, by_rows, link => @store.holds(second, link.second))
-      == @allows(first, second, by_rows)
+  prove every second: Int, unit: Unit {
+    worth_of(begun, unit, link => @store.holds(second, link.second)) == @allows(first, second, unit)
   }
 
   SecondHalves { table, all }
@@ -187,9 +185,9 @@ fn second_halves_in(
   proved require are_links(links, store) and are_worths(worths, links)
   claim are_second_halves(result, table)
   claim every second in table.first..table.end {
-    every by_rows: Bool {
-      worth_to(result, second, by_rows)
-        == worth_of(links, by_rows, link => store.holds(second, link.second))
+    every unit: Unit {
+      worth_to(result, second, unit)
+        == worth_of(links, unit, link => store.holds(second, link.second))
     }
   }
 
@@ -201,10 +199,10 @@ fn second_halves_in(
 
     invariant every each in all { each.is_in(table) }
     invariant all.sum(each => each.worth.kept)
-      <= worth_of(links, true, link => done.has(link.second))
+      <= worth_of(links, :rows, link => done.has(link.second))
     invariant every second in table.first..table.end {
-      every by_rows: Bool {
-        worth_to(all, second, by_rows) == worth_among(done, links, store, second, by_rows)
+      every unit: Unit {
+        worth_to(all, second, unit) == worth_among(done, links, store, second, unit)
       }
     }
 
@@ -218,10 +216,10 @@ fn second_halves_in(
     worth = worths.value_at(at)
     if not holders.is_empty() { all.push(SecondHalf { holders, worth }) }
     prove every second in table.first..table.end {
-      every by_rows: Bool {
-        worth_to(all, second, by_rows)
-          == worth_to(before, second, by_rows)
-            + if store.holds(second, half) { worth.size(by_rows) } else { 0 }
+      every unit: Unit {
+        worth_to(all, second, unit)
+          == worth_to(before, second, unit)
+            + if store.holds(second, half) { worth.count(unit) } else { 0 }
       }
     }
   }
@@ -231,12 +229,12 @@ fn second_halves_in(
   }
 
   prove worths.keys()[..worths.size] == worths.keys()
-  prove every second: Int, by_rows: Bool {
-    worth_among(worths.keys(), links, store, second, by_rows)
-      == worth_of(links, by_rows, link => store.holds(second, link.second))
+  prove every second: Int, unit: Unit {
+    worth_among(worths.keys(), links, store, second, unit)
+      == worth_of(links, unit, link => store.holds(second, link.second))
   }
 
-  prove worth_of(links, true, link => worths.keys().has(link.second)) <= max_rows
+  prove worth_of(links, :rows, link => worths.keys().has(link.second)) <= max_rows
   all
 }
 
@@ -256,13 +254,13 @@ fn in_table(holders: [Holder], table: Span) -> [Holder] {
 // The best case of a second column that held every value in the table.
 pub fn SecondHalves.together(self) -> BestCase {
   claim result.is_within(max_rows)
-  claim every second: Int, by_rows: Bool { result.size(by_rows) >= @worth_to(second, by_rows) }
+  claim every second: Int, unit: Unit { result.count(unit) >= @worth_to(second, unit) }
   claim never panics
 
   var sum = BestCase {}
   for at, half in @all {
-    invariant every by_rows: Bool {
-      sum.size(by_rows) == @all[..at].sum(each => each.worth.size(by_rows))
+    invariant every unit: Unit {
+      sum.count(unit) == @all[..at].sum(each => each.worth.count(unit))
     }
 
     invariant sum.is_within(max_rows)
@@ -277,7 +275,7 @@ pub fn SecondHalves.together(self) -> BestCase {
 pub fn SecondHalves.best_cases(self) -> List<BestCase> {
   claim result.size == @table.end - @table.first and every at, case in result {
     case.is_within(max_rows)
-      and every by_rows: Bool { case.size(by_rows) == @worth_to(@table.first + at, by_rows) }
+      and every unit: Unit { case.count(unit) == @worth_to(@table.first + at, unit) }
   }
 
   claim never panics
@@ -285,8 +283,8 @@ pub fn SecondHalves.best_cases(self) -> List<BestCase> {
   var cases = List.filled(@table.end - @table.first, BestCase {})
   for done, half in @all {
     invariant cases.size == @table.end - @table.first and every at, case in cases {
-      case.is_within(@all[..done].sum(each => each.worth.kept)) and every by_rows: Bool {
-        case.size(by_rows) == worth_to(@all[..done], @table.first + at, by_rows)
+      case.is_within(@all[..done].sum(each => each.worth.kept)) and every unit: Unit {
+        case.count(unit) == worth_to(@all[..done], @table.first + at, unit)
       }
     }
 
@@ -319,8 +317,10 @@ pub fn SecondHalves.holder_count(self) -> F64 {
   count
 }
 
-// The claims are written in these terms. `by_rows` picks the rows kept, in place of the keys
-// matched.
+// The claims are written in these terms.
+
+// Whether to count the keys that are matched, or the query's rows that are kept.
+pub type Unit = keys | rows
 
 // How many of the keys have their first half in one column, and their second half in the other.
 pub spec fn allowed(
@@ -329,11 +329,11 @@ pub spec fn allowed(
   keys: [Pair],
   first: Int,
   second: Int,
-  by_rows: Bool,
+  unit: Unit,
 ) -> Int {
   keys.sum(key => if not may_hold(store, first, second, key) {
     0
-  } else if by_rows {
+  } else if unit is :rows {
     rows.count_of(key)
   } else {
     1
@@ -345,24 +345,26 @@ pub spec fn may_hold(store: Store, first: Int, second: Int, key: Pair) -> Bool {
     and (store.columns().get(second) else []).has(key.1)
 }
 
-pub spec fn Overlap.allows(self, first: Int, second: Int, by_rows: Bool) -> Int {
+pub spec fn Overlap.allows(self, first: Int, second: Int, unit: Unit) -> Int {
   opaque
-  linked(@links, @store, first, second, by_rows)
+  linked(@links, @store, first, second, unit)
 }
 
 pub spec fn Overlap.is_for(self, wanted: Query<Pair>) -> Bool {
-  every first: Int, second: Int, by_rows: Bool {
-    @allows(first, second, by_rows)
-      == allowed(@store, wanted.rows, wanted.keys, first, second, by_rows)
+  every first: Int, second: Int, unit: Unit {
+    @allows(first, second, unit) == allowed(@store, wanted.rows, wanted.keys, first, second, unit)
   }
 }
 
-pub spec fn SecondHalves.worth_to(self, second: Int, by_rows: Bool) -> Int {
-  worth_to(@all, second, by_rows)
+pub spec fn SecondHalves.worth_to(self, second: Int, unit: Unit) -> Int {
+  worth_to(@all, second, unit)
 }
 
-pub spec fn BestCase.size(self, by_rows: Bool) -> Int {
-  if by_rows { @kept } else { @matched }
+pub spec fn BestCase.count(self, unit: Unit) -> Int {
+  match unit {
+    :keys => @matched
+    :rows => @kept
+  }
 }
 
 pub spec fn BestCase.is_within(self, rows: Int) -> Bool { 0 <= @matched <= @kept <= rows }
@@ -389,40 +391,32 @@ spec fn is_held_by(held_by: [List<u32>], halves: [u32], store: Store) -> Bool {
     and every column, held in held_by { held == halves.filter(half => store.holds(column, half)) }
 }
 
-spec fn worth_of(links: [Link], by_rows: Bool, counts: fn(Link) -> Bool) -> Int {
-  links.sum(link => if counts(link) { link.worth.size(by_rows) } else { 0 })
+spec fn worth_of(links: [Link], unit: Unit, counts: fn(Link) -> Bool) -> Int {
+  links.sum(link => if counts(link) { link.worth.count(unit) } else { 0 })
 }
 
-spec fn linked(links: [Link], store: Store, first: Int, second: Int, by_rows: Bool) -> Int {
-  worth_of(
-    links,
-    by_rows,
-    link => store.holds(first, link.first) and store.holds(second, link.second),
-  )
+spec fn linked(links: [Link], store: Store, first: Int, second: Int, unit: Unit) -> Int {
+  worth_of(links, unit, link => store.holds(first, link.first) and store.holds(second, link.second))
 }
 
 // What the links with one of these second halves are worth to a second column.
-spec fn worth_among(halves: [u32], links: [Link], store: Store, second: Int, by_rows: Bool) -> Int {
+spec fn worth_among(halves: [u32], links: [Link], store: Store, second: Int, unit: Unit) -> Int {
   opaque
-  worth_of(links, by_rows, link => halves.has(link.second) and store.holds(second, link.second))
+  worth_of(links, unit, link => halves.has(link.second) and store.holds(second, link.second))
 }
 
 spec fn are_worths(worths: Map<u32, BestCase>, links: [Link]) -> Bool {
   opaque
   every half: u32 {
-    worths.has(half) == links.any(link => link.second == half) and every by_rows: Bool {
-      (worths.get(half) else BestCase {}).size(by_rows)
-        == worth_of(links, by_rows, link => link.second == half)
+    worths.has(half) == links.any(link => link.second == half) and every unit: Unit {
+      (worths.get(half) else BestCase {}).count(unit)
+        == worth_of(links, unit, link => link.second == half)
     }
   }
 }
 
-spec fn worth_to(halves: [SecondHalf], column: Int, by_rows: Bool) -> Int {
-  halves.sum(half => if listed_rows(half.holders, column) > 0 {
-    half.worth.size(by_rows)
-  } else {
-    0
-  })
+spec fn worth_to(halves: [SecondHalf], column: Int, unit: Unit) -> Int {
+  halves.sum(half => if listed_rows(half.holders, column) > 0 { half.worth.count(unit) } else { 0 })
 }
 
 spec fn are_in(holders: [Holder], table: Span) -> Bool {
@@ -447,13 +441,13 @@ proof fn worths_are_bounded(worths: Map<u32, BestCase>, links: [Link], half: u32
 
   spec worth = worths.get(half) else BestCase {}
   claim worth.is_within(max_rows)
-  claim every by_rows: Bool {
-    worth.size(by_rows) == worth_of(links, by_rows, link => link.second == half)
+  claim every unit: Unit {
+    worth.count(unit) == worth_of(links, unit, link => link.second == half)
   }
 
   claim worths.has(half) == links.any(link => link.second == half)
 
-  prove worth.size(true) == worth_of(links, true, link => link.second == half)
+  prove worth.count(:rows) == worth_of(links, :rows, link => link.second == half)
 }
 
 proof fn one_more_link(
@@ -464,9 +458,9 @@ proof fn one_more_link(
 ) {
   require are_worths(before, links), after.has(link.second)
   require every half: u32 { half == link.second or after.get(half) == before.get(half) }
-  require every by_rows: Bool {
-    after[link.second].size(by_rows)
-      == (before.get(link.second) else BestCase {}).size(by_rows) + link.worth.size(by_rows)
+  require every unit: Unit {
+    after[link.second].count(unit)
+      == (before.get(link.second) else BestCase {}).count(unit) + link.worth.count(unit)
   }
 
   claim are_worths(after, links + [link])
@@ -488,24 +482,24 @@ proof fn one_more_group(links: [Link], done: [u32], half: u32) {
   )
 
   prove links.filter(link => done.has(link.first)).sum(link => link.worth.kept)
-    == worth_of(links, true, link => done.has(link.first))
+    == worth_of(links, :rows, link => done.has(link.first))
   prove links.filter(link => link.first == half).sum(link => link.worth.kept)
-    == worth_of(links, true, link => link.first == half)
-  prove worth_of(links, true, link => done.has(link.first))
-      + worth_of(links, true, link => link.first == half)
+    == worth_of(links, :rows, link => link.first == half)
+  prove worth_of(links, :rows, link => done.has(link.first))
+      + worth_of(links, :rows, link => link.first == half)
     <= links.sum(link => link.worth.kept)
 }
 
 proof fn one_more_half(store: Store, links: [Link], done: [u32], half: u32) {
   require not done.has(half)
-  claim worth_of(links, true, link => (done + [half]).has(link.second))
-    == worth_of(links, true, link => done.has(link.second))
-      + worth_of(links, true, link => link.second == half)
-  claim every second: Int, by_rows: Bool {
-    worth_among(done + [half], links, store, second, by_rows)
-      == worth_among(done, links, store, second, by_rows)
+  claim worth_of(links, :rows, link => (done + [half]).has(link.second))
+    == worth_of(links, :rows, link => done.has(link.second))
+      + worth_of(links, :rows, link => link.second == half)
+  claim every second: Int, unit: Unit {
+    worth_among(done + [half], links, store, second, unit)
+      == worth_among(done, links, store, second, unit)
         + if store.holds(second, half) {
-          worth_of(links, by_rows, link => link.second == half)
+          worth_of(links, unit, link => link.second == half)
         } else {
           0
         }

@@ -8,7 +8,7 @@
 part turns
 
 import ./budget { Budget, cost_to_gather, cost_to_rank, cost_to_read, may_pause }
-import ./overlap { BestCase, Overlap, SecondHalves, allowed, may_hold }
+import ./overlap { BestCase, Overlap, SecondHalves, Unit, allowed, may_hold }
 import ./pairs { Lookup, Pair, Progress, Sifted, findable, pair_cells }
 import ./query { Query, by_key, covered }
 import ./shortlist { Shortlist, is_top }
@@ -581,8 +581,8 @@ proof fn pair_is_bounded(search: Search, first: Size, second: Size) {
   require search.is_pair(first, second)
 
   spec totals = search.totals(first, second)
-  spec matched = search.allows(first, second, false)
-  spec kept = search.allows(first, second, true)
+  spec matched = search.allows(first, second, :keys)
+  spec kept = search.allows(first, second, :rows)
   claim totals.matched == covered(search.wanted.keys, pair_cells(search.store, first, second))
   claim 0 <= totals.matched <= matched <= search.matched.of(first, second)
   claim totals.matched <= totals.kept <= kept and matched <= kept <= max_rows
@@ -605,8 +605,8 @@ proof fn allowed_is_bounded(store: Store, rows: [Pair], keys: [Pair], first: Siz
 
   spec cells = pair_cells(store, first, second)
   spec found = findable(store, keys)
-  spec matched = allowed(store, rows, keys, first, second, false)
-  spec kept = allowed(store, rows, keys, first, second, true)
+  spec matched = allowed(store, rows, keys, first, second, :keys)
+  spec kept = allowed(store, rows, keys, first, second, :rows)
   claim covered(keys, cells) <= matched <= ceiling_of(store, found, first, second)
   claim rows.count(row => keys.has(row) and cells.has(row)) <= kept
   claim kept <= ceiling_of(store, rows.filter(row => found.has(row)), first, second)

@@ -236,8 +236,8 @@ fn Search.hope_for_all(self, first: Size, halves: SecondHalves) -> Entry? {
   } by {
     if @is_true(entry) and entry.first == first {
       pair_is_bounded(self, first, entry.second)
-      prove matched >= @allows(first, entry.second, false)
-        and kept >= @allows(first, entry.second, true)
+      prove matched >= @allows(first, entry.second, :keys)
+        and kept >= @allows(first, entry.second, :rows)
     }
   }
 
@@ -262,8 +262,8 @@ fn Search.hopes_of(self, first: Size, halves: SecondHalves, places: Shortlist) -
     }
 
     second = halves.table.first + at
-    prove case.size(false) == @allows(first, second, false)
-      and case.size(true) == @allows(first, second, true)
+    prove case.count(:keys) == @allows(first, second, :keys)
+      and case.count(:rows) == @allows(first, second, :rows)
     proof pair_is_bounded(self, first, second)
     hope =
       @terms.entry(Tally { matched: case.matched, kept: case.kept }, first, second) else continue
@@ -363,15 +363,15 @@ fn Search.reading_saved(
 
 // The claims are written in these terms.
 
-spec fn Search.allows(self, first: Int, second: Int, by_rows: Bool) -> Int {
-  allowed(@store, @wanted.rows, @wanted.keys, first, second, by_rows)
+spec fn Search.allows(self, first: Int, second: Int, unit: Unit) -> Int {
+  allowed(@store, @wanted.rows, @wanted.keys, first, second, unit)
 }
 
 // Whether two columns would have this entry, if each key that their values allow were in one row.
 spec fn Search.is_best_case(self, hope: Entry) -> Bool {
   totals = tallies.Totals {
-    matched: @allows(hope.first, hope.second, false),
-    kept: @allows(hope.first, hope.second, true),
+    matched: @allows(hope.first, hope.second, :keys),
+    kept: @allows(hope.first, hope.second, :rows),
     duplicates: 0,
     added_rows: 0,
     is_over_cap: false,
@@ -415,8 +415,8 @@ spec fn Search.is_queue(self, queue: Queue) -> Bool {
 
 spec fn Search.are_second_halves(self, halves: SecondHalves, first: Int) -> Bool {
   @terms.spans.get(first) == halves.table and every second in halves.table.first..halves.table.end {
-    every by_rows: Bool {
-      halves.worth_to(second, by_rows) == @allows(first, second, by_rows)
+    every unit: Unit {
+      halves.worth_to(second, unit) == @allows(first, second, unit)
     }
   }
 }
