@@ -45,7 +45,7 @@ fn links_of(store: Store, wanted: Query<Pair>, lookup: Lookup) -> List<Link> {
   claim are_links(result, store)
   claim every first: Int, second: Int, unit: Unit {
     linked(result, store, first, second, unit)
-      == allowed(store, wanted.rows, wanted.keys, first, second, unit)
+      == best_case_of(store, wanted.rows, wanted.keys, first, second, unit)
   }
 
   claim never panics
@@ -55,10 +55,11 @@ fn links_of(store: Store, wanted: Query<Pair>, lookup: Lookup) -> List<Link> {
   for at, ids in lookup.ids {
     invariant links.sum(link => link.worth.kept) <= wanted.repeats[..at].sum()
     invariant every a: Int, b: Int, unit: Unit {
-      linked(links, store, a, b, unit) == allowed(store, wanted.rows, wanted.keys[..at], a, b, unit)
+      linked(links, store, a, b, unit)
+        == best_case_of(store, wanted.rows, wanted.keys[..at], a, b, unit)
     }
 
-    proof ids_allow_alike(store, ids, wanted.keys[at])
+    proof ids_hold_alike(store, ids, wanted.keys[at])
     (first, second) = ids else continue
     links.push(Link { first, second, worth: BestCase { matched: 1, kept: wanted.repeats[at] } })
   }
@@ -111,7 +112,7 @@ pub fn Overlap.second_halves_of(self, first: Size, table: Span) -> SecondHalves 
   claim result.table == table
   claim every second in table.first..table.end {
     every unit: Unit {
-      result.worth_to(second, unit) == @allows(first, second, unit)
+      result.worth_to(second, unit) == @best_case_count(first, second, unit)
     }
   }
 
@@ -122,7 +123,8 @@ pub fn Overlap.second_halves_of(self, first: Size, table: Span) -> SecondHalves 
   prove are_links(begun, @store)
   all = second_halves_in(@store, table, worths, proof_only(begun))
   prove every second: Int, unit: Unit {
-    worth_of(begun, unit, link => @store.holds(second, link.second)) == @allows(first, second, unit)
+    worth_of(begun, unit, link => @store.holds(second, link.second))
+      == @best_case_count(first, second, unit)
   }
 
   SecondHalves { table, all }
@@ -323,7 +325,7 @@ pub fn SecondHalves.holder_count(self) -> F64 {
 pub type Unit = keys | rows
 
 // How many of the keys have their first half in one column, and their second half in the other.
-pub spec fn allowed(
+pub spec fn best_case_of(
   store: Store,
   rows: [Pair],
   keys: [Pair],
@@ -345,14 +347,15 @@ pub spec fn may_hold(store: Store, first: Int, second: Int, key: Pair) -> Bool {
     and (store.columns().get(second) else []).has(key.1)
 }
 
-pub spec fn Overlap.allows(self, first: Int, second: Int, unit: Unit) -> Int {
+pub spec fn Overlap.best_case_count(self, first: Int, second: Int, unit: Unit) -> Int {
   opaque
   linked(@links, @store, first, second, unit)
 }
 
 pub spec fn Overlap.is_for(self, wanted: Query<Pair>) -> Bool {
   every first: Int, second: Int, unit: Unit {
-    @allows(first, second, unit) == allowed(@store, wanted.rows, wanted.keys, first, second, unit)
+    @best_case_count(first, second, unit)
+      == best_case_of(@store, wanted.rows, wanted.keys, first, second, unit)
   }
 }
 
@@ -423,7 +426,7 @@ spec fn are_in(holders: [Holder], table: Span) -> Bool {
   is_tidy(holders, table.end) and every holder in holders { holder.column >= table.first }
 }
 
-proof fn ids_allow_alike(store: Store, ids: (u32, u32)?, key: Pair) {
+proof fn ids_hold_alike(store: Store, ids: (u32, u32)?, key: Pair) {
   require every pair: (u32, u32) {
     (ids == pair) == (store.stands_for(pair.0, key.0) and store.stands_for(pair.1, key.1))
   }

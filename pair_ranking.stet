@@ -1,14 +1,28 @@
 // Finds the best pairs of columns for a query's pairs of values.
 //
-// Two columns can't match more pairs than the first has first halves, or than the second has second
-// halves. The index gives those ceilings cheaply, and turns.stet lowers them where that pays. So
-// the rows are read only for the promising pairs of columns, whose best case would earn them a
-// place. Reading stops early if the rows show too many repeats for the cap, or for the closest fit.
+// Only reading two columns' rows gives their true entry, and that's slow. So they're read only if a
+// bound, which is an entry at least as good as the true one, could earn them a place. There are two
+// kinds of bound:
+//
+// - A ceiling is rough. It counts the keys that have their first half in one column, and those that
+//   have their second half in the other, and takes the smaller count. One pass over the index gives
+//   those counts for every column.
+// - A best case is tighter, and costs more. It counts just the keys that have both halves, one in
+//   each column. To weigh a column is to work out the best cases of the pairs that begin with it.
+//
+// For the keys (a, x) and (b, y), a column with only a and a column with only y have a ceiling of 1
+// and a best case of 0.
+//
+// The columns enter a queue from the highest ceiling down, and the one with the best bound gets the
+// next turn. In its turn a column is weighed, and its pairs are read from the highest best case
+// down. If the rest fall behind another column's bound, it may go back in the queue. If the budget
+// won't pay to weigh it, the search falls back on its ceilings, and reads all that they let
+// through.
 
 part turns
 
 import ./budget { Budget, cost_to_gather, cost_to_rank, cost_to_read, may_pause }
-import ./overlap { BestCase, Overlap, SecondHalves, Unit, allowed, may_hold }
+import ./overlap { BestCase, Overlap, SecondHalves, Unit, best_case_of, may_hold }
 import ./pairs { Lookup, Pair, Progress, Sifted, findable, pair_cells }
 import ./query { Query, by_key, covered }
 import ./shortlist { Shortlist, is_top }
@@ -38,14 +52,14 @@ fn ceilings_on_rows_kept(
   store: Store,
   rows: [Pair],
   keys: [Pair],
-  matched: Ceilings,
+  key_ceilings: Ceilings,
   needed: Int,
 ) -> Ceilings {
   wanted = Set.of(keys)
   var kept = Ceilings.new(store, rows.filter(row => wanted.has(row)))
   for column in 0..store.column_count() {
-    if matched.as_first[column] < needed { kept.as_first[column] = 0 }
-    if matched.as_second[column] < needed { kept.as_second[column] = 0 }
+    if key_ceilings.as_first[column] < needed { kept.as_first[column] = 0 }
+    if key_ceilings.as_second[column] < needed { kept.as_second[column] = 0 }
   }
 
   kept
@@ -57,17 +71,20 @@ type Search {
   terms: read Terms,
   wanted: read Query<Pair>,
   lookup: read Lookup,
-  matched: Ceilings,
-  scores: Ceilings,
+  key_ceilings: Ceilings,
+  score_ceilings: Ceilings,
   seconds: Map<Span, List<Size>>,  // Each table's columns, from the highest second score down.
 }
   claim are_spans(@terms.spans, @store)
     and @lookup.is_for(@store, @wanted.keys)
     and @lookup.is_distinct()
-  claim @matched.are(@store, (first, second) => most_keys(@store, @wanted, first, second))
-  claim @scores.are(@store, (first, second) => top_score(@store, @terms, @wanted, first, second))
+  claim @key_ceilings.are(@store, (first, second) => key_ceiling(@store, @wanted, first, second))
+  claim @score_ceilings.are(
+    @store,
+    (first, second) => score_ceiling(@store, @terms, @wanted, first, second),
+  )
   claim every table in @terms.spans {
-    @seconds.get(table) is some(columns) and is_order_of(columns, table, @scores.as_second)
+    @seconds.get(table) is some(columns) and is_order_of(columns, table, @score_ceilings.as_second)
   }
 
 fn Search.new(store: Store, terms: Terms, wanted: Query<Pair>, lookup: Lookup) -> Search {
@@ -77,15 +94,15 @@ fn Search.new(store: Store, terms: Terms, wanted: Query<Pair>, lookup: Lookup) -
   claim identical(result.wanted, wanted)
 
   keys = lookup.findable(store, wanted.keys)
-  matched = Ceilings.new(store, keys)
-  scores = if terms.by_rows_kept {
-    ceilings_on_rows_kept(store, wanted.rows, keys, matched, terms.needed)
+  key_ceilings = Ceilings.new(store, keys)
+  score_ceilings = if terms.by_rows_kept {
+    ceilings_on_rows_kept(store, wanted.rows, keys, key_ceilings, terms.needed)
   } else {
-    matched
+    key_ceilings
   }
 
-  seconds = order_each_table(terms.spans, scores.as_second)
-  Search { store, terms, wanted, lookup, matched, scores, seconds }
+  seconds = order_each_table(terms.spans, score_ceilings.as_second)
+  Search { store, terms, wanted, lookup, key_ceilings, score_ceilings, seconds }
 }
 
 // Returns the best pairs of different columns in one table, best first.
@@ -93,7 +110,7 @@ internal fn best(store: Store, terms: Terms, wanted: Query<Pair>, lookup: Lookup
   proved require are_spans(terms.spans, store)
   proved require lookup.is_for(store, wanted.keys) and lookup.is_distinct()
   claim is_top(result, terms, entry => is_true(entry, store, terms, wanted.rows, wanted.keys))
-  claim never uses Store.cells_of except [Search.try_column, Search.try_hopes]
+  claim never uses Store.cells_of except [Search.fall_back_on_ceilings, Search.read_by_best_cases]
   claim before Search.take_turn(asked, _, _, _, _, places) {
     identical(asked.terms, terms) and identical(places.terms, terms)
   }
@@ -101,7 +118,8 @@ internal fn best(store: Store, terms: Terms, wanted: Query<Pair>, lookup: Lookup
   // No column enters after one that begins only less promising pairs.
   claim before Search.enter(_, later) {
     every Search.enter(_, earlier) returned _ {
-      best_ceiling_of(store, terms, wanted, earlier) >= best_ceiling_of(store, terms, wanted, later)
+      column_score_ceiling(store, terms, wanted, earlier)
+        >= column_score_ceiling(store, terms, wanted, later)
     }
   }
 
@@ -109,14 +127,14 @@ internal fn best(store: Store, terms: Terms, wanted: Query<Pair>, lookup: Lookup
 
   // Starting with the highest ceilings tends to fill the shortlist with entries that are hard to
   // beat.
-  best_ceilings = List.filled_by(terms.spans.size, first => search.best_ceiling(first))
-  columns = highest_first(likeliest_to_win_a_tie(terms), best_ceilings)
+  column_scores = List.filled_by(terms.spans.size, first => search.column_score(first))
+  columns = highest_first(likeliest_to_win_a_tie(terms), column_scores)
   var places = Shortlist.new(terms), queue = search.queue()
   for at, first in columns {
     invariant search.is_queue(queue) and search.is_shortlist(places)
     invariant every entry: Entry {
       if search.is_true(entry) and columns[..at].has(entry.first) {
-        search.is_in_hand(entry, queue.leads.items(), places)
+        search.is_in_hand(entry, queue.bounds.items(), places)
       }
     }
 
@@ -142,8 +160,9 @@ fn likeliest_to_win_a_tie(terms: Terms) -> List<Size> {
   columns
 }
 
-// Offers the shortlist each promising pair that begins with this column, going by the ceilings.
-fn Search.try_column(self, first: Size, edit budget: Budget, edit places: Shortlist) {
+// Reads each pair that begins with this column, if its ceiling could earn a place. This is only for
+// a column that the budget won't pay to weigh.
+fn Search.fall_back_on_ceilings(self, first: Size, edit budget: Budget, edit places: Shortlist) {
   proved require @terms.includes(first) and identical(places.terms, @terms)
   claim identical(places.terms, @terms)
   claim every entry: Entry {
@@ -160,11 +179,11 @@ fn Search.try_column(self, first: Size, edit budget: Budget, edit places: Shortl
 
   // A column's cells are fetched only for a pair that the shortlist has just found promising.
   claim before Store.cells_of(_, column) {
-    last Shortlist.admits(_, hope) returned true
-      and (column == hope.first or column == hope.second)
-      and @terms.includes(hope.first)
-      and hope.score == top_score(@store, @terms, @wanted, hope.first, hope.second)
-      and most_keys(@store, @wanted, hope.first, hope.second) >= @terms.needed
+    last Shortlist.admits(_, ceiling) returned true
+      and (column == ceiling.first or column == ceiling.second)
+      and @terms.includes(ceiling.first)
+      and ceiling.score == score_ceiling(@store, @terms, @wanted, ceiling.first, ceiling.second)
+      and key_ceiling(@store, @wanted, ceiling.first, ceiling.second) >= @terms.needed
   }
 
   seconds = @seconds[@terms.spans[first]]
@@ -188,7 +207,7 @@ fn Search.try_column(self, first: Size, edit budget: Budget, edit places: Shortl
     prove seconds.has(second) and @is_pair(first, second)
 
     // The ceilings only fall from here, so stop at one that would get no place even on a tie.
-    if not (@best_hope_from(first, second) is some(best) and places.admits(best)) {
+    if not (@ceiling_from(first, second) is some(ceiling) and places.admits(ceiling)) {
       prove every entry: Entry {
         if @is_true(entry) and entry.first == first and not seconds[..at].has(entry.second) {
           places.settles(entry)
@@ -196,7 +215,7 @@ fn Search.try_column(self, first: Size, edit budget: Budget, edit places: Shortl
       } by {
         if @is_true(entry) and entry.first == first and not seconds[..at].has(entry.second) {
           prove seconds.has(entry.second)
-          prove @scores.as_second[entry.second] <= @scores.as_second[second]
+          prove @score_ceilings.as_second[entry.second] <= @score_ceilings.as_second[second]
         }
       }
 
@@ -204,31 +223,31 @@ fn Search.try_column(self, first: Size, edit budget: Budget, edit places: Shortl
     }
 
     // Most columns begin no promising pair, and so are never read.
-    hope = @hope(first, second) else continue
-    if places.admits(hope) { @try_pair(hope, edit sifted, edit budget, edit places) }
+    ceiling = @ceiling(first, second) else continue
+    if places.admits(ceiling) { @read_pair(ceiling, edit sifted, edit budget, edit places) }
   }
 }
 
-// Reads the two columns of a hope, and offers the shortlist their true entry.
-fn Search.try_pair(
+// Reads the two columns that a bound is for, and offers the shortlist their true entry.
+fn Search.read_pair(
   self,
-  hope: Entry,
+  bound: Entry,
   edit sifted: Sifted,
   edit budget: Budget,
   edit places: Shortlist,
 ) {
-  proved require @is_hope(hope) and @terms.includes(hope.first) and hope.second != hope.first
+  proved require @is_bound(bound) and @terms.includes(bound.first) and bound.second != bound.first
   proved require identical(places.terms, @terms)
-    and @lookup.is_sifted(sifted, @store.cells_of(hope.first))
-  claim identical(places.terms, @terms) and @lookup.is_sifted(sifted, @store.cells_of(hope.first))
+    and @lookup.is_sifted(sifted, @store.cells_of(bound.first))
+  claim identical(places.terms, @terms) and @lookup.is_sifted(sifted, @store.cells_of(bound.first))
   claim every entry: Entry {
     if places.holds(entry) {
-      (old places).holds(entry) or @is_entry_of(entry, hope.first, hope.second)
+      (old places).holds(entry) or @is_entry_of(entry, bound.first, bound.second)
     }
   }
 
   claim every entry: Entry {
-    if (old places).settles(entry) or @is_entry_of(entry, hope.first, hope.second) {
+    if (old places).settles(entry) or @is_entry_of(entry, bound.first, bound.second) {
       places.settles(entry)
     }
   }
@@ -236,33 +255,33 @@ fn Search.try_pair(
   claim never panics
 
   start = sifted.end
-  tally = @tally(hope, edit sifted, places)
+  tally = @tally(bound, edit sifted, places)
   budget.note_reading(F64(sifted.end - start) + cost_to_read(1, F64(sifted.rows.size)))
-  if tally is some(found) and @terms.entry(found, hope.first, hope.second) is some(entry) {
+  if tally is some(found) and @terms.entry(found, bound.first, bound.second) is some(entry) {
     places.offer(entry)
   }
 }
 
 // Reads two columns' rows. It returns none if it finds, on the way, that they can't earn a place.
-fn Search.tally(self, hope: Entry, edit sifted: Sifted, places: Shortlist) -> Tally? {
-  proved require @is_hope(hope) and identical(places.terms, @terms)
-  proved require @lookup.is_sifted(sifted, @store.cells_of(hope.first))
-  claim @lookup.is_sifted(sifted, @store.cells_of(hope.first))
+fn Search.tally(self, bound: Entry, edit sifted: Sifted, places: Shortlist) -> Tally? {
+  proved require @is_bound(bound) and identical(places.terms, @terms)
+  proved require @lookup.is_sifted(sifted, @store.cells_of(bound.first))
+  claim @lookup.is_sifted(sifted, @store.cells_of(bound.first))
   claim if result is some(tally) {
-    @terms.agrees(tally, @totals(hope.first, hope.second))
+    @terms.agrees(tally, @totals(bound.first, bound.second))
       and tally.duplicates <= max_rows * max_rows
       and tally.duplicates >= 0
   }
 
   claim if result is none {
     every entry: Entry {
-      if @is_entry_of(entry, hope.first, hope.second) { places.settles(entry) }
+      if @is_entry_of(entry, bound.first, bound.second) { places.settles(entry) }
     }
   }
 
   claim never panics
 
-  Entry { first, second, .. } = hope
+  Entry { first, second, .. } = bound
   firsts = @store.cells_of(first)
   seconds = @store.cells_of(second)
   proof pairs.ids_count_alike(@lookup, @store, @wanted.keys, first, second)
@@ -284,7 +303,7 @@ fn Search.tally(self, hope: Entry, edit sifted: Sifted, places: Shortlist) -> Ta
     proof pairs.progress_is_part(
       @lookup, firsts, seconds, @wanted.repeats, @terms.cap, sifted, progress,
     )
-    if not places.admits(try @hope_after(hope, progress.tally)) { return none }
+    if not places.admits(try @bound_after(bound, progress.tally)) { return none }
     @lookup.tally_batch(firsts, seconds, @wanted.repeats, @terms.cap, edit sifted, edit progress)
   }
 
@@ -294,15 +313,15 @@ fn Search.tally(self, hope: Entry, edit sifted: Sifted, places: Shortlist) -> Ta
   progress.tally
 }
 
-// The best entry that two columns could have, going by the ceilings.
-fn Search.hope(self, first: Size, second: Size) -> Entry? {
+// The ceiling of two columns, or none if it shows that they can't be suggested.
+fn Search.ceiling(self, first: Size, second: Size) -> Entry? {
   proved require @is_pair(first, second)
-  claim if result is some(hope) {
-    @is_hope(hope)
-      and hope.first == first
-      and hope.second == second
-      and hope.score == top_score(@store, @terms, @wanted, first, second)
-      and most_keys(@store, @wanted, first, second) >= @terms.needed
+  claim if result is some(ceiling) {
+    @is_bound(ceiling)
+      and ceiling.first == first
+      and ceiling.second == second
+      and ceiling.score == score_ceiling(@store, @terms, @wanted, first, second)
+      and key_ceiling(@store, @wanted, first, second) >= @terms.needed
   }
 
   claim every entry: Entry {
@@ -313,36 +332,40 @@ fn Search.hope(self, first: Size, second: Size) -> Entry? {
 
   proof pair_is_bounded(self, first, second)
   @terms.entry(
-    Tally { matched: @matched.of(first, second), kept: @scores.of(first, second) },
+    Tally { matched: @key_ceilings.of(first, second), kept: @score_ceilings.of(first, second) },
     first,
     second,
   )
 }
 
-// What's left of a hope, given the tally of some of its rows.
-fn Search.hope_after(self, hope: Entry, so_far: Tally) -> Entry? {
-  proved require @is_hope(hope) and so_far.totals().is_within(max_rows)
-  proved require so_far.totals().is_part_of(@totals(hope.first, hope.second))
-  claim if result is some(left) { left.first == hope.first }
+// What's left of a bound, given the tally of some of its rows.
+fn Search.bound_after(self, bound: Entry, so_far: Tally) -> Entry? {
+  proved require @is_bound(bound) and so_far.totals().is_within(max_rows)
+  proved require so_far.totals().is_part_of(@totals(bound.first, bound.second))
+  claim if result is some(left) { left.first == bound.first }
   claim every entry: Entry {
-    if @is_entry_of(entry, hope.first, hope.second) { is_at_least(result, entry) }
+    if @is_entry_of(entry, bound.first, bound.second) { is_at_least(result, entry) }
   }
 
   claim never panics
 
   if so_far.is_over_cap { return none }
-  if not @terms.closest_fit { return hope }
-  Entry { ..hope, added_rows: so_far.added_rows, unused_rows: hope.unused_rows - so_far.duplicates }
+  if not @terms.closest_fit { return bound }
+  Entry {
+    ..bound,
+    added_rows: so_far.added_rows,
+    unused_rows: bound.unused_rows - so_far.duplicates,
+  }
 }
 
-// The best entry that `first` could have with this second column, or with any that's tried later.
-fn Search.best_hope_from(self, first: Size, second: Size) -> Entry? {
+// A ceiling for `first` with this second column, or with any that's tried later.
+fn Search.ceiling_from(self, first: Size, second: Size) -> Entry? {
   proved require @is_pair(first, second)
-  claim if result is some(hope) { hope.first == first }
+  claim if result is some(ceiling) { ceiling.first == first }
   claim every entry: Entry {
     if @is_true(entry)
         and entry.first == first
-        and @scores.as_second[entry.second] <= @scores.as_second[second] {
+        and @score_ceilings.as_second[entry.second] <= @score_ceilings.as_second[second] {
       is_at_least(result, entry)
     }
   } by {
@@ -352,16 +375,16 @@ fn Search.best_hope_from(self, first: Size, second: Size) -> Entry? {
   claim never panics
 
   // A later one may keep no more rows and yet match more keys, though never more keys than rows.
-  score = @scores.of(first, second)
-  @terms.entry(Tally { matched: min(@matched.as_first[first], score), kept: score }, first, 0)
+  score = @score_ceilings.of(first, second)
+  @terms.entry(Tally { matched: min(@key_ceilings.as_first[first], score), kept: score }, first, 0)
 }
 
-// The highest score that any pair which begins with this column could have.
-fn Search.best_ceiling(self, first: Size) -> Int {
+// The highest score among the ceilings of the pairs that begin with this column.
+fn Search.column_score(self, first: Size) -> Int {
   proved require first < @terms.spans.size
-  claim result == best_ceiling_of(@store, @terms, @wanted, first)
+  claim result == column_score_ceiling(@store, @terms, @wanted, first)
 
-  @scores.of(first, @best_second(first) else return 0)
+  @score_ceilings.of(first, @best_second(first) else return 0)
 }
 
 // The second column that gives it that score, or none if the table has no other.
@@ -369,12 +392,13 @@ fn Search.best_second(self, first: Size) -> Size? {
   proved require first < @terms.spans.size
   claim if result is some(second) {
     @is_pair(first, second)
-      and @scores.of(first, second) == best_ceiling_of(@store, @terms, @wanted, first)
+      and @score_ceilings.of(first, second) == column_score_ceiling(@store, @terms, @wanted, first)
   }
 
   claim every other: Size {
     if @is_pair(first, other) and other != first {
-      result is some(second) and @scores.as_second[other] <= @scores.as_second[second]
+      result is some(second)
+        and @score_ceilings.as_second[other] <= @score_ceilings.as_second[second]
     }
   }
 
@@ -386,8 +410,8 @@ fn Search.best_second(self, first: Size) -> Size? {
 
   prove every other in table.first..table.end {
     other == first
-      or top_score(@store, @terms, @wanted, first, other)
-        <= top_score(@store, @terms, @wanted, first, second)
+      or score_ceiling(@store, @terms, @wanted, first, other)
+        <= score_ceiling(@store, @terms, @wanted, first, second)
   }
 
   second
@@ -487,13 +511,19 @@ spec fn ceiling_of(store: Store, keys: [Pair], first: Int, second: Int) -> Int {
   )
 }
 
-spec fn most_keys(store: Store, wanted: Query<Pair>, first: Int, second: Int) -> Int {
+spec fn key_ceiling(store: Store, wanted: Query<Pair>, first: Int, second: Int) -> Int {
   ceiling_of(store, findable(store, wanted.keys), first, second)
 }
 
 // The ceiling on two columns' score. It's 0 rows kept if they can't match enough keys.
-spec fn top_score(store: Store, terms: Terms, wanted: Query<Pair>, first: Int, second: Int) -> Int {
-  matched = most_keys(store, wanted, first, second)
+spec fn score_ceiling(
+  store: Store,
+  terms: Terms,
+  wanted: Query<Pair>,
+  first: Int,
+  second: Int,
+) -> Int {
+  matched = key_ceiling(store, wanted, first, second)
   if not terms.by_rows_kept { return matched }
   if matched < terms.needed { return 0 }
   ceiling_of(store, wanted.rows.filter(row => findable(store, wanted.keys).has(row)), first, second)
@@ -508,11 +538,11 @@ spec fn Ceilings.are(self, store: Store, ceiling: fn(Int, Int) -> Int) -> Bool {
   }
 }
 
-// The highest ceiling of any pair that begins with this column.
-spec fn best_ceiling_of(store: Store, terms: Terms, wanted: Query<Pair>, first: Int) -> Int {
+// The highest score ceiling of any pair that begins with this column.
+spec fn column_score_ceiling(store: Store, terms: Terms, wanted: Query<Pair>, first: Int) -> Int {
   table = terms.spans.get(first) else return 0
   highest(table.first, table.end, second => {
-    if second == first { 0 } else { top_score(store, terms, wanted, first, second) }
+    if second == first { 0 } else { score_ceiling(store, terms, wanted, first, second) }
   })
 }
 
@@ -555,16 +585,16 @@ spec fn Search.is_entry_of(self, entry: Entry, first: Int, second: Int) -> Bool 
 
 // Whether this is the entry that two columns would have with no repeats, and with at least the keys
 // and rows that they really match.
-spec fn Search.is_hope(self, hope: Entry) -> Bool {
-  totals = @totals(hope.first, hope.second)
-  @is_pair(hope.first, hope.second)
-    and hope.added_rows == 0
+spec fn Search.is_bound(self, bound: Entry) -> Bool {
+  totals = @totals(bound.first, bound.second)
+  @is_pair(bound.first, bound.second)
+    and bound.added_rows == 0
     and (totals.matched < @terms.needed
-      or hope.score >= if @terms.by_rows_kept { totals.kept } else { totals.matched })
+      or bound.score >= if @terms.by_rows_kept { totals.kept } else { totals.matched })
     and if @terms.closest_fit {
-      -max_rows * max_rows <= hope.unused_rows <= @terms.spans[hope.first].rows - totals.matched
+      -max_rows * max_rows <= bound.unused_rows <= @terms.spans[bound.first].rows - totals.matched
     } else {
-      hope.unused_rows == 0
+      bound.unused_rows == 0
     }
 }
 
@@ -576,37 +606,37 @@ spec fn Search.totals(self, first: Int, second: Int) -> tallies.Totals {
   @terms.totals(@wanted.rows, @wanted.keys, pair_cells(@store, first, second))
 }
 
-// What weighing gives is between the truth and the ceilings.
+// The best case of two columns is between the truth and their ceiling.
 proof fn pair_is_bounded(search: Search, first: Size, second: Size) {
   require search.is_pair(first, second)
 
   spec totals = search.totals(first, second)
-  spec matched = search.allows(first, second, :keys)
-  spec kept = search.allows(first, second, :rows)
+  spec matched = search.best_case_count(first, second, :keys)
+  spec kept = search.best_case_count(first, second, :rows)
   claim totals.matched == covered(search.wanted.keys, pair_cells(search.store, first, second))
-  claim 0 <= totals.matched <= matched <= search.matched.of(first, second)
+  claim 0 <= totals.matched <= matched <= search.key_ceilings.of(first, second)
   claim totals.matched <= totals.kept <= kept and matched <= kept <= max_rows
   claim 0 <= totals.duplicates <= totals.added_rows
   claim if search.terms.cap is none { not totals.is_over_cap }
   claim if search.terms.by_rows_kept and matched >= search.terms.needed {
-    kept <= search.scores.of(first, second)
+    kept <= search.score_ceilings.of(first, second)
   }
 
   rows = search.wanted.rows
   keys = search.wanted.keys
   cells = pair_cells(search.store, first, second)
   totals_are_the_joins(search.terms, rows, keys, cells)
-  allowed_is_bounded(search.store, rows, keys, first, second)
+  best_case_is_bounded(search.store, rows, keys, first, second)
 }
 
-proof fn allowed_is_bounded(store: Store, rows: [Pair], keys: [Pair], first: Size, second: Size) {
+proof fn best_case_is_bounded(store: Store, rows: [Pair], keys: [Pair], first: Size, second: Size) {
   require first < store.columns().size, second < store.columns().size
   require keys.all_distinct(key => key), every key in keys { rows.has(key) }
 
   spec cells = pair_cells(store, first, second)
   spec found = findable(store, keys)
-  spec matched = allowed(store, rows, keys, first, second, :keys)
-  spec kept = allowed(store, rows, keys, first, second, :rows)
+  spec matched = best_case_of(store, rows, keys, first, second, :keys)
+  spec kept = best_case_of(store, rows, keys, first, second, :rows)
   claim covered(keys, cells) <= matched <= ceiling_of(store, found, first, second)
   claim rows.count(row => keys.has(row) and cells.has(row)) <= kept
   claim kept <= ceiling_of(store, rows.filter(row => found.has(row)), first, second)

@@ -16,7 +16,7 @@ test "a pair's ceiling is the lower of its two columns' ceilings" {
   top_one = Terms { spans, limit: 1, needed: 1 }
   wanted = Query<Pair>.of(keys, _ => false)
   search = Search.new(columns, top_one, wanted, lookup)
-  expect search.matched.of(0, 1) == 1 and search.matched.of(1, 0) == 0
+  expect search.key_ceilings.of(0, 1) == 1 and search.key_ceilings.of(1, 0) == 0
 }
 
 test "a pair with a half that's in no table raises no ceiling" {
@@ -28,5 +28,5 @@ test "a pair with a half that's in no table raises no ceiling" {
   wanted = Query<Pair>.of(keys, _ => false)
   lookup = Lookup.new(columns, wanted.keys)
   search = Search.new(columns, by_rows, wanted, lookup)
-  expect search.matched.of(0, 1) == 1 and search.scores.of(0, 1) == 2
+  expect search.key_ceilings.of(0, 1) == 1 and search.score_ceilings.of(0, 1) == 2
 }
