@@ -13,7 +13,7 @@ import ./shortlist { is_top }
 import ./spelling { Comparison, Spellings, clean, first_spelling }
 import ./store { Holder, Store, column_of, listed_rows, rows_in }
 import ./tallies { max_rows }
-import ./terms { Entry, Span, Terms, is_ahead, key_rows, totals_are_the_joins }
+import ./terms { Entry, Span, Terms, are_spans, is_ahead, key_rows, totals_are_the_joins }
 
 const default_examples = 5
 
@@ -267,7 +267,7 @@ fn Index.rank_columns(self, wanted: Query<Text>, holders: [[Holder]], terms: Ter
 
 // The terms of a search for `total` distinct keys.
 fn Index.terms_of(self, options: Options, choices: Choices, total: Size) -> Terms {
-  claim @are_terms(result, options, choices, total) and pair_ranking.are_spans(result.spans, @store)
+  claim @are_terms(result, options, choices, total) and are_spans(result.spans, @store)
 
   Terms {
     spans: @spans,

@@ -22,6 +22,7 @@
 part turns
 
 import ./budget { Budget, cost_to_gather, cost_to_rank, cost_to_read, may_pause }
+import ./column_order { highest_first, is_order_of, likeliest_to_win_a_tie, order_each_table }
 import ./overlap { BestCase, Overlap, SecondHalves, Unit, best_case_of, may_hold }
 import ./pairs { Lookup, Pair, Progress, Sifted, findable, pair_cells }
 import ./query { Query, by_key, covered }
@@ -29,7 +30,7 @@ import ./shortlist { Shortlist, is_top }
 import ./store { Store, credit }
 import ./tallies { Tally, max_rows, totals_of }
 import ./terms {
-  Entry, Span, Terms, is_ahead, is_at_least, is_worse, key_rows, totals_are_the_joins,
+  Entry, Span, Terms, are_spans, is_ahead, is_at_least, is_worse, key_rows, totals_are_the_joins,
 }
 
 // For each column, the most that it could give a pair of columns, as the first and as the second.
@@ -149,15 +150,6 @@ internal fn best(store: Store, terms: Terms, wanted: Query<Pair>, lookup: Lookup
   }
 
   places.best_first()
-}
-
-// Returns the columns that may be suggested. A small table tends to fit more closely.
-fn likeliest_to_win_a_tie(terms: Terms) -> List<Size> {
-  claim every column: Size { result.has(column) == terms.includes(column) }
-
-  var columns = terms.columns()
-  if terms.closest_fit { columns.sort_by_int(column => terms.spans[column].rows) }
-  columns
 }
 
 // Reads each pair that begins with this column, if its ceiling could earn a place. This is only for
@@ -442,54 +434,7 @@ fn ceilings(store: Store, halves: [Text]) -> List<Int> {
   totals
 }
 
-fn order_each_table(spans: [Span], scores: [Int]) -> Map<Span, List<Size>> {
-  proved require every table in spans { table.first <= table.end <= scores.size }
-  claim every table in spans {
-    result.get(table) is some(columns) and is_order_of(columns, table, scores)
-  }
-
-  var orders = Map<Span, List<Size>>()
-  for at, table in spans {
-    invariant every each, columns in orders { is_order_of(columns, each, scores) }
-    invariant every each in spans[..at] { orders.has(each) }
-
-    if not orders.has(table) { orders[table] = order_of(table, scores) }
-  }
-
-  orders
-}
-
-fn order_of(table: Span, scores: [Int]) -> List<Size> {
-  proved require table.first <= table.end <= scores.size
-  claim is_order_of(result, table, scores)
-
-  columns = List<Size>.filled_by(table.end - table.first, at => table.first + at)
-  prove every column in table.first..table.end { columns[column - table.first] == column }
-  highest_first(columns, scores)
-}
-
-// Returns the columns from the highest score down. `scores` has an item for each column.
-fn highest_first(take columns: List<Size>, scores: [Int]) -> List<Size> {
-  proved require every column in columns { column < scores.size }
-  claim is_permutation(result, old columns) and is_highest_first(result, scores)
-
-  columns.sort_with((a, b) => scores[a] > scores[b])
-  columns
-}
-
 // The claims are written in these terms.
-
-spec fn is_highest_first(columns: [Size], scores: [Int]) -> Bool {
-  (every column in columns { column < scores.size }) and every i in 0..columns.size {
-    every j in 0..i { scores[columns[j]] >= scores[columns[i]] }
-  }
-}
-
-spec fn is_order_of(columns: [Size], table: Span, scores: [Int]) -> Bool {
-  is_highest_first(columns, scores)
-    and columns.all_distinct(column => column)
-    and every column: Size { columns.has(column) == (table.first <= column < table.end) }
-}
 
 // Whether this is the entry of two different columns of one table, which may be suggested.
 pub spec fn is_true(entry: Entry, store: Store, terms: Terms, rows: [Pair], keys: [Pair]) -> Bool {
@@ -569,14 +514,6 @@ proof fn ceiling_holds(store: Store, keys: [Pair], first: Size, second: Size) {
 
 spec fn Search.is_true(self, entry: Entry) -> Bool {
   is_true(entry, @store, @terms, @wanted.rows, @wanted.keys)
-}
-
-pub spec fn are_spans(spans: [Span], store: Store) -> Bool {
-  spans.size == store.columns().size and every column, table in spans {
-    table.first <= table.end <= spans.size and every other in table.first..table.end {
-      store.row_count(other) == store.row_count(column)
-    }
-  }
 }
 
 spec fn Search.is_entry_of(self, entry: Entry, first: Int, second: Int) -> Bool {

@@ -2,6 +2,7 @@
 // is a column, or an ordered pair of columns.
 
 import ./query { covered }
+import ./store { Store }
 import ./tallies { KeyRows, Tally, Totals, totals_of }
 
 // The columns of one table, from `first` up to but not `end`, and how many rows they have.
@@ -67,6 +68,16 @@ pub spec fn is_ahead(a: Entry, b: Entry) -> Bool {
   if a.unused_rows != b.unused_rows { return a.unused_rows < b.unused_rows }
   if a.first != b.first { return a.first < b.first }
   a.second < b.second
+}
+
+// Whether there's a span for each of the store's columns, and its columns are all as long as that
+// one.
+pub spec fn are_spans(spans: [Span], store: Store) -> Bool {
+  spans.size == store.columns().size and every column, table in spans {
+    table.first <= table.end <= spans.size and every other in table.first..table.end {
+      store.row_count(other) == store.row_count(column)
+    }
+  }
 }
 
 pub spec fn Terms.includes(self, column: Int) -> Bool {
