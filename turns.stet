@@ -44,32 +44,6 @@ fn Search.enter(self, first: Size, edit queue: Queue, edit places: Shortlist) {
   queue.bounds.push(ceiling, is_better)
 }
 
-// A ceiling for all the pairs that begin with this column.
-fn Search.column_ceiling(self, first: Size) -> Entry? {
-  proved require @terms.includes(first)
-  claim if result is some(ceiling) {
-    ceiling.first == first and ceiling.score == column_score_ceiling(@store, @terms, @wanted, first)
-  }
-
-  claim every entry: Entry {
-    if @is_true(entry) and entry.first == first {
-      result is some(ceiling) and @waits_on(entry, ceiling)
-    }
-  }
-
-  claim never panics
-
-  second = try @best_second(first)
-  ceiling = @ceiling_from(first, second)
-  prove every entry: Entry {
-    if @is_true(entry) and entry.first == first { ceiling is some(best) and @waits_on(entry, best) }
-  } by {
-    if @is_true(entry) and entry.first == first { pair_is_bounded(self, first, entry.second) }
-  }
-
-  ceiling
-}
-
 // Gives turns to the waiting columns, best first, until they're all behind `upcoming`.
 fn Search.catch_up(self, upcoming: Entry?, edit queue: Queue, edit places: Shortlist) {
   from self
