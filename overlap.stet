@@ -1,5 +1,5 @@
-// Works out the best case of two columns from the values that they hold, without reading their
-// rows. They can match a key only if one has its first half, and the other has its second.
+// Does the counting when a column is weighed. Two columns can match a key only if one has its first
+// half and the other has its second, and the index shows that without reading their rows.
 
 import ./pairs { Lookup, Pair }
 import ./query { Query }

@@ -19,7 +19,7 @@
 // won't pay to weigh it, the search falls back on its ceilings, and reads all that they let
 // through.
 
-part ceilings, turns
+part ceilings, best_cases, turns
 
 import ./budget { Budget, cost_to_gather, cost_to_rank, cost_to_read, may_pause }
 import ./column_order { highest_first, is_order_of, likeliest_to_win_a_tie, order_each_table }
@@ -334,70 +334,6 @@ spec fn Search.is_pair(self, first: Int, second: Int) -> Bool {
 
 spec fn Search.totals(self, first: Int, second: Int) -> tallies.Totals {
   @terms.totals(@wanted.rows, @wanted.keys, pair_cells(@store, first, second))
-}
-
-// The best case of two columns is between the truth and their ceiling.
-proof fn pair_is_bounded(search: Search, first: Size, second: Size) {
-  require search.is_pair(first, second)
-
-  spec totals = search.totals(first, second)
-  spec matched = search.best_case_count(first, second, :keys)
-  spec kept = search.best_case_count(first, second, :rows)
-  claim totals.matched == covered(search.wanted.keys, pair_cells(search.store, first, second))
-  claim 0 <= totals.matched <= matched <= search.key_ceilings.of(first, second)
-  claim totals.matched <= totals.kept <= kept and matched <= kept <= max_rows
-  claim 0 <= totals.duplicates <= totals.added_rows
-  claim if search.terms.cap is none { not totals.is_over_cap }
-  claim if search.terms.by_rows_kept and matched >= search.terms.needed {
-    kept <= search.score_ceilings.of(first, second)
-  }
-
-  rows = search.wanted.rows
-  keys = search.wanted.keys
-  cells = pair_cells(search.store, first, second)
-  totals_are_the_joins(search.terms, rows, keys, cells)
-  best_case_is_bounded(search.store, rows, keys, first, second)
-}
-
-proof fn best_case_is_bounded(store: Store, rows: [Pair], keys: [Pair], first: Size, second: Size) {
-  require first < store.columns().size, second < store.columns().size
-  require keys.all_distinct(key => key), every key in keys { rows.has(key) }
-
-  spec cells = pair_cells(store, first, second)
-  spec found = findable(store, keys)
-  spec matched = best_case_of(store, rows, keys, first, second, :keys)
-  spec kept = best_case_of(store, rows, keys, first, second, :rows)
-  claim covered(keys, cells) <= matched <= ceiling_of(store, found, first, second)
-  claim rows.count(row => keys.has(row) and cells.has(row)) <= kept
-  claim kept <= ceiling_of(store, rows.filter(row => found.has(row)), first, second)
-  claim matched <= kept <= rows.size by {
-    // Each key is in at least one row.
-    prove every key in keys { rows.count_of(key) >= 1 }
-    sum_le(
-      keys,
-      key => Int(may_hold(store, first, second, key)),
-      key => rows.count_of(key) * Int(may_hold(store, first, second, key)),
-    )
-  }
-
-  prove every key in keys {
-    if may_hold(store, first, second, key) { store.has(key.0) and store.has(key.1) }
-  }
-
-  prove matched == keys.count(key => may_hold(store, first, second, key))
-  prove matched == found.count(key => may_hold(store, first, second, key))
-  ceiling_holds(store, keys, first, second)
-  ceiling_holds(store, found, first, second)
-
-  query.by_key_is_by_row(rows, keys, key => Int(may_hold(store, first, second, key)))
-  prove kept == query.by_key(rows, keys, key => Int(may_hold(store, first, second, key)))
-  prove kept == rows.count(row => keys.has(row) and may_hold(store, first, second, row))
-  prove kept == rows.filter(row => keys.has(row)).count(row => may_hold(store, first, second, row))
-  prove kept == rows.filter(row => found.has(row)).count(row => may_hold(store, first, second, row))
-  ceiling_holds(store, rows.filter(row => keys.has(row)), first, second)
-  ceiling_holds(store, rows.filter(row => found.has(row)), first, second)
-  prove rows.count(row => keys.has(row) and cells.has(row))
-    == covered(rows.filter(row => keys.has(row)), cells)
 }
 
 proof fn ids_total_alike(search: Search, first: Size, second: Size) {

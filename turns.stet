@@ -201,68 +201,6 @@ fn Search.weigh_column(
   rest
 }
 
-// A best case for all the pairs that begin with this column.
-fn Search.column_best_case(self, first: Size, halves: SecondHalves) -> Entry? {
-  proved require @terms.includes(first) and @are_second_halves(halves, first)
-  claim if result is some(case) { case.first == first }
-  claim every entry: Entry {
-    if @is_true(entry) and entry.first == first { result is some(case) and @waits_on(entry, case) }
-  }
-
-  claim never panics
-
-  BestCase { matched, kept } = halves.together()
-  best_case = @terms.entry(Tally { matched, kept }, first, 0)
-  prove every entry: Entry {
-    if @is_true(entry) and entry.first == first {
-      best_case is some(case) and @waits_on(entry, case)
-    }
-  } by {
-    if @is_true(entry) and entry.first == first {
-      pair_is_bounded(self, first, entry.second)
-      prove matched >= @best_case_count(first, entry.second, :keys)
-        and kept >= @best_case_count(first, entry.second, :rows)
-    }
-  }
-
-  best_case
-}
-
-// Returns the best cases of a column's pairs that could earn a place, best first.
-fn Search.promising_best_cases(
-  self,
-  first: Size,
-  halves: SecondHalves,
-  places: Shortlist,
-) -> List<Entry> {
-  proved require @terms.includes(first)
-    and @are_second_halves(halves, first)
-    and @is_shortlist(places)
-  claim @are_promising(result, first, places)
-  claim never panics
-
-  var cases = List<Entry>()
-  for at, counts in halves.best_cases() {
-    invariant every case in cases { @is_best_case(case) and case.first == first }
-    invariant every entry: Entry {
-      if @is_true(entry) and entry.first == first and entry.second < halves.table.first + at {
-        places.settles(entry) or any case in cases { case.second == entry.second }
-      }
-    }
-
-    second = halves.table.first + at
-    prove counts.count(:keys) == @best_case_count(first, second, :keys)
-      and counts.count(:rows) == @best_case_count(first, second, :rows)
-    proof pair_is_bounded(self, first, second)
-    case = @terms.entry(Tally { matched: counts.matched, kept: counts.kept }, first, second)
-      else continue
-    if second != first and places.admits(case) { cases.push(case) }
-  }
-
-  cases.sort_with(is_better)
-  cases
-}
-
 // Reads pairs in the order of their best cases, from the column's bound on. `weighing` is what
 // it cost to find them.
 fn Search.read_by_best_cases(
@@ -353,23 +291,6 @@ fn Search.reading_saved(
 
 // The claims are written in these terms.
 
-spec fn Search.best_case_count(self, first: Int, second: Int, unit: Unit) -> Int {
-  best_case_of(@store, @wanted.rows, @wanted.keys, first, second, unit)
-}
-
-// Whether two columns would have this entry, if each key that their values allow were in one row.
-spec fn Search.is_best_case(self, case: Entry) -> Bool {
-  totals = tallies.Totals {
-    matched: @best_case_count(case.first, case.second, :keys),
-    kept: @best_case_count(case.first, case.second, :rows),
-    duplicates: 0,
-    added_rows: 0,
-    is_over_cap: false,
-  }
-
-  @is_pair(case.first, case.second) and case.second != case.first and @terms.is_entry(case, totals)
-}
-
 // Whether a turn from this bound is sure to come to this entry's columns, if they could earn a
 // place.
 spec fn Search.waits_on(self, entry: Entry, bound: Entry) -> Bool {
@@ -402,26 +323,6 @@ spec fn Search.is_queue(self, queue: Queue) -> Bool {
   is_heap(queue.bounds.items(), is_better)
     and (every bound in queue.bounds.items() { @terms.includes(bound.first) })
     and if queue.overlap is some(overlap) { @is_overlap(overlap) }
-}
-
-spec fn Search.are_second_halves(self, halves: SecondHalves, first: Int) -> Bool {
-  @terms.spans.get(first) == halves.table and every second in halves.table.first..halves.table.end {
-    every unit: Unit {
-      halves.worth_to(second, unit) == @best_case_count(first, second, unit)
-    }
-  }
-}
-
-spec fn Search.are_promising(self, cases: [Entry], first: Int, places: Shortlist) -> Bool {
-  (every case in cases { @is_best_case(case) and case.first == first })
-    and (every i in 0..cases.size {
-      every j in 0..i { not is_ahead(cases[i], cases[j]) }
-    })
-    and every entry: Entry {
-      if @is_true(entry) and entry.first == first {
-        places.settles(entry) or any case in cases { case.second == entry.second }
-      }
-    }
 }
 
 // Whether a turn has settled all that waited on its bound, or left it to one behind the rival.
