@@ -18,8 +18,11 @@
 // down. If the rest fall behind another column's bound, it may go back in the queue. If the budget
 // won't pay to weigh it, the search falls back on its ceilings, and reads all that they let
 // through.
+//
+// The parts below have the two bounds, the turns and the reading of rows, and budget.stet has the
+// budget.
 
-part ceilings, best_cases, turns
+part ceilings, best_cases, turns, reading
 
 import ./budget { Budget, cost_to_gather, cost_to_rank, cost_to_read, may_pause }
 import ./column_order { highest_first, is_order_of, likeliest_to_win_a_tie, order_each_table }
@@ -119,179 +122,6 @@ internal fn best(store: Store, terms: Terms, wanted: Query<Pair>, lookup: Lookup
   places.best_first()
 }
 
-// Reads each pair that begins with this column, if its ceiling could earn a place. This is only for
-// a column that the budget won't pay to weigh.
-fn Search.fall_back_on_ceilings(self, first: Size, edit budget: Budget, edit places: Shortlist) {
-  proved require @terms.includes(first) and identical(places.terms, @terms)
-  claim identical(places.terms, @terms)
-  claim every entry: Entry {
-    if places.holds(entry) {
-      (old places).holds(entry) or (@is_true(entry) and entry.first == first)
-    }
-  }
-
-  claim every entry: Entry {
-    if (old places).settles(entry) or (@is_true(entry) and entry.first == first) {
-      places.settles(entry)
-    }
-  }
-
-  // A column's cells are fetched only for a pair that the shortlist has just found promising.
-  claim before Store.cells_of(_, column) {
-    last Shortlist.admits(_, ceiling) returned true
-      and (column == ceiling.first or column == ceiling.second)
-      and @terms.includes(ceiling.first)
-      and ceiling.score == score_ceiling(@store, @terms, @wanted, ceiling.first, ceiling.second)
-      and key_ceiling(@store, @wanted, ceiling.first, ceiling.second) >= @terms.needed
-  }
-
-  seconds = @seconds[@terms.spans[first]]
-  var sifted = Sifted {}
-  for at, second in seconds {
-    invariant @lookup.is_sifted(sifted, @store.cells_of(first))
-    invariant every entry: Entry {
-      if places.holds(entry) {
-        (old places).holds(entry) or (@is_true(entry) and entry.first == first)
-      }
-    }
-
-    invariant every entry: Entry {
-      if (old places).settles(entry)
-          or (@is_true(entry) and entry.first == first and seconds[..at].has(entry.second)) {
-        places.settles(entry)
-      }
-    }
-
-    if second == first { continue }
-    prove seconds.has(second) and @is_pair(first, second)
-
-    // The ceilings only fall from here, so stop at one that would get no place even on a tie.
-    if not (@ceiling_from(first, second) is some(ceiling) and places.admits(ceiling)) {
-      prove every entry: Entry {
-        if @is_true(entry) and entry.first == first and not seconds[..at].has(entry.second) {
-          places.settles(entry)
-        }
-      } by {
-        if @is_true(entry) and entry.first == first and not seconds[..at].has(entry.second) {
-          prove seconds.has(entry.second)
-          prove @score_ceilings.as_second[entry.second] <= @score_ceilings.as_second[second]
-        }
-      }
-
-      break
-    }
-
-    // Most columns begin no promising pair, and so are never read.
-    ceiling = @ceiling(first, second) else continue
-    if places.admits(ceiling) { @read_pair(ceiling, edit sifted, edit budget, edit places) }
-  }
-}
-
-// Reads the two columns that a bound is for, and offers the shortlist their true entry.
-fn Search.read_pair(
-  self,
-  bound: Entry,
-  edit sifted: Sifted,
-  edit budget: Budget,
-  edit places: Shortlist,
-) {
-  proved require @is_bound(bound) and @terms.includes(bound.first) and bound.second != bound.first
-  proved require identical(places.terms, @terms)
-    and @lookup.is_sifted(sifted, @store.cells_of(bound.first))
-  claim identical(places.terms, @terms) and @lookup.is_sifted(sifted, @store.cells_of(bound.first))
-  claim every entry: Entry {
-    if places.holds(entry) {
-      (old places).holds(entry) or @is_entry_of(entry, bound.first, bound.second)
-    }
-  }
-
-  claim every entry: Entry {
-    if (old places).settles(entry) or @is_entry_of(entry, bound.first, bound.second) {
-      places.settles(entry)
-    }
-  }
-
-  claim never panics
-
-  start = sifted.end
-  tally = @tally(bound, edit sifted, places)
-  budget.note_reading(F64(sifted.end - start) + cost_to_read(1, F64(sifted.rows.size)))
-  if tally is some(found) and @terms.entry(found, bound.first, bound.second) is some(entry) {
-    places.offer(entry)
-  }
-}
-
-// Reads two columns' rows. It returns none if it finds, on the way, that they can't earn a place.
-fn Search.tally(self, bound: Entry, edit sifted: Sifted, places: Shortlist) -> Tally? {
-  proved require @is_bound(bound) and identical(places.terms, @terms)
-  proved require @lookup.is_sifted(sifted, @store.cells_of(bound.first))
-  claim @lookup.is_sifted(sifted, @store.cells_of(bound.first))
-  claim if result is some(tally) {
-    @terms.agrees(tally, @totals(bound.first, bound.second))
-      and tally.duplicates <= max_rows * max_rows
-      and tally.duplicates >= 0
-  }
-
-  claim if result is none {
-    every entry: Entry {
-      if @is_entry_of(entry, bound.first, bound.second) { places.settles(entry) }
-    }
-  }
-
-  claim never panics
-
-  Entry { first, second, .. } = bound
-  firsts = @store.cells_of(first)
-  seconds = @store.cells_of(second)
-  proof pairs.ids_count_alike(@lookup, @store, @wanted.keys, first, second)
-  proof pair_is_bounded(self, first, second)
-  if not @terms.counts_rows() {
-    @lookup.sift(firsts, edit sifted, firsts.size)
-    return Tally { matched: @lookup.count_keys_found(firsts, seconds, sifted.rows) }
-  }
-
-  spec cells = @lookup.cells_worth_reading(firsts, seconds)
-  proof ids_total_alike(self, first, second)
-  proof pairs.nothing_is_tallied(@lookup, cells, @wanted.repeats, @terms.cap)
-  var progress = Progress {}
-  while progress.read < sifted.rows.size or sifted.end < firsts.size {
-    invariant @lookup.is_sifted(sifted, firsts) and progress.read <= sifted.rows.size
-    invariant @lookup.has_tallied(progress, cells, @wanted.repeats, @terms.cap)
-    decreases 2 * firsts.size - sifted.end - progress.read
-
-    proof pairs.progress_is_part(
-      @lookup, firsts, seconds, @wanted.repeats, @terms.cap, sifted, progress,
-    )
-    if not places.admits(try @bound_after(bound, progress.tally)) { return none }
-    @lookup.tally_batch(firsts, seconds, @wanted.repeats, @terms.cap, edit sifted, edit progress)
-  }
-
-  proof pairs.progress_is_part(
-    @lookup, firsts, seconds, @wanted.repeats, @terms.cap, sifted, progress,
-  )
-  progress.tally
-}
-
-// What's left of a bound, given the tally of some of its rows.
-fn Search.bound_after(self, bound: Entry, so_far: Tally) -> Entry? {
-  proved require @is_bound(bound) and so_far.totals().is_within(max_rows)
-  proved require so_far.totals().is_part_of(@totals(bound.first, bound.second))
-  claim if result is some(left) { left.first == bound.first }
-  claim every entry: Entry {
-    if @is_entry_of(entry, bound.first, bound.second) { is_at_least(result, entry) }
-  }
-
-  claim never panics
-
-  if so_far.is_over_cap { return none }
-  if not @terms.closest_fit { return bound }
-  Entry {
-    ..bound,
-    added_rows: so_far.added_rows,
-    unused_rows: bound.unused_rows - so_far.duplicates,
-  }
-}
-
 // The claims are written in these terms.
 
 // Whether this is the entry of two different columns of one table, which may be suggested.
@@ -328,24 +158,16 @@ spec fn Search.is_bound(self, bound: Entry) -> Bool {
     }
 }
 
+spec fn Search.is_shortlist(self, places: Shortlist) -> Bool {
+  identical(places.terms, @terms) and every entry: Entry {
+    if places.holds(entry) { @is_true(entry) }
+  }
+}
+
 spec fn Search.is_pair(self, first: Int, second: Int) -> Bool {
   @terms.spans.get(first) is some(table) and table.first <= second < table.end
 }
 
 spec fn Search.totals(self, first: Int, second: Int) -> tallies.Totals {
   @terms.totals(@wanted.rows, @wanted.keys, pair_cells(@store, first, second))
-}
-
-proof fn ids_total_alike(search: Search, first: Size, second: Size) {
-  require search.is_pair(first, second)
-
-  spec ids = pairs.zip(search.store.cells_of(first), search.store.cells_of(second))
-  spec by_id = search.lookup.key_rows(search.wanted.repeats, ids)
-  claim search.lookup.are_repeats(search.wanted.repeats)
-  claim totals_of(by_id, search.terms.cap) == search.totals(first, second)
-
-  query.repeats_fit(search.wanted)
-  pairs.ids_count_alike(search.lookup, search.store, search.wanted.keys, first, second)
-  prove by_id
-    == key_rows(search.wanted.rows, search.wanted.keys, pair_cells(search.store, first, second))
 }

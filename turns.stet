@@ -263,6 +263,74 @@ fn Search.read_by_best_cases(
   none
 }
 
+// Reads each pair that begins with this column, if its ceiling could earn a place. This is only for
+// a column that the budget won't pay to weigh.
+fn Search.fall_back_on_ceilings(self, first: Size, edit budget: Budget, edit places: Shortlist) {
+  proved require @terms.includes(first) and identical(places.terms, @terms)
+  claim identical(places.terms, @terms)
+  claim every entry: Entry {
+    if places.holds(entry) {
+      (old places).holds(entry) or (@is_true(entry) and entry.first == first)
+    }
+  }
+
+  claim every entry: Entry {
+    if (old places).settles(entry) or (@is_true(entry) and entry.first == first) {
+      places.settles(entry)
+    }
+  }
+
+  // A column's cells are fetched only for a pair that the shortlist has just found promising.
+  claim before Store.cells_of(_, column) {
+    last Shortlist.admits(_, ceiling) returned true
+      and (column == ceiling.first or column == ceiling.second)
+      and @terms.includes(ceiling.first)
+      and ceiling.score == score_ceiling(@store, @terms, @wanted, ceiling.first, ceiling.second)
+      and key_ceiling(@store, @wanted, ceiling.first, ceiling.second) >= @terms.needed
+  }
+
+  seconds = @seconds[@terms.spans[first]]
+  var sifted = Sifted {}
+  for at, second in seconds {
+    invariant @lookup.is_sifted(sifted, @store.cells_of(first))
+    invariant every entry: Entry {
+      if places.holds(entry) {
+        (old places).holds(entry) or (@is_true(entry) and entry.first == first)
+      }
+    }
+
+    invariant every entry: Entry {
+      if (old places).settles(entry)
+          or (@is_true(entry) and entry.first == first and seconds[..at].has(entry.second)) {
+        places.settles(entry)
+      }
+    }
+
+    if second == first { continue }
+    prove seconds.has(second) and @is_pair(first, second)
+
+    // The ceilings only fall from here, so stop at one that would get no place even on a tie.
+    if not (@ceiling_from(first, second) is some(ceiling) and places.admits(ceiling)) {
+      prove every entry: Entry {
+        if @is_true(entry) and entry.first == first and not seconds[..at].has(entry.second) {
+          places.settles(entry)
+        }
+      } by {
+        if @is_true(entry) and entry.first == first and not seconds[..at].has(entry.second) {
+          prove seconds.has(entry.second)
+          prove @score_ceilings.as_second[entry.second] <= @score_ceilings.as_second[second]
+        }
+      }
+
+      break
+    }
+
+    // Most columns begin no promising pair, and so are never read.
+    ceiling = @ceiling(first, second) else continue
+    if places.admits(ceiling) { @read_pair(ceiling, edit sifted, edit budget, edit places) }
+  }
+}
+
 fn Search.gathering_cost(self, first: Size) -> F64 { cost_to_gather(@key_ceilings.as_first[first]) }
 
 // Roughly how much longer `fall_back_on_ceilings` would take than reading this many pairs.
@@ -307,12 +375,6 @@ spec fn Search.waits_on(self, entry: Entry, bound: Entry) -> Bool {
 
 spec fn Search.is_in_hand(self, entry: Entry, bounds: [Entry], places: Shortlist) -> Bool {
   places.settles(entry) or any bound in bounds { @waits_on(entry, bound) }
-}
-
-spec fn Search.is_shortlist(self, places: Shortlist) -> Bool {
-  identical(places.terms, @terms) and every entry: Entry {
-    if places.holds(entry) { @is_true(entry) }
-  }
 }
 
 spec fn Search.is_overlap(self, overlap: Overlap) -> Bool {
