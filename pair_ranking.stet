@@ -33,7 +33,8 @@ import ./shortlist { Shortlist, is_top }
 import ./store { Store, credit }
 import ./tallies { Tally, max_rows, totals_of }
 import ./terms {
-  Entry, Span, Terms, are_spans, is_ahead, is_at_least, is_worse, key_rows, totals_are_the_joins,
+  Entry, Span, Terms, are_spans, is_ahead, is_at_least, is_better, is_worse, key_rows,
+  totals_are_the_joins,
 }
 
 // What stays the same throughout one search.

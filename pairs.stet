@@ -63,6 +63,8 @@ internal fn Lookup.findable(self, store: Store, keys: [Pair]) -> List<Pair> {
 
 // Returns how many rows match each of the query's pairs, given the cells of two columns.
 internal fn Lookup.rows_per_key(self, firsts: [u32], seconds: [u32]) -> List<Size> {
+  // The plain `require` spares the loop a test of each index into `seconds`, and the proved one
+  // makes callers show that it can't fail.
   require firsts.size == seconds.size
   proved require firsts.size == seconds.size
   claim result == @ids.map(ids => rows_with(ids, zip(firsts, seconds)))
@@ -88,7 +90,6 @@ internal fn Lookup.sift(self, firsts: [u32], edit sifted: Sifted, end: Size) {
   proved require @is_sifted(sifted, firsts) and sifted.end <= end <= firsts.size
   claim @is_sifted(sifted, firsts) and sifted.end == end
   claim (old sifted).rows.is_prefix_of(sifted.rows)
-  claim if end == firsts.size { @has_all_candidates(sifted.rows, firsts) }
 
   for row in sifted.end..end {
     if @first_halves.has(firsts[row]) { sifted.rows.push(row) }
@@ -166,14 +167,16 @@ fn Lookup.tally_pair(
   }
 }
 
-// Returns how many of the query's pairs are in these rows of two columns.
-internal fn Lookup.count_keys_found(self, firsts: [u32], seconds: [u32], rows: [Size]) -> Size {
+// Returns how many of the query's pairs are in two columns, once all of the first has been sifted.
+internal fn Lookup.count_keys_found(self, firsts: [u32], seconds: [u32], sifted: Sifted) -> Size {
+  // This is required twice for the same reason as in `rows_per_key`.
   require firsts.size == seconds.size
   proved require firsts.size == seconds.size
-  proved require @has_all_candidates(rows, firsts) and @is_distinct()
+  proved require @is_sifted(sifted, firsts) and sifted.end == firsts.size and @is_distinct()
   claim result == @ids.count(ids => rows_with(ids, zip(firsts, seconds)) > 0)
 
   spec cells = zip(firsts, seconds)
+  rows = sifted.rows
   var found = Set<IdPair>()
   for at, row in rows {
     invariant every each: IdPair {
@@ -260,12 +263,6 @@ pub spec fn Lookup.is_sifted(self, sifted: Sifted, firsts: [u32]) -> Bool {
 
   sifted.end <= firsts.size
     and sifted.rows == range_list(0, sifted.end).filter(row => @begins_a_pair(firsts[row]))
-}
-
-pub spec fn Lookup.has_all_candidates(self, rows: [Size], firsts: [u32]) -> Bool {
-  (every row in rows { row < firsts.size }) and every row, first in firsts {
-    not @first_halves.has(first) or any each in rows { each == row }
-  }
 }
 
 pub spec fn Lookup.begins_a_pair(self, id: u32) -> Bool {

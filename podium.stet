@@ -1,6 +1,6 @@
 // Keeps the best few of the entries that it's offered.
 
-import ./terms { Entry, is_ahead, is_worse }
+import ./terms { Entry, is_ahead, is_better, is_worse }
 
 // The heap has the worst entry on top. One that's withdrawn stays in it until it reaches the top,
 // since looking for it would take a pass over the heap.
@@ -72,7 +72,7 @@ pub fn Podium.best_first(self) -> List<Entry> {
   claim every entry: Entry { result.has(entry) == @holds(entry) }
 
   var entries = @held.keys()
-  entries.sort_with((a, b) => is_worse(b, a))
+  entries.sort_with(is_better)
   entries
 }
 

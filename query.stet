@@ -170,7 +170,8 @@ pub spec fn by_key<K: Exact>(rows: [K], keys: [K], weight: fn(K) -> Int) -> Int 
   keys.sum(key => rows.count_of(key) * weight(key))
 }
 
-// Weighing each distinct key by its repeats is the same as going through the rows one by one.
+// Multiplying each distinct key's weight by its repeats is the same as going through the rows one
+// by one.
 pub proof fn by_key_is_by_row<K: Exact>(rows: [K], keys: [K], weight: fn(K) -> Int) {
   require keys.all_distinct(key => key)
   claim by_key(rows, keys, weight) == rows.sum(row => if keys.has(row) { weight(row) } else { 0 })

@@ -63,7 +63,7 @@ fn Search.tally(self, bound: Entry, edit sifted: Sifted, places: Shortlist) -> T
   proof pair_is_bounded(self, first, second)
   if not @terms.counts_rows() {
     @lookup.sift(firsts, edit sifted, firsts.size)
-    return Tally { matched: @lookup.count_keys_found(firsts, seconds, sifted.rows) }
+    return Tally { matched: @lookup.count_keys_found(firsts, seconds, sifted) }
   }
 
   spec cells = @lookup.cells_worth_reading(firsts, seconds)

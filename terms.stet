@@ -24,6 +24,8 @@ pub fn is_worse(a: Entry, b: Entry) -> Bool {
     < (b.score, a.added_rows, a.unused_rows, a.first, a.second)
 }
 
+pub fn is_better(a: Entry, b: Entry) -> Bool { is_worse(b, a) }
+
 pub data Terms {
   spans: [Span],  // The table of each column.
   limit: Size,
@@ -84,7 +86,8 @@ pub spec fn Terms.includes(self, column: Int) -> Bool {
   @spans.get(column) is some(table) and not @left_out.has(table)
 }
 
-// `rows` is the query as it was given, and `cells` is the candidate's key in each of its rows.
+// `rows` has the key in each of the query's rows, and `cells` has it in each of the candidate's.
+// Both are in the form that's compared.
 pub spec fn Terms.totals<K: Exact>(self, rows: [K], keys: [K], cells: [K]) -> Totals {
   opaque
   totals_of(key_rows(rows, keys, cells), @cap)

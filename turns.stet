@@ -16,8 +16,6 @@ fn Search.queue(self) -> Queue {
   Queue { bounds: Heap(), budget: Budget.new(@wanted.keys.size, holders), overlap: none }
 }
 
-fn is_better(a: Entry, b: Entry) -> Bool { is_worse(b, a) }
-
 fn is_behind(bound: Entry, rival: Entry?) -> Bool {
   rival is some(other) and is_worse(bound, other)
 }
