@@ -3,19 +3,38 @@
 // saved, and a small share of the reading that's been done. Nothing here affects more than the
 // speed.
 //
-// Each cost is roughly how many rows could be read in the same time.
+// The constants are estimates. They were tried by timing whole searches, and no measurement of any
+// one was kept. test/skipping.stet fails if the budget never refuses. A note in brackets says what
+// failed when a constant was made 100 times too high or too low. Where there's none, nothing did,
+// so time a change to that one by hand.
 
 import ./pairs { Sifted }
 import ./terms { Span }
 
-const share = 0.125
+// That small share, which is about how much weighing may slow a search that it doesn't help.
+// [Too low: test/surveys.stet and test/hopeless_pairs.stet. Either way: budget.tests.]
+const reading_share = 0.125
+
+// A column that has begun to read may pause once that has cost this many times as much as coming
+// back would.
 const turn_length = 4.0
 
+// Each cost is roughly how many rows could be read in the same time.
+
+// Making the Overlap, for each key and for each holder of a first half.
+// [Too high: test/surveys.stet and test/hopeless_pairs.stet.]
 const setup_key_cost = 20.0
 const setup_holder_cost = 1.0
+
+// Gathering a column's second halves, for the column and for each key that it begins.
+// [Too high: test/hopeless_pairs.stet.]
 const column_cost = 50.0
 const key_cost = 8.0
+
+// Looking at one pair of columns, to work out its best case or to start reading it.
 const pair_cost = 8.0
+
+// Adding a second half to the best case of one of its holders.
 const holder_cost = 0.25
 
 // The cost of gathering the second halves for a column that holds this many keys' first halves.
@@ -49,7 +68,7 @@ pub fn Budget.new(keys: Size, holders: F64) -> Budget {
 // against reading that column, so a large table needn't be read before it can be weighed.
 pub fn Budget.spend(edit self, cost: F64, table: Span) -> Bool {
   due = cost + @setup
-  if due > @balance + share * cost_to_read(table.end - table.first, F64(table.rows)) {
+  if due > @balance + reading_share * cost_to_read(table.end - table.first, F64(table.rows)) {
     return false
   }
 
@@ -58,6 +77,6 @@ pub fn Budget.spend(edit self, cost: F64, table: Span) -> Bool {
   true
 }
 
-pub fn Budget.note_reading(edit self, cost: F64) { @balance += share * cost }
+pub fn Budget.note_reading(edit self, cost: F64) { @balance += reading_share * cost }
 
 pub fn Budget.note_saving(edit self, cost: F64) { @balance += cost }
