@@ -1,5 +1,5 @@
-// Times a search for a million values, which is where README.md's figures come from. Its optional
-// argument is the rows in each table.
+// Times a search for a million values. Its optional argument is the rows in each table, and
+// README.md's figures are for 10,000.
 import joinable { Index, Options }
 import random
 
