@@ -124,8 +124,8 @@ pub spec fn Terms.is_optimistic(self, tally: Tally, totals: Totals) -> Bool {
     and (tally.kept >= totals.kept or not @by_rows_kept)
 }
 
-pub spec fn is_at_least(hope: Entry?, entry: Entry) -> Bool {
-  hope is some(best) and not is_ahead(entry, best)
+pub spec fn is_at_least(bound: Entry?, entry: Entry) -> Bool {
+  bound is some(best) and not is_ahead(entry, best)
 }
 
 // The totals, which go key by key, are those of joining row by row.
